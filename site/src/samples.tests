@@ -1,5 +1,6 @@
 // Races that several tests share, with their answers worked out by hand.
-import ./race { Race, Runner }
+import ./race { Lane, Race, Runner }
+import ./ranking { Ranking }
 
 // The player drifts at +2.
 //
@@ -20,3 +21,5 @@ pub fn sample_runners() -> List<Runner> {
 pub fn sample_race() -> Race {
   Race.of(sample_runners(), 2) else panic("the sample breaks a rule")
 }
+
+pub fn ranked(picks: [Lane]) -> Ranking { Ranking.of(picks) else panic("a lane is repeated") }
