@@ -1,0 +1,104 @@
+// Where everything is at each moment. Distances are whole numbers of ticks, and a speed of 1 covers
+// one tick in a millisecond, so no speed is ever rounded.
+//
+// The picture is painted from a Shot, which holds positions and no child's speed. So nothing that's
+// painted can depend on a speed, except through where the child is.
+import ./child { Child }
+import ./race { Heading, Lane, Race, lane_count, lanes }
+
+// The view spans this many ticks on every screen.
+pub const view_span = 44_000
+
+// A child who has gone this far past one side of the view comes back in at the other.
+const margin = 1_375
+
+// Milliseconds of play. The limit is over thirty years, and keeps every distance within an Int.
+pub type Ms = Int where 0 <= it <= 1_000_000_000_000
+
+pub const marking_gap = 2_750
+pub const stride_ms = 560
+
+// `phase` is the time since her stride began, in milliseconds.
+pub type Pose = running(phase: Int) | standing | cheering
+
+// One lane. `position`, `markings` and `camera` are all measured along the floor.
+pub data Track {
+  child: Child,
+  heading: Heading,
+  pose: Pose,
+  position: Int,
+  markings: Int,
+  belt_heading: Heading,
+  camera: Int,
+}
+
+// The camera rides the player's belt, so `camera` is also where that belt's markings are.
+pub data Shot { tracks: List<Track>, camera: Int, belt_heading: Heading }
+
+// How far from the left of the view the child is.
+pub fn Track.child_in_view(self) -> Int {
+  claim -margin <= result < view_span + margin
+  claim if 0 <= @position - @camera <= view_span { result == @position - @camera }
+
+  (@position - @camera + margin).floor_mod(view_span + 2 * margin) - margin
+}
+
+// How far from the left of the view the belt's first marking is.
+pub fn Track.markings_in_view(self) -> Int { (@markings - @camera).floor_mod(marking_gap) }
+
+fn heading_of(velocity: Int) -> Heading {
+  if velocity > 0 { :forward } else { :backward }
+}
+
+// Everyone strides to the same beat. The lanes are only out of step so that it looks natural.
+fn stride(lane: Lane, ms: Ms) -> Pose { :running((ms + 170 * lane).floor_mod(stride_ms)) }
+
+// The children have run for `run_ms`, and the belts have gone as far as they do in `belt_ms`.
+fn on_belts(race: Race, run_ms: Ms, belt_ms: Ms) -> Shot {
+  camera = race.drift * belt_ms
+  tracks = lanes.map(lane => {
+    runner = race.runners[lane]
+    markings = runner.belt * belt_ms
+    start = runner.start * (view_span / 100)
+    Track {
+      child: runner.child,
+      heading: runner.heading,
+      pose: stride(lane, run_ms),
+      position: start + runner.own_velocity() * run_ms + markings,
+      markings,
+      belt_heading: heading_of(runner.belt),
+      camera,
+    }
+  })
+
+  Shot { tracks, camera, belt_heading: heading_of(race.drift) }
+}
+
+// What the player sees while deciding, `ms` after the race appeared.
+pub fn watching(race: Race, ms: Ms) -> Shot { on_belts(race, ms, ms) }
+
+pub proof fn floor_speed_is_own_plus_belt(race: Race, lane: Lane, from: Ms, to: Ms) {
+  spec runner = race.runners[lane]
+  spec own = if runner.heading == :forward { runner.speed } else { -runner.speed }
+  spec before = watching(race, from).tracks[lane]
+  spec after = watching(race, to).tracks[lane]
+  claim after.position - before.position == (own + runner.belt) * (to - from)
+  claim after.markings - before.markings == runner.belt * (to - from)
+  claim after.camera - before.camera == race.drift * (to - from)
+}
+
+// Markings that jumped half a gap or more between frames would seem to stand still or go backward.
+pub proof fn markings_move_in_view(race: Race, lane: Lane, from: Ms, to: Ms) {
+  require 1 <= to - from <= 100
+
+  spec before = watching(race, from).tracks[lane]
+  spec after = watching(race, to).tracks[lane]
+  spec shift = (after.markings - after.camera) - (before.markings - before.camera)
+  claim 0 < shift.abs() < marking_gap / 2
+  claim after.markings_in_view() != before.markings_in_view()
+}
+
+// Any two races have the same poses at the same time, whoever runs in them and however fast.
+pub proof fn bobbing_tells_nothing(one: Race, other: Race, lane: Lane, ms: Ms) {
+  claim watching(one, ms).tracks[lane].pose == watching(other, ms).tracks[lane].pose
+}
