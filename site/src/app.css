@@ -1,0 +1,50 @@
+.terminal {
+  /* The picture is as large as it can be without pushing its foot off the screen. */
+  max-width: max(60rem, (100dvh - 6rem) * 1.5 + 27rem);
+  margin-inline: auto;
+  padding: 0 1.25rem 1.25rem;
+  background: none;
+}
+
+header {
+  display: flex;
+  align-items: center;
+  gap: 0.25rem;
+  min-height: 4rem;
+}
+
+h1 {
+  margin: 0 auto 0 0;
+  font-size: clamp(1.05rem, 4.4vw, 1.6rem);
+  font-weight: 800;
+  letter-spacing: -0.02em;
+  white-space: nowrap;
+}
+
+h1 em {
+  color: var(--sign);
+}
+
+main {
+  display: grid;
+  grid-template-columns: minmax(0, 1fr) 23.5rem;
+  gap: 1rem;
+  align-items: start;
+  padding: 0;
+}
+
+@media (max-width: 899px) {
+  main {
+    grid-template-columns: minmax(0, 1fr);
+  }
+}
+
+@media (max-width: 599px) {
+  .terminal {
+    padding-inline: 0.5rem;
+  }
+
+  header {
+    min-height: 3rem;
+  }
+}

@@ -1,0 +1,27 @@
+// The state of play, and everything that changes it.
+import random
+import ./deal { deal }
+import ./motion { Ms }
+import ./race { Race }
+
+// A hidden tab gets no frames, so a long gap between two counts as a short one.
+const longest_frame_ms = 250
+
+pub var race = new_race()
+var watched_ms: Ms = 0
+
+pub live shot = motion.watching(@race, @watched_ms)
+
+fn new_race() -> Race {
+  var rng = random.new(Random.bytes(8).load_le64(0))
+  deal(edit rng)
+}
+
+task keep_time {
+  var last_frame = (await Window.next_frame()).round()
+  loop {
+    now = (await Window.next_frame()).round()
+    @watched_ms += (now - last_frame).to_int_clamped(0, longest_frame_ms)
+    last_frame = now
+  }
+}

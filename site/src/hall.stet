@@ -1,0 +1,48 @@
+// The canvas that shows the walkways.
+import browser
+import ./game
+import ./paint/brush { Brush, height }
+import ./paint/scene { paint_scene }
+
+// The picture's width in its own units, and how many of the canvas's pixels make one of those.
+data Fit { width: F64, density: F64 }
+
+var fit = measure()
+
+fn measure() -> Fit {
+  window_width = F64(Window.size().0)
+  width = if window_width < 600.0 { 540.0 } else { 960.0 }
+  Fit { width, density: (window_width * window.device_pixel_ratio / width).clamp(1.0, 2.0) }
+}
+
+task follow_window {
+  loop {
+    await Window.wait_for(["resize"])
+    @fit = measure()
+  }
+}
+
+fn keep_painting(canvas: HTMLCanvasElement) {
+  pen = canvas.get_context("2d") else return
+  loop {
+    (shot, size) = (game.shot, @fit)
+    pen.set_transform(size.density, 0, 0, size.density, 0, 0)
+    paint_scene(Brush { pen, width: size.width }, shot)
+    await until game.shot != shot or @fit != size
+  }
+}
+
+pub view Hall() {
+  <div class="hall">
+    // A change of size wipes a canvas, so each size gets a new one.
+    <canvas
+      id="hall"
+      key="{@fit.width} at {@fit.density}"
+      width={(@fit.width * @fit.density).to_int_clamped()}
+      height={(height * @fit.density).to_int_clamped()}
+      role="img"
+      aria-label="Four airport walkways, seen from a fifth"
+      on.mount={await keep_painting(element)}
+    ></canvas>
+  </div>
+}
