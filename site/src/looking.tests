@@ -1,0 +1,40 @@
+// Reads the canvas as a player would, by its colors. Places are in the picture's own units, in
+// which it's 960 wide and 640 high.
+import test_tabs { BrowserTab, TestColor, css }
+import ./child { Child }
+
+pub data Picture { tab: BrowserTab, scale: F64 }
+
+pub fn picture_in(tab: BrowserTab) -> Picture {
+  Picture { tab, scale: tab.bounding_box(css("#hall")).height / 640.0 }
+}
+
+// `down` is measured from the top of the lane.
+fn Picture.pixel(self, lane: Int, x: Int, down: Int) -> TestColor {
+  y = 140 + 106 * lane + down
+  @tab.color_at(css("#hall"), F64(x) * @scale, F64(y) * @scale)
+}
+
+fn Picture.color(self, lane: Int, x: Int, down: Int) -> Text {
+  color = @pixel(lane, x, down)
+  "#{color.r.hex(2)}{color.g.hex(2)}{color.b.hex(2)}"
+}
+
+// Whether there's nothing but the pale blue steel of a panel where a child's legs would be. The
+// browser dithers a panel's shading, so it has no exact color.
+pub fn Picture.is_bare_panel(self, lane: Int, x: Int) -> Bool {
+  [62, 72, 82].all(down => List.filled_by(15, step => x - 20 + 4 * step).all(across => {
+    color = @pixel(lane, across, down)
+    100 < color.r < color.g < color.b and 25 < color.b - color.r < 52
+  }))
+}
+
+// Finds the child in a lane by her shirt, and gives a place on it.
+pub fn Picture.find_child(self, lane: Int) -> (Child, Int) {
+  for x in 0..960 by 5 {
+    color = @color(lane, x, 44)
+    if Child.all.first_where(child => child.shirt == color) is some(child) { return (child, x) }
+  }
+
+  panic("nobody is in lane {lane}")
+}
