@@ -10,9 +10,61 @@
   --panel: #181e36;
   --raised: #242c4b;
   --quiet: #aab3d1;
+  --right: #5fe3a1;
+  --wrong: #ff9a8f;
+  color-scheme: dark;
+}
+
+/* The widgets take the terminal's navy in place of the look's gray. */
+:root,
+.dark {
+  --background: var(--night);
+  --card: var(--panel);
+  --popover: var(--panel);
+  --secondary: var(--raised);
+  --muted: var(--raised);
+  --accent: #303a61;
+  --border: #323b5e;
+  --muted-foreground: var(--quiet);
 }
 
 html,
 body {
   background: var(--night);
+}
+
+.panel {
+  display: grid;
+  gap: 0.625rem;
+  padding: 1rem;
+  border-radius: 14px;
+  background: var(--panel);
+  box-shadow: 0 0 0 1px #ffffff14;
+}
+
+.panel :is(h2, p) {
+  margin: 0;
+}
+
+.panel h2 {
+  font-size: 1.15rem;
+  font-weight: 750;
+}
+
+.quiet {
+  color: var(--quiet);
+}
+
+.actions {
+  display: flex;
+  gap: 0.5rem;
+}
+
+.actions button {
+  min-height: 2.625rem;
+}
+
+.actions .primary {
+  flex: 1;
+  font-weight: 700;
 }

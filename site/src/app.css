@@ -33,6 +33,12 @@ main {
   padding: 0;
 }
 
+.side {
+  display: grid;
+  grid-template-columns: minmax(0, 1fr);
+  gap: 1rem;
+}
+
 @media (max-width: 899px) {
   main {
     grid-template-columns: minmax(0, 1fr);

@@ -1,5 +1,6 @@
 .hall {
   position: relative;
+  container-type: inline-size;
   overflow: hidden;
   border-radius: 14px;
   box-shadow: 0 0 0 1px #ffffff1c, 0 18px 50px #0007;
@@ -9,4 +10,59 @@ canvas {
   display: block;
   width: 100%;
   height: auto;
+}
+
+/* These cover the four lanes, which run from 140 to 564 of the picture's 640 units. */
+.lanes {
+  position: absolute;
+  inset: calc(100% * 140 / 640) 0 calc(100% * 76 / 640);
+  display: grid;
+  grid-template-rows: repeat(4, minmax(0, 1fr));
+}
+
+.lane {
+  position: relative;
+  width: 100%;
+  height: 100%;
+  border-radius: 0;
+  outline-offset: -3px;
+  touch-action: manipulation;
+}
+
+@media (hover: hover) {
+  .lane:enabled:hover {
+    background: #ffffff14;
+  }
+}
+
+/* A name tag sits on the side panel, so that it never covers a child or a belt. */
+.tag {
+  position: absolute;
+  top: calc(100% * 58 / 106);
+  left: 0.5rem;
+  height: calc(100% * 28 / 106);
+  display: flex;
+  align-items: center;
+  gap: 0.45em;
+  padding-inline: 0.55em;
+  border-radius: 6px;
+  background: var(--night);
+  color: #fff;
+  font-size: clamp(0.75rem, 1.65cqw, 1.2rem);
+  font-weight: 700;
+  line-height: 1;
+}
+
+.swatch {
+  width: 0.75em;
+  height: 0.75em;
+  border-radius: 50%;
+}
+
+.place {
+  color: var(--sign);
+}
+
+.lane[aria-pressed="true"] .tag {
+  box-shadow: 0 0 0 2px var(--sign);
 }

@@ -3,6 +3,8 @@ import browser
 import ./game
 import ./paint/brush { Brush, height }
 import ./paint/scene { paint_scene }
+import ./race { Lane, lanes }
+import ./wording { ordinal }
 
 // The picture's width in its own units, and how many of the canvas's pixels make one of those.
 data Fit { width: F64, density: F64 }
@@ -44,5 +46,27 @@ pub view Hall() {
       aria-label="Four airport walkways, seen from a fifth"
       on.mount={await keep_painting(element)}
     ></canvas>
+    <div class="lanes">
+      for lane in lanes { <LaneButton lane={lane}/> }
+    </div>
   </div>
+}
+
+// The whole lane is the button, so nobody has to catch a moving child.
+view LaneButton(lane: Lane) {
+  live child = game.race.runners[lane].child
+  live place = game.ranking.place_of(lane)
+
+  <button
+    class="lane plain"
+    aria-label={@child.title}
+    aria-pressed={@place is not none}
+    on.click={game.pick(lane)}
+  >
+    <span class="tag">
+      <span class="swatch" style.background-color={@child.shirt}></span>
+      {@child.title}
+      if @place is some(place) { <span class="place">{ordinal(place)}</span> }
+    </span>
+  </button>
 }
