@@ -19,6 +19,7 @@
 :root,
 .dark {
   --background: var(--night);
+  --foreground: #eef1fb;
   --card: var(--panel);
   --popover: var(--panel);
   --secondary: var(--raised);

@@ -1,13 +1,21 @@
 // Who Is Really Running: rank children on moving walkways by how fast they'd run on solid floor.
+import ./game
 import ./hall { Hall }
-import ./picking { Picking }
+import ./picking { Picking, Racing }
+import ./result { Result }
 
 view Page() {
   <div class="terminal dark">
     <header><h1>"Who Is " <em>"Really"</em> " Running"</h1></header>
     <main>
       <Hall/>
-      <div class="side"><Picking/></div>
+      <div class="side">
+        match game.stage {
+          :watching => <Picking/>
+          :racing => <Racing/>
+          :finished => <Result/>
+        }
+      </div>
     </main>
   </div>
 }

@@ -1,9 +1,47 @@
-import test_tabs { css, open_tab, wait }
+import test_tabs { becomes_true, css, open_tab, wait }
+import ./playing { listed_picks, names, pick }
 
 with test_tabs
 
-test "the page opens on the walkways" {
+test "the belts can't be stopped until everyone is ranked" {
   tab = open_tab("/")
-  wait(1s)
-  expect tab.name_of(css("#hall")) == "Four airport walkways, seen from a fifth"
+  pick(tab, [0, 1])
+  expect tab.is_disabled("Stop the belts")
+  pick(tab, [2])
+  expect tab.is_enabled("Stop the belts") and tab.is_focused("Stop the belts")
+}
+
+test "the belts stop, the same children race, and the next race starts afresh" {
+  tab = open_tab("/")
+  tab.set_frame_rate(10)
+  children = names(tab)
+  pick(tab, [0, 1, 2])
+  tab.click("Stop the belts")
+  expect tab.is_visible("Belts stopping…")
+  expect listed_picks(tab) == children and tab.is_disabled(children[0])
+  for call in ["Ready…", "Set…", "Go!"] { expect becomes_true(2s, () => tab.is_visible(call)) }
+  expect becomes_true(5s, () => tab.is_visible("Next race"))
+  expect names(tab) == children
+  tab.click("Next race")
+  expect listed_picks(tab) == [] and names(tab) != children
+}
+
+test "a double click on the button doesn't skip the race" {
+  tab = open_tab("/")
+  pick(tab, [0, 1, 2])
+  tab.double_click("Stop the belts")
+  expect tab.is_visible("Belts stopping…")
+  tab.click("Skip")
+  expect tab.is_visible("Next race")
+}
+
+test "the race waits while the tab is hidden" {
+  tab = open_tab("/")
+  pick(tab, [0, 1, 2])
+  tab.click("Stop the belts")
+  tab.hide()
+  wait(1m)
+  tab.show()
+  wait(100ms)
+  expect tab.texts(css(".call")) == ["Belts stopping…"]
 }

@@ -66,3 +66,31 @@ canvas {
 .lane[aria-pressed="true"] .tag {
   box-shadow: 0 0 0 2px var(--sign);
 }
+
+.lane:disabled {
+  opacity: 1;
+  cursor: default;
+}
+
+.call {
+  position: absolute;
+  inset: 8.5% 0 auto;
+  text-align: center;
+  pointer-events: none;
+}
+
+.call span {
+  display: inline-block;
+  padding: 0.2em 0.8em;
+  border-radius: 10px;
+  background: var(--night);
+  color: var(--sign);
+  font-size: clamp(1.1rem, 3.6cqw, 2.5rem);
+  font-weight: 800;
+  line-height: 1.25;
+}
+
+.call .go {
+  background: var(--sign);
+  color: var(--night);
+}

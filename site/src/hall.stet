@@ -4,6 +4,7 @@ import ./game
 import ./paint/brush { Brush, height }
 import ./paint/scene { paint_scene }
 import ./race { Lane, lanes }
+import ./showdown { Call }
 import ./wording { ordinal }
 
 // The picture's width in its own units, and how many of the canvas's pixels make one of those.
@@ -34,6 +35,13 @@ fn keep_painting(canvas: HTMLCanvasElement) {
   }
 }
 
+table words_for(call: Call) -> Str {
+  :braking => "Belts stopping…"
+  :ready   => "Ready…"
+  :set     => "Set…"
+  :go      => "Go!"
+}
+
 pub view Hall() {
   <div class="hall">
     // A change of size wipes a canvas, so each size gets a new one.
@@ -49,6 +57,11 @@ pub view Hall() {
     <div class="lanes">
       for lane in lanes { <LaneButton lane={lane}/> }
     </div>
+    <div class="call" role="status">
+      if game.call is some(call) {
+        <span key={call.name} class={call.name}>{words_for(call)}</span>
+      }
+    </div>
   </div>
 }
 
@@ -61,12 +74,18 @@ view LaneButton(lane: Lane) {
     class="lane plain"
     aria-label={@child.title}
     aria-pressed={@place is not none}
+    disabled={game.stage != :watching}
     on.click={game.pick(lane)}
   >
     <span class="tag">
       <span class="swatch" style.background-color={@child.shirt}></span>
       {@child.title}
-      if @place is some(place) { <span class="place">{ordinal(place)}</span> }
+      if @place is some(place) {
+        <span class="place">
+          if game.stage != :watching { <small>"your "</small> }
+          {ordinal(place)}
+        </span>
+      }
     </span>
   </button>
 }

@@ -21,19 +21,29 @@ pub const stride_ms = 560
 // `phase` is the time since her stride began, in milliseconds.
 pub type Pose = running(phase: Int) | standing | cheering
 
-// One lane. `position`, `markings` and `camera` are all measured along the floor.
+// One lane. `position`, `markings` and `camera` are all measured along the floor. A belt that has
+// stopped has no heading, and a child has a place only once the race is over.
 pub data Track {
   child: Child,
   heading: Heading,
   pose: Pose,
   position: Int,
   markings: Int,
-  belt_heading: Heading,
+  belt_heading: Heading?,
   camera: Int,
+  place: Int? = none,
 }
 
 // The camera rides the player's belt, so `camera` is also where that belt's markings are.
-pub data Shot { tracks: List<Track>, camera: Int, belt_heading: Heading }
+pub data Shot {
+  tracks: List<Track>,
+  camera: Int,
+  belt_heading: Heading?,
+  dimness: Int = 0,  // This is a percentage.
+  cheered_ms: Int = 0,
+}
+
+pub fn Track.is_stopped(self) -> Bool { @belt_heading is none }
 
 // How far from the left of the view the child is.
 pub fn Track.child_in_view(self) -> Int {
@@ -51,10 +61,10 @@ fn heading_of(velocity: Int) -> Heading {
 }
 
 // Everyone strides to the same beat. The lanes are only out of step so that it looks natural.
-fn stride(lane: Lane, ms: Ms) -> Pose { :running((ms + 170 * lane).floor_mod(stride_ms)) }
+pub fn stride(lane: Lane, ms: Ms) -> Pose { :running((ms + 170 * lane).floor_mod(stride_ms)) }
 
 // The children have run for `run_ms`, and the belts have gone as far as they do in `belt_ms`.
-fn on_belts(race: Race, run_ms: Ms, belt_ms: Ms) -> Shot {
+pub fn on_belts(race: Race, run_ms: Ms, belt_ms: Ms) -> Shot {
   camera = race.drift * belt_ms
   tracks = lanes.map(lane => {
     runner = race.runners[lane]

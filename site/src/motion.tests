@@ -22,6 +22,7 @@ test "a child who leaves one side of the view comes back at the other" {
 
 test "arrows point the way that their belt runs over the floor" {
   shot = watching(sample_race(), 0)
-  expect shot.tracks.map(track => track.belt_heading) == [:forward, :backward, :forward, :backward]
+  expect shot.tracks.filter_map(track => track.belt_heading)
+    == [:forward, :backward, :forward, :backward]
   expect shot.belt_heading == :forward
 }

@@ -41,3 +41,8 @@
   border-radius: var(--radius);
   background: var(--raised);
 }
+
+.locked li {
+  display: flex;
+  padding-inline: 0.75rem;
+}

@@ -1,7 +1,8 @@
 // Paints a whole shot, from the back to the front.
 import ../motion { Shot, Track }
 import ../race { lane_count }
-import ./brush { Brush }
+import ./brush { Brush, height }
+import ./course { paint_confetti, paint_lines, paint_medal }
 import ./figure { paint_figure }
 import ./terminal { paint_terminal, wall_height }
 import ./walkway { lane_height, paint_belt, paint_own_walkway, paint_panel }
@@ -9,21 +10,25 @@ import ./walkway { lane_height, paint_belt, paint_own_walkway, paint_panel }
 // How far below the top of her lane a child stands.
 const ground = 85.0
 
-pub fn lane_top(lane: Int) -> F64 { wall_height + F64(lane) * lane_height }
+fn lane_top(lane: Int) -> F64 { wall_height + F64(lane) * lane_height }
 
 pub fn paint_scene(brush: Brush, shot: Shot) {
   paint_terminal(brush, shot.camera)
-  for lane, track in shot.tracks {
-    paint_belt(brush, track, lane_top(lane))
-    paint_child(brush, track, lane_top(lane))
-    paint_panel(brush, track, lane_top(lane))
+  for lane, track in shot.tracks { paint_lane(brush, track, lane_top(lane)) }
+  paint_own_walkway(brush, shot, lane_top(lane_count))
+  if shot.cheered_ms > 0 and shot.tracks.find_where(track => track.place == 0) is some(lane) {
+    x = brush.units(shot.tracks[lane].child_in_view())
+    paint_confetti(brush, x, lane_top(lane), shot.cheered_ms)
   }
 
-  paint_own_walkway(brush, shot, lane_top(lane_count))
+  if shot.dimness > 0 { brush.band("rgb(14 18 34 / {shot.dimness}%)", 0.0, height) }
 }
 
-fn paint_child(brush: Brush, track: Track, top: F64) {
-  brush.at(brush.units(track.child_in_view()), top + ground, track.heading.sign, () => {
-    paint_figure(brush, track.child, track.pose)
-  })
+fn paint_lane(brush: Brush, track: Track, top: F64) {
+  x = brush.units(track.child_in_view())
+  paint_belt(brush, track, top)
+  if track.is_stopped() { paint_lines(brush, top) }
+  brush.at(x, top + ground, track.heading.sign, () => paint_figure(brush, track.child, track.pose))
+  paint_panel(brush, track, top)
+  if track.place is some(place) { paint_medal(brush, place, x - 58.0, top + 28.0) }
 }

@@ -12,17 +12,17 @@ const rail_top = 48.0
 const panel_top = 56.0
 const floor_top = 90.0
 
-const arrow_color = "#ffcf3f"
-
 // What's behind a lane's child: the far rail and the belt.
 pub fn paint_belt(brush: Brush, track: Track, top: F64) {
   brush.band("#7d88ab", top, belt_top)
-  paint_treads(brush, track.markings_in_view(), track.belt_heading, top + belt_top, 42.0)
+  tall = (if track.is_stopped() { floor_top } else { rail_top }) - belt_top
+  paint_treads(brush, track.markings_in_view(), track.belt_heading, top + belt_top, tall)
 }
 
-// What's in front of her: the handrail, the side panel and a strip of floor.
+// What's in front of her. The panel and its handrail are lowered for the race on solid floor.
 pub fn paint_panel(brush: Brush, track: Track, top: F64) {
   paint_floor(brush, track.camera, top + floor_top)
+  if track.is_stopped() { return brush.band("#98a3c4", top + floor_top - 3.0, 4.0) }
   brush.shaded_band(["#c5cde3", "#98a3c4"], top + panel_top, floor_top - panel_top)
   brush.along_floor(track.camera, 5_500, (x, _) => {
     brush.box("#6f7a9e", x - 1.0, top + panel_top, 2.0, floor_top - panel_top)
@@ -45,18 +45,19 @@ pub fn paint_own_walkway(brush: Brush, shot: Shot, top: F64) {
   brush.at(brush.width / 2.0, height, 1, () => paint_player(brush))
 }
 
-fn paint_treads(brush: Brush, offset: Int, heading: Heading, top: F64, tall: F64) {
+// The arrows are lights, which go out when the belt stops.
+fn paint_treads(brush: Brush, offset: Int, heading: Heading?, top: F64, tall: F64) {
   brush.shaded_band(["#394263", "#505b82"], top, tall)
-  middle = top + tall / 2.0
-  tip = 5.0 * F64(heading.sign)
   each_marking(brush, offset, x => {
     brush.box("#2c3350", x + brush.units(marking_gap) / 2.0 - 1.0, top, 2.0, tall)
-    brush.line(arrow_color, 4.0, [
-      (x - tip, middle - 9.0),
-      (x + tip, middle),
-      (x - tip, middle + 9.0),
-    ])
+    if heading is some(way) {
+      brush.at(x, top + tall / 2.0, way.sign, () => paint_arrow(brush))
+    }
   })
+}
+
+fn paint_arrow(brush: Brush) {
+  brush.line("#ffcf3f", 4.0, [(-5.0, -9.0), (5.0, 0.0), (-5.0, 9.0)])
 }
 
 fn paint_handrail(brush: Brush, offset: Int, top: F64) {

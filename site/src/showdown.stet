@@ -1,0 +1,90 @@
+// The race for real. The belts brake, the children line up, and they run until the first of them
+// reaches the line. Times are measured from when the player stopped the belts.
+import ./motion { Ms, Shot, Track, on_belts, stride }
+import ./race { Lane, Race, lanes }
+
+pub const start_line = 11_000
+
+// Every speed divides this, so the winner is exactly on the line when the race ends.
+pub const course_length = 27_720
+
+const braking_ms = 1_200
+const set_ms = 2_000
+const go_ms = 2_700
+const dimming_ms = 250
+const cheering_ms = 3_000
+
+pub type Call = braking | ready | set | go
+
+pub fn call_at(ms: Ms) -> Call {
+  if ms < braking_ms { return :braking }
+  if ms < set_ms { return :ready }
+  if ms < go_ms { :set } else { :go }
+}
+
+fn winning_time(race: Race) -> Int { course_length / race.runners[race.winner()].speed }
+
+pub fn finish_ms(race: Race) -> Ms { go_ms + winning_time(race) }
+
+// Nothing moves after this.
+pub fn last_ms(race: Race) -> Ms { finish_ms(race) + cheering_ms }
+
+pub fn shot_at(race: Race, watched_ms: Ms, ms: Ms) -> Shot {
+  shot = if ms < braking_ms { braking(race, watched_ms, ms) } else { on_floor(race, ms) }
+
+  // The lights dip while the children go to their marks.
+  Shot { ..shot, dimness: max(0, 100 - 100 * (ms - braking_ms).abs() / dimming_ms) }
+}
+
+// The belts slow down evenly, and the children keep running on them.
+fn braking(race: Race, watched_ms: Ms, ms: Ms) -> Shot {
+  on_belts(race, watched_ms + ms, watched_ms + ms - ms * ms / (2 * braking_ms))
+}
+
+fn on_floor(race: Race, ms: Ms) -> Shot {
+  Shot {
+    tracks: lanes.map(lane => track_on_floor(race, lane, ms)),
+    camera: 0,
+    belt_heading: none,
+    cheered_ms: max(0, ms - finish_ms(race)),
+  }
+}
+
+fn track_on_floor(race: Race, lane: Lane, ms: Ms) -> Track {
+  runner = race.runners[lane]
+  run_ms = (ms - go_ms).clamp(0, winning_time(race))
+  is_over = ms >= finish_ms(race)
+  Track {
+    child: runner.child,
+    heading: :forward,
+    pose: if ms < go_ms {
+      :standing
+    } else if is_over and lane == race.winner() {
+      :cheering
+    } else {
+      stride(lane, run_ms)
+    },
+    position: start_line + runner.speed * run_ms,
+    markings: 0,
+    belt_heading: none,
+    camera: 0,
+    place: if is_over { race.finishing_order().find(lane) } else { none },
+  }
+}
+
+pub proof fn same_children_race_on_still_belts(race: Race, lane: Lane, watched_ms: Ms, ms: Ms) {
+  require go_ms <= ms <= finish_ms(race)
+
+  spec track = shot_at(race, watched_ms, ms).tracks[lane]
+  claim track.child == race.runners[lane].child
+  claim track.markings == 0 and track.camera == 0
+  claim track.position == start_line + race.runners[lane].speed * (ms - go_ms)
+}
+
+// What the player sees at the line never disagrees with the score.
+pub proof fn only_the_fastest_finishes(race: Race, lane: Lane, watched_ms: Ms, ms: Ms) {
+  require ms >= finish_ms(race)
+
+  spec run = shot_at(race, watched_ms, ms).tracks[lane].position - start_line
+  claim if lane == race.winner() { run == course_length } else { run < course_length }
+}
