@@ -69,3 +69,19 @@ body {
   flex: 1;
   font-weight: 700;
 }
+
+.heading {
+  display: flex;
+  align-items: baseline;
+  justify-content: space-between;
+  gap: 0.75rem;
+}
+
+/* A data table that fits in a side panel. */
+.compact :is(th, td) {
+  height: 2rem;
+  padding: 0 0.3rem;
+  background: none;
+  font-size: 0.8125rem;
+  white-space: nowrap;
+}

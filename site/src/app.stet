@@ -13,7 +13,7 @@ view Page() {
         match game.stage {
           :watching => <Picking/>
           :racing => <Racing/>
-          :finished => <Result/>
+          :finished => <Result race={game.race} ranking={game.ranking}/>
         }
       </div>
     </main>

@@ -25,7 +25,7 @@ fn deal_runners(edit rng: Rng) -> List<Runner> {
     speed: own_speeds[lane],
     heading: Heading.all[rng.below(2)],
     belt: belt_velocities[lane],
-    start: rng.between(25, 85),
+    start: rng.between(25, 75),
   })
 }
 

@@ -1,5 +1,6 @@
-import test_tabs { open_tab }
+import test_tabs { open_tab, wait }
 import ./looking { picture_in }
+import ./playing { answer, names, result_rows, shown_drift }
 
 with test_tabs
 
@@ -14,4 +15,48 @@ test "each lane shows a different child, and the panel hides her legs" {
   }
 
   expect seen.size == 4
+}
+
+// A whole stride takes 560 ms, so a child is in the same pose before and after. In that time, a
+// speed of 1 covers this many of the picture's units.
+const units_per_stride = 560.0 * 960.0 / 44_000.0
+
+test "the children and the arrows on the canvas move as the result's table says" {
+  tab = open_tab("/")
+  tab.set_frame_rate(25)
+  wait(80ms)
+  picture = picture_in(tab)
+  children = List.filled_by(4, lane => picture.find_child(lane))
+  arrows = List.filled_by(4, lane => picture.find_arrow(lane, children[lane].1))
+  wait(560ms)
+  later = List.filled_by(4, lane => picture.find_child(lane).1)
+  later_arrows = List.filled_by(4, lane => picture.find_arrow(lane, later[lane]))
+  expect children.map(((child, _)) => Text(child.title)) == names(tab)
+
+  answer(tab, [0, 1, 2, 3])
+  drift = shown_drift(tab)
+  for lane, name in names(tab) {
+    row = result_rows(tab).first_where(row => row.name == name) else panic("{name} has no row")
+    moved = F64(later[lane] - children[lane].1)
+    expect moved.is_near(F64(row.own + row.belt - drift) * units_per_stride, 3.0)
+
+    // The arrows are 60 units apart, and any one of them may have been found.
+    error = F64(later_arrows[lane] - arrows[lane]) - F64(row.belt - drift) * units_per_stride
+    expect (error + 30.0).floor_mod(60.0).is_near(30.0, 3.0)
+  }
+}
+
+test "at the finish, each child has covered the course in proportion to her own speed" {
+  tab = open_tab("/")
+  answer(tab, [0, 1, 2, 3])
+  picture = picture_in(tab)
+  rows = result_rows(tab)
+  for row in rows {
+    lane = names(tab).find(row.name) else panic("{row.name} has no lane")
+    (child, left) = picture.find_child(lane)
+    expect child.title == row.name
+
+    // The course runs from 240 to 845, and the edge of her shirt is some 10 behind her middle.
+    expect F64(left + 10).is_near(240.0 + 605.0 * F64(row.own.abs()) / F64(rows[0].own.abs()), 14.0)
+  }
 }

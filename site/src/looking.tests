@@ -29,12 +29,29 @@ pub fn Picture.is_bare_panel(self, lane: Int, x: Int) -> Bool {
   }))
 }
 
-// Finds the child in a lane by her shirt, and gives a place on it.
+// Finds the child in a lane by her shirt, and gives its left edge.
 pub fn Picture.find_child(self, lane: Int) -> (Child, Int) {
-  for x in 0..960 by 5 {
+  for x in 0..960 by 8 {
     color = @color(lane, x, 44)
-    if Child.all.first_where(child => child.shirt == color) is some(child) { return (child, x) }
+    child = Child.all.first_where(child => child.shirt == color) else continue
+    return (child, @first_of(color, lane, x - 30, 44))
   }
 
   panic("nobody is in lane {lane}")
+}
+
+// The left edge of one of a belt's arrows, on the side of the picture that the child isn't on.
+pub fn Picture.find_arrow(self, lane: Int, child_x: Int) -> Int {
+  some_arrow = @first_of("#ffcf3f", lane, if child_x < 480 { 700 } else { 100 }, 27)
+
+  // That may have been the middle of an arrow, so this goes on to the next.
+  @first_of("#ffcf3f", lane, some_arrow + 30, 27)
+}
+
+fn Picture.first_of(self, color: Str, lane: Int, from: Int, down: Int) -> Int {
+  for x in from..from + 70 {
+    if @color(lane, x, down) == color { return x }
+  }
+
+  panic("lane {lane} has no {color} near {from}")
 }

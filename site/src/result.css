@@ -1,0 +1,19 @@
+.points {
+  font-size: 1.15rem;
+}
+
+.right {
+  color: var(--right);
+}
+
+.wrong {
+  color: var(--wrong);
+}
+
+.own {
+  color: var(--sign);
+}
+
+.drift {
+  font-size: 0.75rem;
+}
