@@ -12,14 +12,11 @@
   --quiet: #aab3d1;
   --right: #5fe3a1;
   --wrong: #ff9a8f;
-  color-scheme: dark;
 }
 
 /* The widgets take the terminal's navy in place of the look's gray. */
-:root,
 .dark {
   --background: var(--night);
-  --foreground: #eef1fb;
   --card: var(--panel);
   --popover: var(--panel);
   --secondary: var(--raised);

@@ -5,7 +5,7 @@ import ./picking { Picking, Racing }
 import ./result { Result }
 
 view Page() {
-  <div class="terminal dark">
+  <div class="terminal">
     <header><h1>"Who Is " <em>"Really"</em> " Running"</h1></header>
     <main>
       <Hall/>

@@ -1,6 +1,9 @@
-// Races that several tests share, with their answers worked out by hand.
-import ./race { Lane, Race, Runner }
+// Races and players that several tests share.
+import random { Rng }
+import ./deal { deal }
+import ./race { Lane, Race, Runner, lanes }
 import ./ranking { Ranking }
+import ./round { Round }
 
 // The player drifts at +2.
 //
@@ -23,3 +26,31 @@ pub fn sample_race() -> Race {
 }
 
 pub fn ranked(picks: [Lane]) -> Ranking { Ranking.of(picks) else panic("a lane is repeated") }
+
+// A made-up player, written without the page's model of one. They see each child cross the view,
+// take off `percent` of the motion of her belt's markings, and misjudge by about `noise`.
+pub data Player { percent: Int, noise: F64 = 0.3, removes_drift: Bool = false }
+
+pub fn Player.play(self, race: Race, edit rng: Rng) -> Round {
+  drift = if @removes_drift { 0 } else { race.drift }
+  var guesses = List<F64>()
+  for runner in race.runners {
+    sign = if runner.heading == :forward { 1 } else { -1 }
+    child = F64(sign * runner.speed + runner.belt - drift)
+    markings = F64(runner.belt - drift)
+    guesses.push(F64(sign) * (child - markings * F64(@percent) / 100.0) + @noise * rng.normal())
+  }
+
+  Round { race, ranking: ranked(lanes.sorted_by(lane => -guesses[lane])) }
+}
+
+// Plays races that are dealt at random.
+pub fn Player.play_many(self, count: Int, seed: Int) -> List<Round> {
+  var rng = random.new(seed), rounds = List<Round>()
+  for _ in 0..count {
+    race = deal(edit rng)
+    rounds.push(@play(race, edit rng))
+  }
+
+  rounds
+}

@@ -1,0 +1,41 @@
+// A model of a player who subtracts only part of each belt's motion, or too much of it.
+import ./race { Lane, Race, lanes }
+
+// A percentage of a belt's motion. At 0 the belts fool the player completely, and at 100 not at
+// all.
+pub type Share = Int where 0 <= it <= 150
+
+// Some people judge motion against the edges of the view, so their own drift counts as part of each
+// belt. Others judge it against the floor, which takes their drift out.
+pub type Anchor = view | floor
+
+pub data Eye { share: Share, anchor: Anchor }
+
+// How fast a child seems to run in the direction that she's facing, in hundredths.
+pub fn Eye.impression(self, race: Race, lane: Lane) -> Int {
+  spec runner = race.runners[lane]
+  claim if @share == 100 { result == 100 * runner.speed }
+  claim if @share == 0 and @anchor == :view {
+    result == 100 * runner.heading.sign * race.seen_velocity(lane)
+  }
+
+  claim if @share == 0 and @anchor == :floor {
+    result == 100 * runner.heading.sign * runner.floor_velocity()
+  }
+
+  belt = race.runners[lane].belt - (if @anchor == :view { race.drift } else { 0 })
+  100 * race.runners[lane].speed + (100 - @share) * race.runners[lane].heading.sign * belt
+}
+
+// The lanes as this eye would rank them. Of two that seem equal, the farther lane comes first.
+pub fn Eye.order(self, race: Race) -> List<Lane> {
+  lanes.sorted_by(lane => -@impression(race, lane))
+}
+
+// Whether some other child seems strictly faster than the real winner.
+pub fn Eye.is_fooled_by(self, race: Race) -> Bool {
+  claim if @share == 100 { not result }
+
+  winning_impression = @impression(race, race.winner())
+  lanes.any(lane => @impression(race, lane) > winning_impression)
+}
