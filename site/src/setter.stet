@@ -1,0 +1,92 @@
+// Chooses the next race from what's known about the player.
+import random { Rng }
+import ./deal { deal }
+import ./estimate { Estimate, shares }
+import ./eye { Anchor, Eye, Share }
+import ./race { Lane, Race }
+
+// If every race were a trap, the player could win by distrusting whoever looks fastest.
+const trap_chance = 0.65
+
+// Subtracting this much more, or less, is enough to get out of a trap.
+const way_out = 25
+
+const trap_candidates = 600
+const measuring_candidates = 40
+
+// A trap is set for an eye that subtracts a certain share.
+pub data Setting { race: Race, trap_for: Share? = none }
+
+pub fn set_race(found: Estimate, edit rng: Rng) -> Setting {
+  claim if result.trap_for is some(share) {
+    share == weak_share(found)
+      and every anchor: Anchor { Eye { share, anchor }.is_fooled_by(result.race) }
+  }
+
+  if found.round_count == 0 { return Setting { race: opening_race(edit rng) } }
+  if found.is_known() and rng.chance(trap_chance) {
+    share = weak_share(found)
+    traps = deal_many(trap_candidates, edit rng).filter(race => is_trap(race, share))
+    if most_telling(traps, found) is some(race) { return Setting { race, trap_for: share } }
+  }
+
+  race = most_telling(deal_many(measuring_candidates, edit rng), found) else panic("none was dealt")
+  Setting { race }
+}
+
+// Speeds are whole numbers, so hardly any race fools an eye that's within 20 points of perfect. A
+// player who is that good gets the finest traps that there are, on the side that they lean to.
+fn weak_share(found: Estimate) -> Share {
+  if found.share <= 100 { min(found.share, 80) } else { max(found.share, 120) }
+}
+
+fn is_trap(race: Race, share: Share) -> Bool {
+  better = if share < 100 { min(share + way_out, 100) } else { max(share - way_out, 100) }
+  fools(race, share) and spares(race, better)
+}
+
+fn fools(race: Race, share: Share) -> Bool {
+  Eye { share, anchor: :view }.is_fooled_by(race)
+    and Eye { share, anchor: :floor }.is_fooled_by(race)
+}
+
+fn spares(race: Race, share: Share) -> Bool {
+  Anchor.all.all(anchor => not Eye { share, anchor }.is_fooled_by(race))
+}
+
+// The first race shows what the game is about. The child who crosses the view fastest isn't the
+// winner, but it takes little to see that.
+fn opening_race(edit rng: Rng) -> Race {
+  loop {
+    race = deal(edit rng)
+    if fools(race, 0) and spares(race, 40) { return race }
+  }
+}
+
+fn deal_many(count: Size, edit rng: Rng) -> List<Race> {
+  var races = List<Race>()
+  for _ in 0..count { races.push(deal(edit rng)) }
+  races
+}
+
+fn most_telling(races: [Race], found: Estimate) -> Race? {
+  claim if result is some(race) { races.has(race) }
+
+  races.max_by(race => information(race, found))
+}
+
+// How much the player's answer is likely to reveal. That's greatest when the shares that are still
+// plausible would each rank the children differently, so this is the entropy of their rankings.
+fn information(race: Race, found: Estimate) -> F64 {
+  var chances = Map<List<Lane>, F64>()
+  for index, share in shares {
+    chances.get_or_insert(Eye { share, anchor: :view }.order(race), 0.0) += found.chances[index]
+  }
+
+  var entropy = 0.0
+  for _, chance in chances {
+    if chance > 0.0 { entropy -= chance * chance.log2() }
+  }
+
+  entropy
+}

@@ -1,0 +1,66 @@
+import random
+import ./estimate { estimate }
+import ./round { Round }
+import ./samples { Player }
+
+// Plays the races that the setter chooses, and gives each round with the share that it was a trap
+// for.
+fn play_along(player: Player, count: Int, seed: Int) -> List<(Round, Share?)> {
+  var rng = random.new(seed), played = List<(Round, Share?)>()
+  for _ in 0..count {
+    setting = set_race(estimate(played.map(((round, _)) => round)), edit rng)
+    played.push((player.play(setting.race, edit rng), setting.trap_for))
+  }
+
+  played
+}
+
+test "the first race fools someone who ignores the belts, and nobody who subtracts half" {
+  seed = each(0..20)
+  expect not play_along(Player { percent: 0, noise: 0.0 }, 1, seed)[0].0.has_winner()
+  expect play_along(Player { percent: 50, noise: 0.0 }, 1, seed)[0].0.has_winner()
+}
+
+test "no trap is set before there's an estimate" {
+  expect play_along(Player { percent: 30 }, 3, each(0..10)).all(((_, trap_for)) => trap_for is none)
+}
+
+test "one trip is enough to find a steady player's share" {
+  percent = each(0, 25, 50, 75, 100, 130)
+  played = play_along(Player { percent }, 8, each(0..3))
+  expect (estimate(played.map(((round, _)) => round)).share - percent).abs() <= 10
+}
+
+test "about two races in three are traps, and the player falls into most of them" {
+  player = Player { percent: each(10, 40, 70, 140), noise: 0.1, removes_drift: each(false, true) }
+  traps = play_along(player, 43, 1).filter(((_, trap_for)) => trap_for is not none)
+  expect 20 <= traps.size <= 33
+  expect 4 * traps.count(((round, _)) => round.has_winner()) <= traps.size
+}
+
+test "a player who subtracts 25 points more escapes the trap" {
+  found = estimate(Player { percent: 40 }.play_many(16, 1))
+  var rng = random.new(each(0..10))
+  setting = set_race(found, edit rng)
+  share = setting.trap_for else return
+  expect share == found.share
+  expect Player { percent: share + 26, noise: 0.0 }.play(setting.race, edit rng).has_winner()
+}
+
+test "a perfect player still meets traps, and falls into none" {
+  played = play_along(Player { percent: 100, noise: 0.0 }, 20, 1)
+  expect played.count(((_, trap_for)) => trap_for is 80 | 120) >= 8
+  expect played.all(((round, _)) => round.points() == 100)
+}
+
+test "the setter's choice doesn't favor a lane or a direction" {
+  found = estimate(Player { percent: 50 }.play_many(8, 1))
+  var rng = random.new(1), by_lane = [0; 4], forward = 0
+  for _ in 0..400 {
+    race = set_race(found, edit rng).race
+    by_lane[race.winner()] += 1
+    if race.runners[race.winner()].heading == :forward { forward += 1 }
+  }
+
+  expect by_lane.all(wins => 70 < wins < 130) and 165 < forward < 235
+}
