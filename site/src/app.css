@@ -8,6 +8,7 @@
 
 header {
   display: flex;
+  flex-wrap: wrap;
   align-items: center;
   gap: 0.25rem;
   min-height: 4rem;
@@ -51,6 +52,11 @@ main {
   }
 
   header {
-    min-height: 3rem;
+    padding-block: 0.375rem 0.5rem;
+  }
+
+  .trip {
+    order: 1;
+    width: 100%;
   }
 }

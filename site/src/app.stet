@@ -2,11 +2,19 @@
 import ./game
 import ./hall { Hall }
 import ./picking { Picking, Racing }
+import ./progress { Progress }
 import ./result { Result }
 
 view Page() {
   <div class="terminal">
-    <header><h1>"Who Is " <em>"Really"</em> " Running"</h1></header>
+    <header>
+      <h1>"Who Is " <em>"Really"</em> " Running"</h1>
+      <Progress
+        class="trip"
+        journal={game.progress}
+        is_in_race={game.stage is :watching | :racing}
+      />
+    </header>
     <main>
       <Hall/>
       <div class="side">

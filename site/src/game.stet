@@ -1,9 +1,13 @@
 // The state of play, and everything that changes it.
 import random
-import ./deal { deal }
+import storage
+import ./estimate
+import ./journal { Journal }
 import ./motion { Ms }
-import ./race { Lane, Race }
+import ./race { Lane }
 import ./ranking { Ranking }
+import ./round { Round }
+import ./setter { Setting, set_race }
 import ./showdown
 
 // A hidden tab gets no frames, so a long gap between two counts as a short one.
@@ -11,26 +15,33 @@ const longest_frame_ms = 250
 
 pub type Stage = watching | racing | finished
 
+live saved = storage.slot("journal", Journal())
+
+// An answer is saved as soon as it's given, so a reload can't take it back. The page shows this
+// copy, which catches up only when the race is over, so that the score doesn't give the result
+// away.
+pub var progress = @saved.value
+
+pub live found = estimate.estimate(@progress.rounds())
+
 pub var stage = Stage.watching
-pub var race = new_race()
+pub var setting = new_setting()
 pub var ranking = Ranking()
 var watched_ms: Ms = 0
 var showdown_ms: Ms = 0
+
+pub live race = @setting.race
 
 pub live shot = match @stage {
   :watching => motion.watching(@race, @watched_ms)
   :racing | :finished => showdown.shot_at(@race, @watched_ms, @showdown_ms)
 }
 
-pub live call: showdown.Call? = if @stage == :racing {
-  showdown.call_at(@showdown_ms)
-} else {
-  none
-}
+pub live call = if @stage == :racing { some(showdown.call_at(@showdown_ms)) } else { none }
 
-fn new_race() -> Race {
+fn new_setting() -> Setting {
   var rng = random.new(Random.bytes(8).load_le64(0))
-  deal(edit rng)
+  set_race(@found, edit rng)
 }
 
 pub fn pick(lane: Lane) {
@@ -43,18 +54,23 @@ pub fn reorder(picks: [Lane]) {
 
 pub fn stop_belts() {
   if @stage != :watching or not @ranking.is_complete() { return }
+  round = Round { race: @race, ranking: @ranking }
+  @saved.change(it => it.record(round))
   @showdown_ms = 0
   @stage = :racing
 }
 
-pub fn skip_to_finish() {
+pub fn finish() {
   if @stage != :racing { return }
   @showdown_ms = showdown.finish_ms(@race)
+  @progress = @saved.value
   @stage = :finished
 }
 
 pub fn next_race() {
-  @race = new_race()
+  if @saved.value.is_trip_over() { @saved.change(it => it.close_trip()) }
+  @progress = @saved.value
+  @setting = new_setting()
   @ranking = Ranking()
   @watched_ms = 0
   @stage = :watching
@@ -65,7 +81,7 @@ fn advance(ms: Ms) {
     :watching => @watched_ms += ms
     :racing => {
       @showdown_ms += ms
-      if @showdown_ms >= showdown.finish_ms(@race) { @stage = :finished }
+      if @showdown_ms >= showdown.finish_ms(@race) { finish() }
     }
     :finished => @showdown_ms = min(@showdown_ms + ms, showdown.last_ms(@race))
   }

@@ -29,9 +29,9 @@ pub fn Picture.is_bare_panel(self, lane: Int, x: Int) -> Bool {
   }))
 }
 
-// Finds the child in a lane by her shirt, and gives its left edge.
+// Finds the child in a lane by her shirt, and gives its left edge. Her arm may cover most of it.
 pub fn Picture.find_child(self, lane: Int) -> (Child, Int) {
-  for x in 0..960 by 8 {
+  for x in 0..960 by 3 {
     color = @color(lane, x, 44)
     child = Child.all.first_where(child => child.shirt == color) else continue
     return (child, @first_of(color, lane, x - 30, 44))

@@ -69,7 +69,7 @@ pub view Racing() {
         }
       </ol>
     </div>
-    <div class="actions"><button on.click={game.skip_to_finish()}>"Skip"</button></div>
+    <div class="actions"><button on.click={game.finish()}>"Skip"</button></div>
   </section>
 }
 

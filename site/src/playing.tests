@@ -1,5 +1,17 @@
 // Steps and readings that the page tests share.
-import test_tabs { BrowserTab, css }
+import json
+import test_tabs { BrowserTab, css, open_tab }
+import ./round { Round }
+import ./samples { journal_of }
+
+// Opens the page as someone who has already played these rounds.
+pub fn open_after(rounds: [Round]) -> BrowserTab {
+  tab = open_tab("/")
+  tab.store(:local, "journal", json.encode(journal_of(rounds)))
+  tab.reload()
+  tab.set_frame_rate(4)
+  tab
+}
 
 // The children's names, from the farthest lane to the nearest.
 pub fn names(tab: BrowserTab) -> List<Text> {

@@ -1,6 +1,7 @@
 // Races and players that several tests share.
 import random { Rng }
 import ./deal { deal }
+import ./journal { Journal }
 import ./race { Lane, Race, Runner, lanes }
 import ./ranking { Ranking }
 import ./round { Round }
@@ -53,4 +54,16 @@ pub fn Player.play_many(self, count: Int, seed: Int) -> List<Round> {
   }
 
   rounds
+}
+
+// The sample race with these answers, which score 100, 70, 50 and 0.
+pub fn sample_rounds() -> List<Round> {
+  answers: List<List<Lane>> = [[1, 2, 0, 3], [1, 3, 0, 2], [2, 1, 0, 3], [3, 0, 2, 1]]
+  answers.map(picks => Round { race: sample_race(), ranking: ranked(picks) })
+}
+
+pub fn journal_of(rounds: [Round]) -> Journal {
+  var journal = Journal()
+  for round in rounds { journal.record(round) }
+  journal
 }

@@ -1,0 +1,50 @@
+// What the page remembers of the player. Races are played in trips of eight.
+import json { Json }
+import ./estimate { most_rounds }
+import ./round { Round }
+
+pub const trip_length = 8
+
+// `earlier` has the last rounds of past trips, and `best` is the most points that one of those
+// trips scored.
+pub type Journal {
+  pub readonly trip: List<Round> = [],
+  pub readonly earlier: List<Round> = [],
+  pub readonly best: Int? = none,
+}
+  claim @trip.size <= trip_length and @earlier.size <= most_rounds
+
+pub Journal is Json
+
+pub fn Journal.new() -> Journal { Journal {} }
+
+// Every round that's remembered, oldest first.
+pub fn Journal.rounds(self) -> List<Round> { @earlier + @trip }
+
+pub fn Journal.points(self) -> Int { @trip.sum(round => round.points()) }
+
+pub fn Journal.winners_spotted(self) -> Int { @trip.count(round => round.has_winner()) }
+
+pub fn Journal.is_trip_over(self) -> Bool { @trip.size == trip_length }
+
+pub fn Journal.record(edit self, round: Round) {
+  claim @trip == if old @is_trip_over() { [round] } else { old @trip + [round] }
+
+  // Another tab may have finished the trip while this race was being watched.
+  @close_trip()
+  @trip.push(round)
+}
+
+// Makes way for a new trip, if this one is over.
+pub fn Journal.close_trip(edit self) {
+  claim if not old @is_trip_over() { identical(self, old self) }
+  claim if old @is_trip_over() {
+    @trip.is_empty() and @best == max(old @points(), old @best else 0)
+  }
+
+  if not @is_trip_over() { return }
+  rounds = @rounds()
+  @best = max(@points(), @best else 0)
+  @earlier = rounds[max(0, rounds.size - most_rounds)..]
+  @trip = []
+}

@@ -1,0 +1,35 @@
+// The strip that shows how far along a trip the player is.
+import ./journal { Journal, trip_length }
+import ./ranking { full_points }
+import ./round { Round }
+
+pub table Outcome | label: Str       | mark: Str {
+  perfect         | "perfect order"  | "★"
+  spotted         | "winner spotted" | "✓"
+  missed          | "winner missed"  | "✗"
+}
+
+pub fn outcome_of(round: Round) -> Outcome {
+  if round.points() == full_points { return :perfect }
+  if round.has_winner() { :spotted } else { :missed }
+}
+
+pub view Progress(journal: Journal, is_in_race: Bool, ...div) {
+  <div class="progress" ...>
+    <ol aria-label="This trip’s races">
+      for index in 0..trip_length {
+        if journal.trip.get(index) is some(round) {
+          outcome = outcome_of(round)
+          <li class={outcome.name} aria-label="Race {index + 1}: {outcome.label}">
+            {outcome.mark}
+          </li>
+        } else if is_in_race and index == journal.trip.size {
+          <li aria-current="step">"{index + 1}"</li>
+        } else {
+          <li>"{index + 1}"</li>
+        }
+      }
+    </ol>
+    <p class="score"><strong>"{journal.points()}"</strong> " points"</p>
+  </div>
+}
