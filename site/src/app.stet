@@ -1,6 +1,7 @@
 // Who Is Really Running: rank children on moving walkways by how fast they'd run on solid floor.
 import ./game
 import ./hall { Hall }
+import ./meter { Meter }
 import ./picking { Picking, Racing }
 import ./progress { Progress }
 import ./result { Result }
@@ -21,8 +22,13 @@ view Page() {
         match game.stage {
           :watching => <Picking/>
           :racing => <Racing/>
-          :finished => <Result race={game.race} ranking={game.ranking}/>
+          :finished => <Result
+            race={game.race}
+            ranking={game.ranking}
+            trap_for={game.setting.trap_for}
+          />
         }
+        <Meter found={game.found}/>
       </div>
     </main>
   </div>

@@ -2,11 +2,12 @@
 import fields
 import extra/data_table
 import ./child { Child }
+import ./eye { Share }
 import ./game
 import ./portrait { Portrait }
 import ./race { Lane, Race }
 import ./ranking { Ranking, pair_count }
-import ./wording { headline, ordinal, story, with_arrow }
+import ./wording { headline, ordinal, story, trap_note, with_arrow }
 
 data Finisher {
   child: Child,
@@ -34,7 +35,7 @@ fn finisher(race: Race, ranking: Ranking, place: Int, lane: Lane) -> Finisher {
   }
 }
 
-pub view Result(race: Race, ranking: Ranking) {
+pub view Result(race: Race, ranking: Ranking, trap_for: Share?) {
   <section class="panel" aria-label="Result">
     <div class="heading">
       <h2>{headline(race, ranking)}</h2>
@@ -45,6 +46,7 @@ pub view Result(race: Race, ranking: Ranking) {
     <p class="story quiet">
       "{story(race, ranking)} You had {ranking.right_pairs(race)} of {pair_count} pairs in order."
     </p>
+    if trap_for is some(share) { <p class="trap">{trap_note(race, ranking, share)}</p> }
     <Finishers race={race} ranking={ranking}/>
     <small class="drift quiet">
       "Own + belt = floor. Take off your drift of {with_arrow(race.drift)} for what you saw."

@@ -1,4 +1,5 @@
 // How numbers and results are put into words.
+import ./eye { Eye, Share }
 import ./race { Race, Runner }
 import ./ranking { Ranking }
 
@@ -33,4 +34,10 @@ pub fn story(race: Race, ranking: Ranking) -> Text {
 fn help_from_belt(runner: Runner) -> Text {
   help = runner.belt * runner.heading.sign
   if help > 0 { "helped by a belt of {help}" } else { "against a belt of {-help}" }
+}
+
+pub fn trap_note(race: Race, ranking: Ranking, share: Share) -> Text {
+  decoy = race.runners[Eye { share, anchor: :view }.order(race)[0]].child.title
+  opening = if ranking.has_winner(race) { "You beat a trap." } else { "That was a trap." }
+  "{opening} To an eye that subtracts {share}% of a belt, {decoy} seems the fastest."
 }

@@ -15,3 +15,9 @@ test "a belt helps a child when they go the same way, even if that's backward" {
   expect story(race, ranked([3, 2, 0, 1]))
     == "Bisi ran at 8, against a belt of 5. Your pick, Dita, ran at 3, helped by a belt of 4."
 }
+
+test "a trap's note names the decoy, and says whether it worked" {
+  ending = "To an eye that subtracts 50% of a belt, Cleo seems the fastest."
+  expect trap_note(sample_race(), ranked([1, 2, 0, 3]), 50) == "You beat a trap. {ending}"
+  expect trap_note(sample_race(), ranked([2, 1, 0, 3]), 50) == "That was a trap. {ending}"
+}

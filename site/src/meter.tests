@@ -1,0 +1,55 @@
+import test_tabs { css }
+import ./estimate { estimate }
+import ./playing { answer, open_after, result_rows, shown_drift }
+import ./samples { Player }
+
+with test_tabs
+
+test "there's no figure until three races have been run" {
+  tab = open_after(Player { percent: 40 }.play_many(1, 1))
+  expect tab.texts(css(".meter h2")) == ["2 more races to measure your eye"]
+  answer(tab, [0, 1, 2, 3])
+  expect tab.texts(css(".meter h2")) == ["1 more race to measure your eye"]
+  expect tab.count(css(".likely")) == 0 and tab.count(css(".range")) == 0
+}
+
+test "the meter gives the share and its range, and draws its tallest bar there" {
+  rounds = Player { percent: 40 }.play_many(16, 1)
+  (tab, found) = (open_after(rounds), estimate(rounds))
+  expect 35 <= found.share <= 45
+  expect tab.texts(css(".meter h2")) == ["You subtract about {found.share}% of a belt"]
+  expect tab.texts(css(".range")) == ["likely {found.low}–{found.high}%"]
+  expect tab.count(css(".likely")) == (found.high - found.low) / 5 + 1
+  expect tab.attribute(css(".bar:nth-child({found.share / 5 + 1})"), "style") == "--height: 100%;"
+  expect tab.attribute(css(".bar.exact"), "style") == "--height: 0%;"
+  expect tab.has_text(css(".meter"), "expect races where a belt flatters someone")
+}
+
+test "someone who overcorrects is told so" {
+  tab = open_after(Player { percent: 140 }.play_many(16, 1))
+  expect tab.has_text(css(".meter"), "You overcorrect")
+}
+
+test "a trap is owned up to afterward, and its decoy does seem fastest at that share" {
+  rounds = Player { percent: 40 }.play_many(16, 1)
+  tab = open_after(rounds)
+  var traps = 0
+  for _ in 0..4 {
+    share = tab.texts(css(".meter h2"))[0].words().list()[3].replace("%", "").to_int() else never
+    expect tab.count(css(".trap")) == 0
+    answer(tab, [0, 1, 2, 3])
+    if tab.texts(css(".trap")) is [note] {
+      traps += 1
+      (rows, drift) = (result_rows(tab), shown_drift(tab))
+      decoy = rows.max_by(
+        row => (100 * row.seen - share * (row.belt - drift)) * row.own / row.own.abs()
+      ) else never
+      expect decoy != rows[0]
+      expect note.ends_with("subtracts {share}% of a belt, {decoy.name} seems the fastest.")
+    }
+
+    tab.click("Next race")
+  }
+
+  expect traps > 0
+}
