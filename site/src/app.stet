@@ -5,6 +5,7 @@ import ./meter { Meter }
 import ./picking { Picking, Racing }
 import ./progress { Progress }
 import ./result { Result }
+import ./second_look { SecondLook }
 
 view Page() {
   <div class="terminal">
@@ -27,6 +28,7 @@ view Page() {
             ranking={game.ranking}
             trap_for={game.setting.trap_for}
           />
+          :replaying => <SecondLook race={game.race}/>
         }
         <Meter found={game.found}/>
       </div>

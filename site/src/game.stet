@@ -2,10 +2,12 @@
 import random
 import storage
 import ./estimate
+import ./eye { Share }
 import ./journal { Journal }
 import ./motion { Ms }
 import ./race { Lane }
 import ./ranking { Ranking }
+import ./replay { Replay }
 import ./round { Round }
 import ./setter { Setting, set_race }
 import ./showdown
@@ -13,7 +15,7 @@ import ./showdown
 // A hidden tab gets no frames, so a long gap between two counts as a short one.
 const longest_frame_ms = 250
 
-pub type Stage = watching | racing | finished
+pub type Stage = watching | racing | finished | replaying
 
 live saved = storage.slot("journal", Journal())
 
@@ -29,12 +31,15 @@ pub var setting = new_setting()
 pub var ranking = Ranking()
 var watched_ms: Ms = 0
 var showdown_ms: Ms = 0
+var rerun = Replay {}
+pub var replay_share: Share = 0
 
 pub live race = @setting.race
 
 pub live shot = match @stage {
   :watching => motion.watching(@race, @watched_ms)
   :racing | :finished => showdown.shot_at(@race, @watched_ms, @showdown_ms)
+  :replaying => @rerun.shot(@race)
 }
 
 pub live call = if @stage == :racing { some(showdown.call_at(@showdown_ms)) } else { none }
@@ -67,6 +72,15 @@ pub fn finish() {
   @stage = :finished
 }
 
+pub fn toggle_replay() {
+  if @stage is not :finished | :replaying { return }
+  @rerun = Replay {}
+  @replay_share = 0
+  @stage = if @stage == :finished { :replaying } else { :finished }
+}
+
+pub fn set_replay_share(share: Share) { @replay_share = share }
+
 pub fn next_race() {
   if @saved.value.is_trip_over() { @saved.change(it => it.close_trip()) }
   @progress = @saved.value
@@ -84,6 +98,7 @@ fn advance(ms: Ms) {
       if @showdown_ms >= showdown.finish_ms(@race) { finish() }
     }
     :finished => @showdown_ms = min(@showdown_ms + ms, showdown.last_ms(@race))
+    :replaying => @rerun.advance(ms, @replay_share)
   }
 }
 

@@ -1,6 +1,6 @@
 import test_tabs { open_tab, wait }
-import ./looking { picture_in }
-import ./playing { answer, names, result_rows, shown_drift }
+import ./looking { picture_in, units_per_stride }
+import ./playing { answer, names, result_rows, rows_by_lane, shown_drift }
 
 with test_tabs
 
@@ -17,10 +17,6 @@ test "each lane shows a different child, and the panel hides her legs" {
   expect seen.size == 4
 }
 
-// A whole stride takes 560 ms, so a child is in the same pose before and after. In that time, a
-// speed of 1 covers this many of the picture's units.
-const units_per_stride = 560.0 * 960.0 / 44_000.0
-
 test "the children and the arrows on the canvas move as the result's table says" {
   tab = open_tab("/")
   tab.set_frame_rate(25)
@@ -35,8 +31,7 @@ test "the children and the arrows on the canvas move as the result's table says"
 
   answer(tab, [0, 1, 2, 3])
   drift = shown_drift(tab)
-  for lane, name in names(tab) {
-    row = result_rows(tab).first_where(row => row.name == name) else panic("{name} has no row")
+  for lane, row in rows_by_lane(tab) {
     moved = F64(later[lane] - children[lane].1)
     expect moved.is_near(F64(row.own + row.belt - drift) * units_per_stride, 3.0)
 

@@ -3,6 +3,10 @@
 import test_tabs { BrowserTab, TestColor, css }
 import ./child { Child }
 
+// A whole stride takes 560 ms, so a child is in the same pose before and after. In that time, a
+// speed of 1 covers this many of the picture's units.
+pub const units_per_stride = 560.0 * 960.0 / 44_000.0
+
 pub data Picture { tab: BrowserTab, scale: F64 }
 
 pub fn picture_in(tab: BrowserTab) -> Picture {

@@ -45,7 +45,9 @@ test "a trap is owned up to afterward, and its decoy does seem fastest at that s
         row => (100 * row.seen - share * (row.belt - drift)) * row.own / row.own.abs()
       ) else never
       expect decoy != rows[0]
-      expect note.ends_with("subtracts {share}% of a belt, {decoy.name} seems the fastest.")
+      expect note.ends_with(
+        "subtracts {share}% of a belt, {decoy.name} seems faster than {rows[0].name}."
+      )
     }
 
     tab.click("Next race")

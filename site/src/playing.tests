@@ -45,6 +45,11 @@ pub fn result_rows(tab: BrowserTab) -> List<Row> {
   })
 }
 
+pub fn rows_by_lane(tab: BrowserTab) -> List<Row> {
+  lane_names = names(tab)
+  result_rows(tab).sorted_by(row => lane_names.find(row.name) else panic("{row.name} has no lane"))
+}
+
 pub fn shown_drift(tab: BrowserTab) -> Int {
   velocity_in(tab.texts(css(".drift"))[0].words().list()[10])
 }

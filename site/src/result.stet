@@ -52,6 +52,7 @@ pub view Result(race: Race, ranking: Ranking, trap_for: Share?) {
       "Own + belt = floor. Take off your drift of {with_arrow(race.drift)} for what you saw."
     </small>
     <div class="actions">
+      <button on.click={game.toggle_replay()}>"Replay"</button>
       <button class="primary" autofocus on.click={game.next_race()}>"Next race"</button>
     </div>
   </section>

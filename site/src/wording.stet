@@ -38,6 +38,7 @@ fn help_from_belt(runner: Runner) -> Text {
 
 pub fn trap_note(race: Race, ranking: Ranking, share: Share) -> Text {
   decoy = race.runners[Eye { share, anchor: :view }.order(race)[0]].child.title
+  winner = race.runners[race.winner()].child.title
   opening = if ranking.has_winner(race) { "You beat a trap." } else { "That was a trap." }
-  "{opening} To an eye that subtracts {share}% of a belt, {decoy} seems the fastest."
+  "{opening} To an eye that subtracts {share}% of a belt, {decoy} seems faster than {winner}."
 }

@@ -17,7 +17,7 @@ test "a belt helps a child when they go the same way, even if that's backward" {
 }
 
 test "a trap's note names the decoy, and says whether it worked" {
-  ending = "To an eye that subtracts 50% of a belt, Cleo seems the fastest."
+  ending = "To an eye that subtracts 50% of a belt, Cleo seems faster than Bisi."
   expect trap_note(sample_race(), ranked([1, 2, 0, 3]), 50) == "You beat a trap. {ending}"
   expect trap_note(sample_race(), ranked([2, 1, 0, 3]), 50) == "That was a trap. {ending}"
 }

@@ -1,0 +1,55 @@
+import test_tabs { css, open_tab, wait }
+import ./looking { picture_in, units_per_stride }
+import ./playing { answer, names, open_after, rows_by_lane, shown_drift }
+import ./samples { Player }
+
+with test_tabs
+
+test "the slider takes the children from the speeds that were seen to their own" {
+  tab = open_tab("/")
+  answer(tab, [0, 1, 2, 3])
+  (rows, drift) = (rows_by_lane(tab), shown_drift(tab))
+  tab.click("Replay")
+  for share in [0, 50, 100, 150] {
+    tab.type("Share to subtract", "{share}")
+    speeds =
+      rows.map(row => (100 * row.seen - share * (row.belt - drift)) * row.own / row.own.abs())
+    expect tab.texts(css(".seeming")) == speeds.map(speed => (F64(speed) / 100.0).to_fixed(2))
+    expect tab.texts(css(".leading .seeming"))[0] == (F64(speeds.max() else 0) / 100.0).to_fixed(2)
+  }
+
+  tab.click("All of it")
+  for lane, notch in tab.bounding_boxes(css(".notch")) {
+    bar = tab.bounding_boxes(css(".fill"))[lane]
+    expect (bar.x + bar.width).is_near(notch.x + notch.width / 2.0, 1.0)
+  }
+}
+
+test "with all of each belt subtracted, the canvas moves each child at her own speed" {
+  tab = open_tab("/")
+  tab.set_frame_rate(25)
+  answer(tab, [0, 1, 2, 3])
+  rows = rows_by_lane(tab)
+  tab.click("Replay")
+  tab.click("All of it")
+  wait(80ms)
+  picture = picture_in(tab)
+  before = List.filled_by(4, lane => picture.find_child(lane).1)
+  wait(560ms)
+  for lane, row in rows {
+    moved = picture.find_child(lane).1 - before[lane]
+    expect F64(moved).is_near(F64(row.own) * units_per_stride, 3.0)
+  }
+}
+
+test "a replay offers the player's own share, and leaves the answer and the score alone" {
+  tab = open_after(Player { percent: 40 }.play_many(4, 1))
+  answer(tab, [0, 1, 2, 3])
+  result = tab.screen()
+  tab.click("Replay")
+  expect tab.is_disabled(names(tab)[0])
+  tab.click("Your eye")
+  expect tab.is_visible("You subtract about {tab.value("Share to subtract")}% of a belt")
+  tab.click("Result")
+  expect tab.screen() == result
+}
