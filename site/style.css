@@ -53,6 +53,14 @@ body {
   color: var(--quiet);
 }
 
+.right {
+  color: var(--right);
+}
+
+.wrong {
+  color: var(--wrong);
+}
+
 .actions {
   display: flex;
   gap: 0.5rem;

@@ -1,4 +1,6 @@
 // Who Is Really Running: rank children on moving walkways by how fast they'd run on solid floor.
+import widgets/toasts
+import ./boarding { TripLog }
 import ./game
 import ./hall { Hall }
 import ./meter { Meter }
@@ -29,9 +31,11 @@ view Page() {
             trap_for={game.setting.trap_for}
           />
           :replaying => <SecondLook race={game.race}/>
+          :boarding => <TripLog journal={game.progress} found={game.found}/>
         }
         <Meter found={game.found}/>
       </div>
     </main>
+    <toasts.ToastList/>
   </div>
 }

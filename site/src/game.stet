@@ -15,7 +15,7 @@ import ./showdown
 // A hidden tab gets no frames, so a long gap between two counts as a short one.
 const longest_frame_ms = 250
 
-pub type Stage = watching | racing | finished | replaying
+pub type Stage = watching | racing | finished | replaying | boarding
 
 live saved = storage.slot("journal", Journal())
 
@@ -26,7 +26,7 @@ pub var progress = @saved.value
 
 pub live found = estimate.estimate(@progress.rounds())
 
-pub var stage = Stage.watching
+pub var stage: Stage = if @progress.is_trip_over() { :boarding } else { :watching }
 pub var setting = new_setting()
 pub var ranking = Ranking()
 var watched_ms: Ms = 0
@@ -37,7 +37,7 @@ pub var replay_share: Share = 0
 pub live race = @setting.race
 
 pub live shot = match @stage {
-  :watching => motion.watching(@race, @watched_ms)
+  :watching | :boarding => motion.watching(@race, @watched_ms)
   :racing | :finished => showdown.shot_at(@race, @watched_ms, @showdown_ms)
   :replaying => @rerun.shot(@race)
 }
@@ -81,7 +81,22 @@ pub fn toggle_replay() {
 
 pub fn set_replay_share(share: Share) { @replay_share = share }
 
-pub fn next_race() {
+pub live onward_label = if @progress.is_trip_over() {
+  "Get your boarding pass"
+} else {
+  "Next race"
+}
+
+pub fn go_on() {
+  if @stage is not :finished | :replaying { return }
+  if @progress.is_trip_over() { @stage = :boarding } else { next_race() }
+}
+
+pub fn new_trip() {
+  if @stage == :boarding { next_race() }
+}
+
+fn next_race() {
   if @saved.value.is_trip_over() { @saved.change(it => it.close_trip()) }
   @progress = @saved.value
   @setting = new_setting()
@@ -92,7 +107,7 @@ pub fn next_race() {
 
 fn advance(ms: Ms) {
   match @stage {
-    :watching => @watched_ms += ms
+    :watching | :boarding => @watched_ms += ms
     :racing => {
       @showdown_ms += ms
       if @showdown_ms >= showdown.finish_ms(@race) { finish() }

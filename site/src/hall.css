@@ -94,3 +94,11 @@ canvas {
   background: var(--sign);
   color: var(--night);
 }
+
+.gate {
+  position: absolute;
+  inset: 0;
+  display: grid;
+  place-items: center;
+  background: #0e122299;
+}

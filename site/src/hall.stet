@@ -1,5 +1,6 @@
 // The canvas that shows the walkways.
 import browser
+import ./boarding { BoardingPass }
 import ./game
 import ./paint/brush { Brush, height }
 import ./paint/scene { paint_scene }
@@ -54,9 +55,13 @@ pub view Hall() {
       aria-label="Four airport walkways, seen from a fifth"
       on.mount={await keep_painting(element)}
     ></canvas>
-    <div class="lanes">
-      for lane in lanes { <LaneButton lane={lane}/> }
-    </div>
+    if game.stage == :boarding {
+      <div class="gate"><BoardingPass journal={game.progress} found={game.found}/></div>
+    } else {
+      <div class="lanes">
+        for lane in lanes { <LaneButton lane={lane}/> }
+      </div>
+    }
     <div class="call" role="status">
       if game.call is some(call) {
         <span key={call.name} class={call.name}>{words_for(call)}</span>

@@ -33,6 +33,7 @@ test "someone who overcorrects is told so" {
 test "a trap is owned up to afterward, and its decoy does seem fastest at that share" {
   rounds = Player { percent: 40 }.play_many(16, 1)
   tab = open_after(rounds)
+  tab.click("New trip")
   var traps = 0
   for _ in 0..4 {
     share = tab.texts(css(".meter h2"))[0].words().list()[3].replace("%", "").to_int() else never

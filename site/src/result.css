@@ -2,14 +2,6 @@
   font-size: 1.15rem;
 }
 
-.right {
-  color: var(--right);
-}
-
-.wrong {
-  color: var(--wrong);
-}
-
 .own {
   color: var(--sign);
 }

@@ -53,7 +53,7 @@ pub view Result(race: Race, ranking: Ranking, trap_for: Share?) {
     </small>
     <div class="actions">
       <button on.click={game.toggle_replay()}>"Replay"</button>
-      <button class="primary" autofocus on.click={game.next_race()}>"Next race"</button>
+      <button class="primary" autofocus on.click={game.go_on()}>{game.onward_label}</button>
     </div>
   </section>
 }

@@ -38,7 +38,7 @@ pub view SecondLook(race: Race) {
     <small class="quiet">"A bar is how fast she seems, and its notch is the truth."</small>
     <div class="actions">
       <button on.click={game.toggle_replay()}>"Result"</button>
-      <button class="primary" on.click={game.next_race()}>"Next race"</button>
+      <button class="primary" on.click={game.go_on()}>{game.onward_label}</button>
     </div>
   </section>
 }

@@ -1,0 +1,112 @@
+// The end of a trip: a boarding pass with the player's score, and the list of its races.
+import fields
+import icons { Icon }
+import extra/data_table
+import widgets/toasts
+import ./child { Child }
+import ./estimate { Estimate, estimate }
+import ./game
+import ./journal { Journal, trip_length }
+import ./portrait { Portrait }
+import ./progress { outcome_of }
+import ./ranking { full_points }
+
+const most_points = trip_length * full_points
+
+table cabin(points: Int) -> Str {
+  0..=399   => "Standby"
+  400..=559 => "Economy"
+  560..=719 => "Business"
+  else      => "First class"
+}
+
+fn share_in_words(found: Estimate) -> Text {
+  if found.is_known() { "{found.share}%" } else { "–" }
+}
+
+fn summary(journal: Journal, found: Estimate) -> Text {
+  marks = journal.trip.map(round => outcome_of(round).mark).join("")
+  eye = if found.is_known() { " I subtract about {found.share}% of a belt." } else { "" }
+  "Who Is Really Running {marks} {journal.points()}/{most_points}.{eye}"
+}
+
+action copy_summary(text: Text) {
+  skip if running
+
+  if await Clipboard.write(text) {
+    toasts.show("Copied your result.", kind: :success)
+  } else {
+    toasts.show("This browser wouldn’t copy it.", kind: :error)
+  }
+}
+
+pub view BoardingPass(journal: Journal, found: Estimate) {
+  <article class="pass" aria-label="Boarding pass">
+    <p class="airline"><Icon name={icons.plane_takeoff}/>"Boarding pass"</p>
+    <h2>{cabin(journal.points())}</h2>
+    if journal.best is some(best) {
+      if journal.points() > best {
+        <p class="best stamp">"New best"</p>
+      } else {
+        <p class="best">"Your best is {best}"</p>
+      }
+    }
+    <dl>
+      <div><dt>"Points"</dt><dd>"{journal.points()}" <small>" of {most_points}"</small></dd></div>
+      <div>
+        <dt>"Winners"</dt>
+        <dd>"{journal.winners_spotted()}" <small>" of {trip_length}"</small></dd>
+      </div>
+      <div><dt>"You subtract"</dt><dd>{share_in_words(found)}</dd></div>
+    </dl>
+    <div class="stub"></div>
+  </article>
+}
+
+// `share` is what the meter said after this race.
+data Leg { number: Int, winner: Child, picked: Child, points: Int, share: Text }
+Leg is fields.Fields
+
+fn legs(journal: Journal) -> List<Leg> {
+  List.filled_by(journal.trip.size, index => {
+    round = journal.trip[index]
+    Leg {
+      number: index + 1,
+      winner: round.race.runners[round.race.winner()].child,
+      picked: round.race.runners[round.ranking.picks[0]].child,
+      points: round.points(),
+      share: share_in_words(estimate(journal.earlier + journal.trip[..index + 1])),
+    }
+  })
+}
+
+pub view TripLog(journal: Journal, found: Estimate) {
+  live rows = legs(journal)
+  live columns = [
+    data_table.column("number", "Race", sortable: false),
+    data_table.column("winner", "Winner", sortable: false),
+    data_table.column("picked", "Your pick", sortable: false),
+    data_table.column("points", "Points", sortable: false),
+    data_table.column("share", "Your eye", sortable: false, numeric: true),
+  ]
+  live table = data_table.table(@rows, row => "{row.number}", @columns)
+
+  <section class="panel" aria-label="Your trip">
+    <h2>"You’ve reached the gate"</h2>
+    <data_table.Table table={@table} label="This trip’s races" cards={false} class="compact">
+      view cell(row, field) {
+        match field {
+          "winner" => <Portrait child={row.winner}/>
+          "picked" => <span class={if row.picked == row.winner { "right" } else { "wrong" }}>
+            {row.picked.title}
+          </span>
+          else => "{@table.cell_text(row, field)}"
+        }
+      }
+    </data_table.Table>
+    <div class="actions">
+      <button on.click={copy_summary(summary(journal, found))}>"Copy my result"</button>
+      <button class="primary" autofocus on.click={game.new_trip()}>"New trip"</button>
+    </div>
+  </section>
+}

@@ -1,0 +1,57 @@
+import test_tabs { css }
+import ./playing { answer, open_after }
+import ./samples { Player, sample_rounds }
+
+with test_tabs
+
+expect [0, 390, 400, 550, 560, 710, 720, 800].map(points => cabin(points)[0])
+  == ['S', 'S', 'E', 'E', 'B', 'B', 'F', 'F']
+
+test "the eighth race leads to a boarding pass, and then to a new trip" {
+  tab = open_after(Player { percent: 40 }.play_many(7, 1))
+  answer(tab, [0, 1, 2, 3])
+  tab.click("Get your boarding pass")
+  expect tab.texts(css(".pass dd"))[0] == "{tab.texts(css(".score strong"))[0]} of 800"
+  share = tab.texts(css(".pass dd"))[2]
+  expect tab.is_visible("You subtract about {share} of a belt")
+  expect tab.texts(css("tbody td:nth-child(5)")) is ["–", "–", .., last] and last == share
+
+  tab.click("New trip")
+  expect tab.texts(css(".score")) == ["0 points"] and tab.count(css(".pass")) == 0
+  expect tab.is_visible("You subtract about {share} of a belt")
+  tab.reload()
+  expect tab.texts(css(".progress [aria-current]")) == ["1"]
+}
+
+test "the pass is still there after a reload, with every race of the trip" {
+  tab = open_after(sample_rounds() + sample_rounds())
+  expect tab.texts(css(".pass h2")) == ["Economy"]
+  expect tab.texts(css(".pass dd"))[..2] == ["440 of 800", "4 of 8"]
+  expect tab.count(css(".best")) == 0
+  expect tab.texts(css("tbody td:nth-child(2)")) == List.filled(8, Text("Bisi"))
+  expect tab.texts(css("tbody td:nth-child(3)"))[4..] == ["Bisi", "Bisi", "Cleo", "Dita"]
+  expect tab.texts(css("tbody td:nth-child(4)"))[4..] == ["100", "70", "50", "0"]
+}
+
+test "only a higher score is a new best" {
+  (mixed, perfect) = (sample_rounds() + sample_rounds(), List.filled(8, sample_rounds()[0]))
+  expect open_after(mixed + perfect).texts(css(".best")) == ["New best"]
+  expect open_after(perfect + mixed).texts(css(".best")) == ["Your best is 800"]
+  expect open_after(mixed + mixed).texts(css(".best")) == ["Your best is 440"]
+}
+
+test "the result can be copied" {
+  tab = open_after(Player { percent: 100, noise: 0.0 }.play_many(8, 1))
+  share = tab.texts(css(".pass dd"))[2]
+  tab.click("Copy my result")
+  expect tab.copied()
+    == "Who Is Really Running ★★★★★★★★ 800/800. I subtract about {share} of a belt."
+  expect tab.is_visible("Copied your result.")
+}
+
+test "a double click on the way to the pass doesn't throw it away" {
+  tab = open_after(Player { percent: 40 }.play_many(7, 1))
+  answer(tab, [0, 1, 2, 3])
+  tab.double_click("Get your boarding pass")
+  expect tab.count(css(".pass")) == 1
+}
