@@ -1,16 +1,24 @@
 // Who Is Really Running: rank children on moving walkways by how fast they'd run on solid floor.
+import widgets/dialog
 import widgets/toasts
+import widgets/tooltips
 import ./boarding { TripLog }
+import ./commands
 import ./game
 import ./hall { Hall }
+import ./help { Help }
 import ./meter { Meter }
 import ./picking { Picking, Racing }
 import ./progress { Progress }
 import ./result { Result }
 import ./second_look { SecondLook }
+import ./toolbar { Toolbar }
+
+// The player's races are erased only after they've said yes.
+claim before game.forget() { dialog.confirm returned true }
 
 view Page() {
-  <div class="terminal">
+  <div class="terminal" on.keydown={commands.hear_key(event)}>
     <header>
       <h1>"Who Is " <em>"Really"</em> " Running"</h1>
       <Progress
@@ -18,6 +26,7 @@ view Page() {
         journal={game.progress}
         is_in_race={game.stage is :watching | :racing}
       />
+      <Toolbar/>
     </header>
     <main>
       <Hall/>
@@ -36,6 +45,9 @@ view Page() {
         <Meter found={game.found}/>
       </div>
     </main>
+    if commands.shows_help { <Help on.close={commands.show_help(false)}/> }
+    <dialog.ConfirmDialog/>
     <toasts.ToastList/>
+    <tooltips.Tooltips/>
   </div>
 }

@@ -68,6 +68,7 @@ data Leg { number: Int, winner: Child, picked: Child, points: Int, share: Text }
 Leg is fields.Fields
 
 fn legs(journal: Journal) -> List<Leg> {
+  rounds = journal.rounds()
   List.filled_by(journal.trip.size, index => {
     round = journal.trip[index]
     Leg {
@@ -75,7 +76,7 @@ fn legs(journal: Journal) -> List<Leg> {
       winner: round.race.runners[round.race.winner()].child,
       picked: round.race.runners[round.ranking.picks[0]].child,
       points: round.points(),
-      share: share_in_words(estimate(journal.earlier + journal.trip[..index + 1])),
+      share: share_in_words(estimate(rounds[..=journal.earlier.size + index])),
     }
   })
 }

@@ -29,6 +29,7 @@ pub live found = estimate.estimate(@progress.rounds())
 pub var stage: Stage = if @progress.is_trip_over() { :boarding } else { :watching }
 pub var setting = new_setting()
 pub var ranking = Ranking()
+pub var is_paused = Window.matches_media("(prefers-reduced-motion: reduce)")
 var watched_ms: Ms = 0
 var showdown_ms: Ms = 0
 var rerun = Replay {}
@@ -62,21 +63,21 @@ pub fn stop_belts() {
   round = Round { race: @race, ranking: @ranking }
   @saved.change(it => it.record(round))
   @showdown_ms = 0
-  @stage = :racing
+  enter(:racing)
 }
 
 pub fn finish() {
   if @stage != :racing { return }
   @showdown_ms = showdown.finish_ms(@race)
   @progress = @saved.value
-  @stage = :finished
+  enter(:finished)
 }
 
 pub fn toggle_replay() {
   if @stage is not :finished | :replaying { return }
   @rerun = Replay {}
   @replay_share = 0
-  @stage = if @stage == :finished { :replaying } else { :finished }
+  enter(if @stage == :finished { :replaying } else { :finished })
 }
 
 pub fn set_replay_share(share: Share) { @replay_share = share }
@@ -89,7 +90,7 @@ pub live onward_label = if @progress.is_trip_over() {
 
 pub fn go_on() {
   if @stage is not :finished | :replaying { return }
-  if @progress.is_trip_over() { @stage = :boarding } else { next_race() }
+  if @progress.is_trip_over() { enter(:boarding) } else { next_race() }
 }
 
 pub fn new_trip() {
@@ -102,7 +103,19 @@ fn next_race() {
   @setting = new_setting()
   @ranking = Ranking()
   @watched_ms = 0
-  @stage = :watching
+  enter(:watching)
+}
+
+pub fn forget() {
+  @saved.set(Journal())
+  next_race()
+}
+
+pub fn toggle_pause() { @is_paused = not @is_paused }
+
+fn enter(next: Stage) {
+  @stage = next
+  @is_paused = false
 }
 
 fn advance(ms: Ms) {
@@ -118,6 +131,8 @@ fn advance(ms: Ms) {
 }
 
 task keep_time {
+  run while not @is_paused
+
   var last_frame = (await Window.next_frame()).round()
   loop {
     now = (await Window.next_frame()).round()

@@ -63,7 +63,9 @@ pub view Hall() {
       </div>
     }
     <div class="call" role="status">
-      if game.call is some(call) {
+      if game.is_paused {
+        <span>"Paused"</span>
+      } else if game.call is some(call) {
         <span key={call.name} class={call.name}>{words_for(call)}</span>
       }
     </div>

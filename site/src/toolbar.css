@@ -1,0 +1,4 @@
+.toolbar {
+  display: flex;
+  margin-inline-start: 0.75rem;
+}

@@ -1,0 +1,21 @@
+// The small buttons in the page's header.
+import icons { Icon }
+import ./commands
+import ./game
+
+pub view Toolbar() {
+  <div class="toolbar">
+    <Tool label={if game.is_paused { "Resume" } else { "Pause" }} on.press={game.toggle_pause()}>
+      if game.is_paused { <Icon name={icons.play}/> } else { <Icon name={icons.pause}/> }
+    </Tool>
+    <Tool label="How to play" on.press={commands.show_help(true)}>
+      <Icon name={icons.circle_question_mark}/>
+    </Tool>
+  </div>
+}
+
+view Tool(label: Str, children: view(), on.press) {
+  <button class="ghost icon" aria-label={label} data-tip={label} on.click={on.press()}>
+    children()
+  </button>
+}
