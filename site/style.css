@@ -90,3 +90,15 @@ body {
   font-size: 0.8125rem;
   white-space: nowrap;
 }
+
+/* On a small screen, a panel's buttons stay within reach while the picture is in view. */
+@media (max-width: 899px) {
+  .panel .actions {
+    position: sticky;
+    bottom: 0;
+    z-index: 2;
+    margin-block: -0.5rem;
+    padding-block: 0.5rem;
+    background: var(--panel);
+  }
+}

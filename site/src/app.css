@@ -43,6 +43,23 @@ main {
 @media (max-width: 899px) {
   main {
     grid-template-columns: minmax(0, 1fr);
+    gap: 0.625rem;
+  }
+}
+
+/* On a phone that's on its side, the picture stays in view while the panels scroll beside it. */
+@media (min-width: 600px) and (max-width: 899px) and (max-height: 500px) {
+  main {
+    grid-template-columns: minmax(0, 1fr) 21rem;
+  }
+
+  header {
+    min-height: 3rem;
+  }
+
+  main > :global(.hall) {
+    position: sticky;
+    top: 0.5rem;
   }
 }
 

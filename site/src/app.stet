@@ -19,7 +19,7 @@ claim before game.forget() { dialog.confirm returned true }
 
 view Page() {
   <div class="terminal" on.keydown={commands.hear_key(event)}>
-    <header>
+    <header id="top">
       <h1>"Who Is " <em>"Really"</em> " Running"</h1>
       <Progress
         class="trip"

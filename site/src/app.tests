@@ -1,5 +1,6 @@
 import test_tabs { becomes_true, css, open_tab, wait }
-import ./playing { listed_picks, names, pick }
+import ./playing { listed_picks, names, open_after, pick }
+import ./samples { Player }
 
 with test_tabs
 
@@ -44,4 +45,26 @@ test "the race waits while the tab is hidden" {
   tab.show()
   wait(100ms)
   expect tab.texts(css(".call")) == ["Belts stopping…"]
+}
+
+test "every stage fits a phone, and the picture is in view for each race" {
+  tab = open_after(Player { percent: 40 }.play_many(6, 1))
+  tab.resize(360, 640)
+  for step in ["Next race", "Get your boarding pass"] {
+    pick(tab, [0, 1, 2])
+    for button in ["Stop the belts", "Skip", "Replay", step] {
+      expect not tab.overflows_horizontally(css("html"))
+      tab.click(button)
+      if button is not "Skip" | "Replay" { expect tab.bounding_box(css("#hall")).y >= 0.0 }
+      if button == "Skip" { expect not tab.overflows_horizontally(css(".compact")) }
+    }
+  }
+
+  expect not tab.overflows_horizontally(css("html"))
+}
+
+test "random clicks and reloads break nothing" {
+  set_time_limit(120s)
+  tab = open_after(Player { percent: 40 }.play_many(7, 1))
+  tab.run_random_steps(80)
 }

@@ -3,7 +3,7 @@
   container-type: inline-size;
   overflow: hidden;
   border-radius: 14px;
-  box-shadow: 0 0 0 1px #ffffff1c, 0 18px 50px #0007;
+  box-shadow: 0 0 0 1px #ffffff1c;
 }
 
 canvas {

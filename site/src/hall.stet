@@ -26,6 +26,13 @@ task follow_window {
   }
 }
 
+// On a small screen, the player may have scrolled down to the panels.
+task show_each_race {
+  restart on game.race, game.stage == :racing, game.stage == :boarding
+
+  Window.scroll_into_view("top")
+}
+
 fn keep_painting(canvas: HTMLCanvasElement) {
   pen = canvas.get_context("2d") else return
   loop {
@@ -89,7 +96,7 @@ view LaneButton(lane: Lane) {
       {@child.title}
       if @place is some(place) {
         <span class="place">
-          if game.stage != :watching { <small>"your "</small> }
+          if game.stage is :finished | :replaying { <small>"your "</small> }
           {ordinal(place)}
         </span>
       }

@@ -11,6 +11,7 @@ pub const view_span = 44_000
 
 // A child who has gone this far past one side of the view comes back in at the other.
 const margin = 1_375
+pub const lap = view_span + 2 * margin
 
 // Milliseconds of play. The limit is over thirty years, and keeps every distance within an Int.
 pub type Ms = Int where 0 <= it <= 1_000_000_000_000
@@ -50,7 +51,7 @@ pub fn Track.child_in_view(self) -> Int {
   claim -margin <= result < view_span + margin
   claim if 0 <= @position - @camera <= view_span { result == @position - @camera }
 
-  (@position - @camera + margin).floor_mod(view_span + 2 * margin) - margin
+  (@position - @camera + margin).floor_mod(lap) - margin
 }
 
 // How far from the left of the view the belt's first marking is.

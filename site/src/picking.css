@@ -46,3 +46,15 @@
   display: flex;
   padding-inline: 0.75rem;
 }
+
+@media (max-width: 599px) {
+  .podium {
+    --place-height: 2.25rem;
+  }
+
+  /* What to do comes straight after the picture, where it shows without scrolling. */
+  h2,
+  .prompt {
+    order: -1;
+  }
+}

@@ -1,5 +1,5 @@
 // Paints a whole shot, from the back to the front.
-import ../motion { Shot, Track }
+import ../motion { Shot, Track, lap }
 import ../race { lane_count }
 import ./brush { Brush, height }
 import ./course { paint_confetti, paint_lines, paint_medal }
@@ -9,6 +9,9 @@ import ./walkway { lane_height, paint_belt, paint_own_walkway, paint_panel }
 
 // How far below the top of her lane a child stands.
 const ground = 85.0
+
+// No part of a child is farther than this from her middle.
+const child_reach = 40.0
 
 fn lane_top(lane: Int) -> F64 { wall_height + F64(lane) * lane_height }
 
@@ -25,10 +28,25 @@ pub fn paint_scene(brush: Brush, shot: Shot) {
 }
 
 fn paint_lane(brush: Brush, track: Track, top: F64) {
-  x = brush.units(track.child_in_view())
   paint_belt(brush, track, top)
   if track.is_stopped() { paint_lines(brush, top) }
-  brush.at(x, top + ground, track.heading.sign, () => paint_figure(brush, track.child, track.pose))
+  paint_child(brush, track, top)
   paint_panel(brush, track, top)
-  if track.place is some(place) { paint_medal(brush, place, x - 58.0, top + 28.0) }
+  if track.place is some(place) {
+    paint_medal(brush, place, brush.units(track.child_in_view()) - 58.0, top + 28.0)
+  }
+}
+
+// A narrow picture can show a child leaving one side while she's already entering the other.
+fn paint_child(brush: Brush, track: Track, top: F64) {
+  for shift in [-lap, 0, lap] {
+    x = brush.units(track.child_in_view() + shift)
+    if not (-child_reach < x < brush.width + child_reach) { continue }
+    brush.at(
+      x,
+      top + ground,
+      track.heading.sign,
+      () => paint_figure(brush, track.child, track.pose),
+    )
+  }
 }
