@@ -19,7 +19,7 @@ fn Picture.pixel(self, lane: Int, x: Int, down: Int) -> TestColor {
   @tab.color_at(css("#hall"), F64(x) * @scale, F64(y) * @scale)
 }
 
-fn Picture.color(self, lane: Int, x: Int, down: Int) -> Text {
+pub fn Picture.color(self, lane: Int, x: Int, down: Int) -> Text {
   color = @pixel(lane, x, down)
   "#{color.r.hex(2)}{color.g.hex(2)}{color.b.hex(2)}"
 }
@@ -50,6 +50,23 @@ pub fn Picture.find_arrow(self, lane: Int, child_x: Int) -> Int {
 
   // That may have been the middle of an arrow, so this goes on to the next.
   @first_of("#ffcf3f", lane, some_arrow + 30, 27)
+}
+
+// Which way the arrow whose left edge is at x points: 1 for right, and -1 for left.
+pub fn Picture.arrow_sign(self, lane: Int, x: Int) -> Int {
+  if @first_of("#ffcf3f", lane, x - 20, 20) < x { 1 } else { -1 }
+}
+
+// How far below the top of her lane a child's eyes are.
+pub fn Picture.eye_level(self, lane: Int) -> Int {
+  left = @find_child(lane).1
+  for down in 4..20 {
+    for x in left - 30..left + 40 {
+      if @color(lane, x, down) == "#221a26" { return down }
+    }
+  }
+
+  panic("the child in lane {lane} has no eyes")
 }
 
 fn Picture.first_of(self, color: Str, lane: Int, from: Int, down: Int) -> Int {
