@@ -55,3 +55,10 @@ test "a double click on the way to the pass doesn't throw it away" {
   tab.double_click("Get your boarding pass")
   expect tab.count(css(".pass")) == 1
 }
+
+test "the list shows the estimate moving as the player improves" {
+  rounds = Player { percent: 0 }.play_many(8, 1) + Player { percent: 100 }.play_many(16, 2)
+  shown = open_after(rounds).texts(css("tbody td:nth-child(5)"))
+  expect shown == List.filled_by(8, race => share_in_words(estimate(rounds[..17 + race])))
+  expect shown[7] == "100%" and shown[0] != shown[7]
+}

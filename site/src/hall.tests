@@ -18,6 +18,7 @@ test "each lane shows a different child, and the panel hides her legs" {
 }
 
 test "the children and the arrows on the canvas move as the result's table says" {
+  set_time_limit(120s)
   tab = open_tab("/")
   tab.set_frame_rate(25)
   wait(80ms)
@@ -25,6 +26,8 @@ test "the children and the arrows on the canvas move as the result's table says"
   children = List.filled_by(4, lane => picture.find_child(lane))
   arrows = List.filled_by(4, lane => picture.find_arrow(lane, children[lane].1))
   signs = List.filled_by(4, lane => picture.arrow_sign(lane, arrows[lane]))
+  eyes = List.filled_by(4, lane => picture.find_eyes(lane).0)
+  own_sign = picture.own_arrow_sign()
   wait(560ms)
   later = List.filled_by(4, lane => picture.find_child(lane).1)
   later_arrows = List.filled_by(4, lane => picture.find_arrow(lane, later[lane]))
@@ -32,6 +35,7 @@ test "the children and the arrows on the canvas move as the result's table says"
 
   answer(tab, [0, 1, 2, 3])
   drift = shown_drift(tab)
+  expect own_sign * drift > 0
   for lane, row in rows_by_lane(tab) {
     moved = F64(later[lane] - children[lane].1)
     expect moved.is_near(F64(row.own + row.belt - drift) * units_per_stride, 3.0)
@@ -39,7 +43,7 @@ test "the children and the arrows on the canvas move as the result's table says"
     // The arrows are 60 units apart, and any one of them may have been found.
     error = F64(later_arrows[lane] - arrows[lane]) - F64(row.belt - drift) * units_per_stride
     expect (error + 30.0).floor_mod(60.0).is_near(30.0, 3.0)
-    expect signs[lane] * row.belt > 0
+    expect signs[lane] * row.belt > 0 and eyes[lane] * row.own > 0
   }
 }
 
@@ -71,7 +75,7 @@ test "heads bob just the same in one race as in another" {
     tab.click("Next race")
     wait(280ms)
     picture = picture_in(tab)
-    levels.push(List.filled_by(4, lane => picture.eye_level(lane)))
+    levels.push(List.filled_by(4, lane => picture.find_eyes(lane).1))
   }
 
   // An eye's edge is blurred, so it may be found a unit higher or lower.

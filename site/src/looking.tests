@@ -57,12 +57,17 @@ pub fn Picture.arrow_sign(self, lane: Int, x: Int) -> Int {
   if @first_of("#ffcf3f", lane, x - 20, 20) < x { 1 } else { -1 }
 }
 
-// How far below the top of her lane a child's eyes are.
-pub fn Picture.eye_level(self, lane: Int) -> Int {
+// The arrows of the player's own belt are at every 60 units, and have their tips 5 to one side.
+pub fn Picture.own_arrow_sign(self) -> Int {
+  [1, -1].first_where(sign => @color(4, 120 + 5 * sign, 50) == "#ffcf3f") else panic("no arrow")
+}
+
+// How far a child's eyes are to the right of her shirt's edge, and below the top of her lane.
+pub fn Picture.find_eyes(self, lane: Int) -> (Int, Int) {
   left = @find_child(lane).1
   for down in 4..20 {
     for x in left - 30..left + 40 {
-      if @color(lane, x, down) == "#221a26" { return down }
+      if @color(lane, x, down) == "#221a26" { return (x - left, down) }
     }
   }
 
