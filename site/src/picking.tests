@@ -14,6 +14,12 @@ test "tapping lanes ranks their children, and the last needs no tap" {
   expect tab.texts(css(".lane .place")) == ["2nd", "4th", "1st", "3rd"]
 }
 
+test "tapping all four in order leaves all four ranked" {
+  tab = open_tab("/")
+  pick(tab, [0, 1, 2, 3])
+  expect listed_picks(tab) == names(tab) and tab.is_enabled("Stop the belts")
+}
+
 test "a second tap takes a pick back, and Clear takes them all" {
   tab = open_tab("/")
   expect tab.is_disabled("Clear")

@@ -37,10 +37,17 @@ pub fn Ranking.is_complete(self) -> Bool { @picks.size == lane_count }
 pub fn Ranking.place_of(self, lane: Lane) -> Int? { @picks.find(lane) }
 
 // Gives a child the next place. If she has a place already, she and those after her lose theirs.
+// The last place fills itself, so a pick of the child who's in it only agrees, and changes nothing.
 pub fn Ranking.toggle(edit self, lane: Lane) {
-  claim @picks.has(lane) == not (old @picks).has(lane)
+  claim if (old @picks).get(lane_count - 1) == lane {
+    identical(self, old self)
+  } else {
+    @picks.has(lane) == not (old @picks).has(lane)
+  }
+
   claim every place in 0..min(@picks.size, old @picks.size) { @picks[place] == (old @picks)[place] }
 
+  if @picks.get(lane_count - 1) == lane { return }
   if @picks.find(lane) is some(place) { return @picks.truncate(place) }
   @add(lane)
 
