@@ -55,11 +55,12 @@ fn spares(race: Race, share: Share) -> Bool {
 }
 
 // The first race shows what the game is about. The child who crosses the view fastest isn't the
-// winner, but it takes little to see that.
+// winner, but the winner leads by enough that it takes little to see that.
 fn opening_race(edit rng: Rng) -> Race {
   loop {
     race = deal(edit rng)
-    if fools(race, 0) and spares(race, 40) { return race }
+    [first, second, ..] = race.finishing_order().map(lane => race.runners[lane].speed) else never
+    if first - second >= 2 and fools(race, 0) and spares(race, 40) { return race }
   }
 }
 

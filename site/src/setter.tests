@@ -21,6 +21,12 @@ test "the first race fools someone who ignores the belts, and nobody who subtrac
   expect play_along(Player { percent: 50, noise: 0.0 }, 1, seed)[0].0.has_winner()
 }
 
+test "the first race has a clear winner" {
+  race = play_along(Player { percent: 0 }, 1, each(0..20))[0].0.race
+  speeds = race.runners.map(runner => runner.speed).sorted()
+  expect speeds[3] - speeds[2] >= 2
+}
+
 test "no trap is set before there's an estimate" {
   expect play_along(Player { percent: 30 }, 3, each(0..10)).all(((_, trap_for)) => trap_for is none)
 }
