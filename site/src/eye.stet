@@ -1,5 +1,5 @@
 // A model of a player who subtracts only part of each belt's motion, or too much of it.
-import ./race { Lane, Race, lanes }
+import ./race { Lane, Race, lane_count, lanes }
 
 // A percentage of a belt's motion. At 0 the belts fool the player completely, and at 100 not at
 // all.
@@ -27,9 +27,19 @@ pub fn Eye.impression(self, race: Race, lane: Lane) -> Int {
   100 * race.runners[lane].speed + (100 - @share) * race.runners[lane].heading.sign * belt
 }
 
-// The lanes as this eye would rank them. Of two that seem equal, the farther lane comes first.
+// The lanes as this eye would rank them. Of two children who seem equal, the faster comes first.
+// If their lanes settled it, the setter would favor races that have the winner in certain lanes.
 pub fn Eye.order(self, race: Race) -> List<Lane> {
-  lanes.sorted_by(lane => -@impression(race, lane))
+  spec seeming = result.map(lane => @impression(race, lane))
+  claim is_permutation(result, lanes)
+  claim every place in 1..lane_count { seeming[place - 1] >= seeming[place] }
+  claim every place in 1..lane_count {
+    if seeming[place - 1] == seeming[place] {
+      race.runners[result[place - 1]].speed > race.runners[result[place]].speed
+    }
+  }
+
+  lanes.sorted_by(lane => (-@impression(race, lane), -race.runners[lane].speed))
 }
 
 // Whether some other child seems strictly faster than the real winner.

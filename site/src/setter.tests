@@ -1,4 +1,5 @@
 import random
+import ./child { Child }
 import ./estimate { estimate }
 import ./round { Round }
 import ./samples { Player }
@@ -60,7 +61,9 @@ test "a perfect player still meets traps, and falls into none" {
 }
 
 test "the setter's choice doesn't favor a lane or a direction" {
-  found = estimate(Player { percent: 50 }.play_many(8, 1))
+  // The sharper an estimate is, the more it matters how a tie between two children is broken.
+  (percent, count) = each((50, 8), (0, 16), (150, 16))
+  found = estimate(Player { percent }.play_many(count, 1))
   var rng = random.new(1), by_lane = [0; 4], forward = 0
   for _ in 0..400 {
     race = set_race(found, edit rng).race
@@ -69,4 +72,23 @@ test "the setter's choice doesn't favor a lane or a direction" {
   }
 
   expect by_lane.all(wins => 70 < wins < 130) and 165 < forward < 235
+}
+
+test "the setter weighs a race the same with other children, in other lanes and places" (
+  seed: u32,
+) {
+  var rng = random.new(seed)
+  found = estimate(Player { percent: rng.between(0, 150) }.play_many(8, seed))
+  for race in deal_many(20, edit rng) {
+    var runners = copy race.runners
+    rng.shuffle(edit runners)
+    for lane, child in rng.sample(Child.all, 4) {
+      runners[lane].child = child
+      runners[lane].start = rng.between(0, 100)
+    }
+
+    other = Race.of(runners, race.drift) else never
+    expect information(other, found) == information(race, found)
+    expect shares.all(share => is_trap(other, share) == is_trap(race, share))
+  }
 }
