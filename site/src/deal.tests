@@ -1,4 +1,5 @@
 import random
+import ./hints { hints_in }
 
 test "children run both ways, at a pace that can be followed" (seed: u32) {
   var rng = random.new(seed)
@@ -17,4 +18,10 @@ test "the winner is as likely to be in any lane, and to be any child" {
 
   expect by_lane.all(wins => 900 < wins < 1100)
   expect by_child.all(wins => 420 < wins < 580)
+}
+
+test "a child's lane, looks, direction and starting place say nothing of her speed" {
+  var rng = random.new(1), races = List<Race>()
+  for _ in 0..4000 { races.push(deal(edit rng)) }
+  expect hints_in(races) == []
 }

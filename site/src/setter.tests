@@ -1,6 +1,7 @@
 import random
 import ./child { Child }
 import ./estimate { estimate }
+import ./hints { hints_in }
 import ./round { Round }
 import ./samples { Player }
 
@@ -60,18 +61,22 @@ test "a perfect player still meets traps, and falls into none" {
   expect played.all(((round, _)) => round.points() == 100)
 }
 
-test "the setter's choice doesn't favor a lane or a direction" {
+test "the setter's choice doesn't favor a lane, a child, a direction or a starting place" {
+  set_time_limit(120s)
+
   // The sharper an estimate is, the more it matters how a tie between two children is broken.
-  (percent, count) = each((50, 8), (0, 16), (150, 16))
+  (percent, count) = each((50, 0), (50, 2), (50, 8), (0, 16), (150, 16))
   found = estimate(Player { percent }.play_many(count, 1))
-  var rng = random.new(1), by_lane = [0; 4], forward = 0
+  var rng = random.new(1), races = List<Race>(), by_lane = [0; 4], forward = 0
   for _ in 0..400 {
     race = set_race(found, edit rng).race
+    races.push(race)
     by_lane[race.winner()] += 1
     if race.runners[race.winner()].heading == :forward { forward += 1 }
   }
 
   expect by_lane.all(wins => 70 < wins < 130) and 165 < forward < 235
+  expect hints_in(races) == []
 }
 
 test "the setter weighs a race the same with other children, in other lanes and places" (
