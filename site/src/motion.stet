@@ -1,10 +1,9 @@
 // Where everything is at each moment. Distances are whole numbers of ticks, and a speed of 1 covers
 // one tick in a millisecond, so no speed is ever rounded.
 //
-// The picture is painted from a Shot, which holds positions and no child's speed. So nothing that's
-// painted can depend on a speed, except through where the child is.
+// The picture is painted from a Shot, in which only a child's position depends on her speed.
 import ./child { Child }
-import ./race { Heading, Lane, Race, lane_count, lanes }
+import ./race { Heading, Lane, Race, Runner, lane_count, lanes }
 
 // The view spans this many ticks on every screen.
 pub const view_span = 44_000
@@ -50,12 +49,18 @@ pub fn Track.is_stopped(self) -> Bool { @belt_heading is none }
 pub fn Track.child_in_view(self) -> Int {
   claim -margin <= result < view_span + margin
   claim if 0 <= @position - @camera <= view_span { result == @position - @camera }
+  claim (@position - @camera - result).floor_mod(lap) == 0
 
   (@position - @camera + margin).floor_mod(lap) - margin
 }
 
 // How far from the left of the view the belt's first marking is.
-pub fn Track.markings_in_view(self) -> Int { (@markings - @camera).floor_mod(marking_gap) }
+pub fn Track.markings_in_view(self) -> Int {
+  claim 0 <= result < marking_gap
+  claim (@markings - @camera - result).floor_mod(marking_gap) == 0
+
+  (@markings - @camera).floor_mod(marking_gap)
+}
 
 fn heading_of(velocity: Int) -> Heading {
   if velocity > 0 { :forward } else { :backward }
@@ -86,7 +91,24 @@ pub fn on_belts(race: Race, run_ms: Ms, belt_ms: Ms) -> Shot {
 }
 
 // What the player sees while deciding, `ms` after the race appeared.
-pub fn watching(race: Race, ms: Ms) -> Shot { on_belts(race, ms, ms) }
+pub fn watching(race: Race, ms: Ms) -> Shot {
+  claim never panics
+
+  on_belts(race, ms, ms)
+}
+
+// Each lane shows its own child, running the way that she faces, behind a raised panel. Each belt's
+// arrows point the way that it goes, and the whole picture has one camera.
+pub proof fn shows_the_race(race: Race, lane: Lane, ms: Ms) {
+  spec runner = race.runners[lane]
+  spec shot = watching(race, ms)
+  spec track = shot.tracks[lane]
+  claim shot.tracks.size == lane_count and track.camera == shot.camera
+  claim track.child == runner.child and track.heading == runner.heading
+  claim track.pose is :running(_) and track.place is none and not track.is_stopped()
+  claim track.belt_heading is some(way) and way.sign * runner.belt > 0
+  claim shot.belt_heading is some(own_way) and own_way.sign * race.drift > 0
+}
 
 pub proof fn floor_speed_is_own_plus_belt(race: Race, lane: Lane, from: Ms, to: Ms) {
   spec runner = race.runners[lane]
@@ -112,4 +134,17 @@ pub proof fn markings_move_in_view(race: Race, lane: Lane, from: Ms, to: Ms) {
 // Any two races have the same poses at the same time, whoever runs in them and however fast.
 pub proof fn bobbing_tells_nothing(one: Race, other: Race, lane: Lane, ms: Ms) {
   claim watching(one, ms).tracks[lane].pose == watching(other, ms).tracks[lane].pose
+}
+
+// Give the children other speeds, and the first picture is the same. Later ones differ only in
+// where the children have got to.
+pub proof fn only_motion_tells(one: Race, other: Race, lane: Lane, ms: Ms) {
+  require one.drift == other.drift
+  require Runner { ..one.runners[lane], speed: other.runners[lane].speed } == other.runners[lane]
+
+  spec shot = watching(one, ms)
+  spec twin = watching(other, ms)
+  claim Shot { ..shot, tracks: twin.tracks } == twin
+  claim Track { ..shot.tracks[lane], position: twin.tracks[lane].position } == twin.tracks[lane]
+  claim if ms == 0 { shot.tracks[lane] == twin.tracks[lane] }
 }
