@@ -32,7 +32,7 @@ pub var ranking = Ranking()
 pub var is_paused = Window.matches_media("(prefers-reduced-motion: reduce)")
 var watched_ms: Ms = 0
 var showdown_ms: Ms = 0
-var rerun = Replay {}
+var rerun = Replay()
 pub var replay_share: Share = 0
 
 pub live race = @setting.race
@@ -75,7 +75,7 @@ pub fn finish() {
 
 pub fn toggle_replay() {
   if @stage is not :finished | :replaying { return }
-  @rerun = Replay {}
+  @rerun = Replay()
   @replay_share = 0
   enter(if @stage == :finished { :replaying } else { :finished })
 }

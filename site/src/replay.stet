@@ -1,18 +1,33 @@
 // A second look at a race, with some of each belt's motion taken away. The children and the belts
 // move just as they did, but each lane has a camera of its own that partly follows its belt.
-import ./eye { Share }
+import ./eye { Eye, Share }
 import ./motion { Ms, Shot, Track, watching }
-import ./race { Lane, Race, lanes }
+import ./race { Lane, Race, lane_count, lanes }
 
 // `followed` adds up the share over each millisecond, so that nobody jumps when the share changes.
-pub data Replay { ms: Ms = 0, followed: Int = 0 }
+pub type Replay { ms: Ms = 0, followed: Int = 0 }
+  claim 0 <= @followed <= 150 * @ms
+
+pub fn Replay.new() -> Replay { Replay {} }
 
 pub fn Replay.advance(edit self, ms: Ms, share: Share) {
+  claim @ms == old @ms + ms
+  claim every race: Race {
+    every lane in 0..lane_count { keeps_pace(old self, self, race, lane, share) }
+  }
+
   @ms += ms
   @followed += share * ms
+  prove every race: Race {
+    every lane in 0..lane_count { keeps_pace(old self, self, race, lane, share) }
+  } by {
+    step_keeps_pace(old self, self, race, lane, share)
+  }
 }
 
 pub fn Replay.shot(self, race: Race) -> Shot {
+  claim never panics
+
   shot = watching(race, @ms)
   tracks = lanes.map(lane => {
     pursuit = (race.runners[lane].belt - race.drift) * @followed / 100
@@ -22,8 +37,38 @@ pub fn Replay.shot(self, race: Race) -> Shot {
   Shot { ..shot, tracks }
 }
 
-pub proof fn only_running_is_left(race: Race, lane: Lane, ms: Ms) {
-  spec first = Replay {}.shot(race).tracks[lane]
-  spec later = Replay { ms, followed: 100 * ms }.shot(race).tracks[lane]
-  claim later.position - later.camera - first.position == race.runners[lane].own_velocity() * ms
+// Between two moments, a child crosses the view at the speed that the panel gives for this share,
+// to within a tick. With all of each belt subtracted, that's exactly her own speed.
+spec fn keeps_pace(from: Replay, to: Replay, race: Race, lane: Lane, share: Share) -> Bool {
+  (before, after) = (from.shot(race).tracks[lane], to.shot(race).tracks[lane])
+  crossed = (after.position - after.camera) - (before.position - before.camera)
+  (onward, ms) = (race.runners[lane].heading.sign * crossed, to.ms - from.ms)
+  seeming = Eye { share, anchor: :view }.impression(race, lane)
+  (100 * onward - seeming * ms).abs() < 100
+    and (share != 100 or onward == race.runners[lane].speed * ms)
+}
+
+proof fn step_keeps_pace(from: Replay, to: Replay, race: Race, lane: Lane, share: Share) {
+  require to.ms >= from.ms and to.followed == from.followed + share * (to.ms - from.ms)
+  claim keeps_pace(from, to, race, lane, share)
+
+  spec runner = race.runners[lane]
+  spec belt = runner.belt - race.drift
+  spec ms = to.ms - from.ms
+  spec pursued = belt * to.followed / 100 - belt * from.followed / 100
+  spec before = from.shot(race).tracks[lane]
+  spec after = to.shot(race).tracks[lane]
+  prove (after.position - after.camera) - (before.position - before.camera)
+    == (runner.own_velocity() + belt) * ms - pursued
+  prove belt * to.followed == belt * from.followed + belt * share * ms
+  prove (100 * pursued - belt * share * ms).abs() < 100
+  prove Eye { share, anchor: :view }.impression(race, lane)
+    == 100 * runner.speed + (100 - share) * runner.heading.sign * belt
+}
+
+// A replay starts from the race's first picture, and the slider moves nothing but the cameras.
+pub proof fn is_the_same_race(replay: Replay, race: Race, lane: Lane) {
+  spec seen = watching(race, replay.ms).tracks[lane]
+  claim Replay().shot(race).tracks[lane] == watching(race, 0).tracks[lane]
+  claim Track { ..replay.shot(race).tracks[lane], camera: seen.camera } == seen
 }
