@@ -1,25 +1,36 @@
 // Reads the canvas as a player would, by its colors. Places are in the picture's own units, in
-// which it's 960 wide and 640 high.
-import test_tabs { BrowserTab, TestColor, css }
+// which it's 640 high, and 960 wide or 540 on a phone.
+import test_tabs { BoundingBox, BrowserTab, TestColor, css }
 import ./child { Child }
 
 // A whole stride takes 560 ms, so a child is in the same pose before and after. In that time, a
 // speed of 1 covers this many of the picture's units.
 pub const units_per_stride = 560.0 * 960.0 / 44_000.0
 
-pub data Picture { tab: BrowserTab, scale: F64 }
+pub data Picture { tab: BrowserTab, box: BoundingBox, width: F64 }
 
 pub fn picture_in(tab: BrowserTab) -> Picture {
-  Picture { tab, scale: tab.bounding_box(css("#hall")).height / 640.0 }
+  box = tab.bounding_box(css("#hall"))
+  width: F64 = if box.width > box.height { 960.0 } else { 540.0 }
+  Picture { tab, box, width }
+}
+
+// How far something goes in the picture, at this velocity.
+pub fn Picture.distance(self, velocity: F64, ms: Int) -> F64 {
+  velocity * F64(ms) * @width / 44_000.0
 }
 
 // `down` is measured from the top of the lane.
-fn Picture.pixel(self, lane: Int, x: Int, down: Int) -> TestColor {
-  y = 140 + 106 * lane + down
-  @tab.color_at(css("#hall"), F64(x) * @scale, F64(y) * @scale)
+fn Picture.pixel(self, lane: Int, x: F64, down: F64) -> TestColor {
+  y = F64(140 + 106 * lane) + down
+  @tab.color_at(css("#hall"), x * @box.width / @width, y * @box.height / 640.0)
 }
 
 pub fn Picture.color(self, lane: Int, x: Int, down: Int) -> Text {
+  @color_at(lane, F64(x), F64(down))
+}
+
+fn Picture.color_at(self, lane: Int, x: F64, down: F64) -> Text {
   color = @pixel(lane, x, down)
   "#{color.r.hex(2)}{color.g.hex(2)}{color.b.hex(2)}"
 }
@@ -28,7 +39,7 @@ pub fn Picture.color(self, lane: Int, x: Int, down: Int) -> Text {
 // browser dithers a panel's shading, so it has no exact color.
 pub fn Picture.is_bare_panel(self, lane: Int, x: Int) -> Bool {
   [62, 72, 82].all(down => List.filled_by(15, step => x - 20 + 4 * step).all(across => {
-    color = @pixel(lane, across, down)
+    color = @pixel(lane, F64(across), F64(down))
     100 < color.r < color.g < color.b and 25 < color.b - color.r < 52
   }))
 }
@@ -80,4 +91,41 @@ fn Picture.first_of(self, color: Str, lane: Int, from: Int, down: Int) -> Int {
   }
 
   panic("lane {lane} has no {color} near {from}")
+}
+
+// The things that are repeated across the picture, with the ticks from one to the next. The
+// player's own walkway is lane 4, and the windows are above lane 0.
+pub table Mark  | color: Str | down: F64 | gap: Int {
+  arrow         | "#ffcf3f"  | 27.0      | 2_750
+  rail_mark     | "#8b7a3a"  | 52.0      | 2_750
+  seam          | "#6f7a9e"  | 72.0      | 5_500
+  tile          | "#585176"  | 100.0     | 2_200
+  own_arrow     | "#ffcf3f"  | 50.0      | 2_750
+  own_rail_mark | "#8b7a3a"  | 4.0       | 2_750
+  own_seam      | "#39415f"  | 16.0      | 5_500
+  window_frame  | "#1b2038"  | -60.0     | 5_500
+}
+
+// The left edge of the first whole mark after `from`. On both of the tests' screens a unit is two
+// pixels, and this reads the middle of each.
+pub fn Picture.find_mark(self, mark: Mark, lane: Int, from: F64) -> F64 {
+  var x = from.floor() + 0.25, was_on_mark = true
+  while x < from + @distance(1.0, mark.gap) + 2.0 {
+    is_on_mark = @color_at(lane, x, mark.down + 0.25) == mark.color
+    if is_on_mark and not was_on_mark { return x }
+    was_on_mark = is_on_mark
+    x += 0.5
+  }
+
+  panic("lane {lane} has no {mark.name} near {from}")
+}
+
+// Where the child in a lane has some of her shirt, unless she's out of view.
+pub fn Picture.find_shirt(self, lane: Int) -> Int? {
+  for x in 0..@width.to_int_clamped() by 3 {
+    color = @color(lane, x, 44)
+    if Child.all.any(child => child.shirt == color) { return x }
+  }
+
+  none
 }

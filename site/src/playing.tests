@@ -1,6 +1,8 @@
 // Steps and readings that the page tests share.
 import json
-import test_tabs { BrowserTab, css, open_tab }
+import test_tabs { BrowserTab, css, open_tab, wait }
+import ./journal { Journal }
+import ./race { Race }
 import ./round { Round }
 import ./samples { journal_of }
 
@@ -11,6 +13,28 @@ pub fn open_after(rounds: [Round]) -> BrowserTab {
   tab.reload()
   tab.set_frame_rate(4)
   tab
+}
+
+// The picture is narrower on a phone, and is painted by the same code.
+pub table Screen | width: Int | pixel_ratio: F64 {
+  desktop        | 1280       | 2.0
+  phone          | 390        | 3.0
+}
+
+// Opens the page with a frame every 250 ms.
+pub fn open_on(screen: Screen) -> BrowserTab {
+  tab = open_tab("/")
+  tab.resize(screen.width, 800, pixel_ratio: screen.pixel_ratio)
+  tab.set_frame_rate(4)
+  wait(250ms)
+  tab
+}
+
+// The race that the last answer was scored against.
+pub fn answered_race(tab: BrowserTab) -> Race {
+  saved = tab.stored(:local, "journal") else panic("nothing has been saved")
+  journal = json.try_decode<Journal>(saved) else panic("the journal can't be read")
+  journal.trip.last()?.race else panic("no race has been answered")
 }
 
 // The children's names, from the farthest lane to the nearest.
