@@ -120,12 +120,40 @@ pub fn Picture.find_mark(self, mark: Mark, lane: Int, from: F64) -> F64 {
   panic("lane {lane} has no {mark.name} near {from}")
 }
 
-// Where the child in a lane has some of her shirt, unless she's out of view.
-pub fn Picture.find_shirt(self, lane: Int) -> Int? {
-  for x in 0..@width.to_int_clamped() by 3 {
+// Where the child in a lane has some of her shirt, unless she's out of view. Each pixel is slow to
+// read, so the search can begin at `from`, and go round.
+pub fn Picture.find_shirt(self, lane: Int, from: Int = 0) -> Int? {
+  width = @width.to_int_clamped()
+  for step in 0..width by 3 {
+    x = (from + step) % width
     color = @color(lane, x, 44)
     if Child.all.any(child => child.shirt == color) { return x }
   }
 
   none
+}
+
+// The middle of a child's left-hand eye, as the picture has it. She has to be well in view.
+pub fn Picture.find_eye(self, lane: Int, shirt: Int) -> (F64, F64) {
+  for x in max(0, shirt - 30)..shirt + 45 {
+    // However she bobs, her eyes cross one of these rows.
+    for down in [10.25, 12.75] {
+      across = F64(x) + 0.25
+      if not @is_ink(lane, across, down) { continue }
+      middle = across + middle_of_ink(step => @is_ink(lane, across + step, down))
+      return (middle, down + middle_of_ink(step => @is_ink(lane, middle, down + step)))
+    }
+  }
+
+  panic("the child in lane {lane} has no eyes")
+}
+
+fn Picture.is_ink(self, lane: Int, x: F64, down: F64) -> Bool { @color_at(lane, x, down) == "#221a26" }
+
+// How far it is to the middle of a run of ink, from a point in it.
+fn middle_of_ink(is_ink_at: fn(F64) -> Bool) -> F64 {
+  var low = 0.0, high = 0.0
+  while is_ink_at(low - 0.5) { low -= 0.5 }
+  while is_ink_at(high + 0.5) { high += 0.5 }
+  (low + high) / 2.0
 }

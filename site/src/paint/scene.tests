@@ -1,0 +1,95 @@
+import test_tabs { BrowserTab, css, wait }
+import ../looking { picture_in }
+import ../playing { Screen, answer, answered_race, open_on }
+import ../race { Lane, Race, lanes }
+
+with test_tabs
+
+// A child bobs every 280 ms, so these frames catch her at 14 evenly spaced points of a bob. They
+// last long enough for a fast child to leave the view and come back.
+const frame_count = 14
+const frame_ms = 500
+
+// One look at a child who isn't near either side of the picture.
+data Sighting { lane: Lane, ms: Int, eye_x: F64, eye_down: F64, are_legs_hidden: Bool }
+
+// Watches the next race from its first moment, and then answers it to learn what it was.
+fn film_next_race(tab: BrowserTab) -> (Race, List<Sighting>) {
+  tab.click("Next race")
+  picture = picture_in(tab)
+  var sightings = List<Sighting>(), search_from = [0; 4]
+  for frame in 0..frame_count {
+    for lane in lanes {
+      shirt = picture.find_shirt(lane, from: search_from[lane]) else continue
+      search_from[lane] = max(0, shirt - picture.distance(16.0, frame_ms).to_int_clamped())
+      if not (30.0 < F64(shirt) < picture.width - 50.0) { continue }
+      (eye_x, eye_down) = picture.find_eye(lane, shirt)
+      are_legs_hidden = picture.is_bare_panel(lane, shirt)
+      sightings.push(Sighting { lane, ms: frame * frame_ms, eye_x, eye_down, are_legs_hidden })
+    }
+
+    wait(Duration.from_ms(frame_ms))
+  }
+
+  answer(tab, [0, 1, 2, 3])
+  (answered_race(tab), sightings)
+}
+
+test "from her starting place, each child crosses the picture by her own speed plus her belt's" {
+  set_time_limit(120s)
+  tab = open_on(each(Screen.desktop, Screen.phone))
+  answer(tab, [0, 1, 2, 3])
+  (race, sightings) = film_next_race(tab)
+  picture = picture_in(tab)
+  var has_come_back = false
+  for lane, runner in race.runners {
+    own = if runner.heading == :forward { runner.speed } else { -runner.speed }
+    for ms in 0..frame_count * frame_ms by frame_ms {
+      // A lap is a sixteenth longer than the picture is wide.
+      start = picture.width * F64(runner.start) / 100.0
+      unwrapped = start + picture.distance(F64(own + runner.belt - race.drift), ms)
+      x = unwrapped.floor_mod(picture.width * 17.0 / 16.0)
+      if not (60.0 < x < picture.width - 70.0) { continue }
+      seen =
+        sightings.first_where(it => it.lane == lane and it.ms == ms) else panic("she's missing")
+      expect seen.eye_x.is_near(x + if own > 0 { 11.0 } else { -19.5 }, 1.0)
+      if x != unwrapped { has_come_back = true }
+    }
+  }
+
+  expect has_come_back
+}
+
+test "at every point of a stride, legs are hidden and heads bob alike at any speed" {
+  set_time_limit(240s)
+  tab = open_on(each(Screen.desktop, Screen.phone))
+  answer(tab, [0, 1, 2, 3])
+  (one_race, one) = film_next_race(tab)
+  (other_race, other) = film_next_race(tab)
+  expect lanes.count(lane => one_race.runners[lane].speed != other_race.runners[lane].speed) >= 3
+  expect (one + other).filter(seen => not seen.are_legs_hidden) == []
+  for lane in lanes {
+    var heights = List<F64>()
+    for seen in one.filter(it => it.lane == lane) {
+      twin = other.first_where(it => it.lane == lane and it.ms == seen.ms) else continue
+      expect seen.eye_down.is_near(twin.eye_down, 0.5)
+      heights.push(seen.eye_down)
+    }
+
+    expect heights.size >= 6 and (heights.max() else 0.0) - (heights.min() else 0.0) >= 2.0
+  }
+}
+
+test "each lane's button lies over that lane, and its name tag covers only the panel" {
+  tab = open_on(each(Screen.desktop, Screen.phone))
+  canvas = tab.bounding_box(css("#hall"))
+  unit = canvas.height / 640.0
+  tags = tab.bounding_boxes(css(".lane .tag"))
+  for lane, button in tab.bounding_boxes(css(".lane")) {
+    top = canvas.y + F64(140 + 106 * lane) * unit
+    expect button.y.is_near(top, 1.0) and button.height.is_near(106.0 * unit, 1.0)
+    expect button.x.is_near(canvas.x, 1.0) and button.width.is_near(canvas.width, 1.0)
+    expect tags[lane].y >= top + 56.0 * unit
+    expect tags[lane].y + tags[lane].height <= top + 90.0 * unit
+  }
+}
