@@ -148,7 +148,9 @@ pub fn Picture.find_eye(self, lane: Int, shirt: Int) -> (F64, F64) {
   panic("the child in lane {lane} has no eyes")
 }
 
-fn Picture.is_ink(self, lane: Int, x: F64, down: F64) -> Bool { @color_at(lane, x, down) == "#221a26" }
+fn Picture.is_ink(self, lane: Int, x: F64, down: F64) -> Bool {
+  @color_at(lane, x, down) == "#221a26"
+}
 
 // How far it is to the middle of a run of ink, from a point in it.
 fn middle_of_ink(is_ink_at: fn(F64) -> Bool) -> F64 {

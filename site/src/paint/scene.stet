@@ -16,6 +16,11 @@ const child_reach = 40.0
 fn lane_top(lane: Int) -> F64 { wall_height + F64(lane) * lane_height }
 
 pub fn paint_scene(brush: Brush, shot: Shot) {
+  // A child's speed could be worked out from her track, so no painter may choose a pose for her.
+  claim before paint_figure(_, child, pose) {
+    shot.tracks.any(track => track.child == child and track.pose == pose)
+  }
+
   paint_terminal(brush, shot.camera)
   for lane, track in shot.tracks { paint_lane(brush, track, lane_top(lane)) }
   paint_own_walkway(brush, shot, lane_top(lane_count))
@@ -28,6 +33,9 @@ pub fn paint_scene(brush: Brush, shot: Shot) {
 }
 
 fn paint_lane(brush: Brush, track: Track, top: F64) {
+  // The panel goes in front of her legs.
+  claim after paint_figure(_, _, _) returned _ { paint_panel(_, track, top) called }
+
   paint_belt(brush, track, top)
   if track.is_stopped() { paint_lines(brush, top) }
   paint_child(brush, track, top)
