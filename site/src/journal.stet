@@ -25,10 +25,22 @@ pub fn Journal.points(self) -> Int { @trip.sum(round => round.points()) }
 
 pub fn Journal.winners_spotted(self) -> Int { @trip.count(round => round.has_winner()) }
 
-pub fn Journal.is_trip_over(self) -> Bool { @trip.size == trip_length }
+pub fn Journal.is_trip_over(self) -> Bool {
+  claim result == (@trip.size == 8)
+
+  @trip.size == trip_length
+}
+
+// Whether `kept` is the end of `played`, with all the rounds that an estimate would look at.
+spec fn keeps_latest(kept: [Round], played: [Round]) -> Bool {
+  min(played.size, most_rounds) <= kept.size <= played.size
+    and kept == played[played.size - kept.size..]
+}
 
 pub fn Journal.record(edit self, round: Round) {
   claim @trip == if old @is_trip_over() { [round] } else { old @trip + [round] }
+  claim keeps_latest(@earlier + @trip, old @earlier + old @trip + [round])
+  claim (@best else 0) >= (old @best else 0)
 
   // Another tab may have finished the trip while this race was being watched.
   @close_trip()
@@ -41,6 +53,8 @@ pub fn Journal.close_trip(edit self) {
   claim if old @is_trip_over() {
     @trip.is_empty() and @best == max(old @points(), old @best else 0)
   }
+
+  claim keeps_latest(@earlier + @trip, old @earlier + old @trip)
 
   if not @is_trip_over() { return }
   rounds = @rounds()
