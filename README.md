@@ -27,9 +27,12 @@ The proofs are about the positions and poses that the picture is painted from, a
 - While you decide, the pose that sets a child's bobbing depends only on her lane and the time, and so is the same in any two races.
 - In the real race the belts are still, the same children run at their own speeds, and only the fastest reaches the line.
 - Nobody is ranked twice. Only the right order scores 100. Naming the winner scores at least 70, and missing her at most 50.
-- A race that's called a trap does fool the page's model of an eye, at the share that it was set for. This is checked on every call, and finding such a race is only tested.
 - A replay that subtracts all of each belt from the start shows just the children's own speeds.
 - **Forget my races** does nothing until you've said yes.
+
+**Checked as the page runs**
+
+- A race that's called a trap fools the page's model of an eye at the share that it was set for, and not at one that's 25 points better. The setter checks up to 600 races each time, and if none passes, it sets an ordinary one. What's proved is that no race can be called a trap without passing. That any ever does is only tested.
 
 **Only tested**
 

@@ -39,13 +39,20 @@ pub fn estimate(rounds: [Round]) -> Estimate {
 }
 
 pub fn Estimate.reading(self) -> Reading {
+  claim if result == :too_little { @share < 100 }
+  claim if result == :too_much { @share > 100 }
+
   if @round_count < least_rounds { return :too_early }
   if @high - @low > 70 { return :unclear }
   if @share < 90 { return :too_little }
   if @share > 110 { :too_much } else { :about_right }
 }
 
-pub fn Estimate.is_known(self) -> Bool { @reading() is :too_little | :about_right | :too_much }
+pub fn Estimate.is_known(self) -> Bool {
+  claim result == (@round_count >= 3 and @high - @low <= 70)
+
+  @reading() is :too_little | :about_right | :too_much
+}
 
 // The player's anchor and steadiness aren't known either, so this adds up over all of them.
 fn weight_of(share: Share, rounds: [Round]) -> F64 {

@@ -23,6 +23,12 @@ pub fn Eye.impression(self, race: Race, lane: Lane) -> Int {
     result == 100 * runner.heading.sign * runner.floor_velocity()
   }
 
+  // Each point of the share takes off a hundredth of the belt's motion.
+  spec viewer = if @anchor == :view { race.drift } else { 0 }
+  claim result
+    == runner.heading.sign
+      * (100 * (runner.floor_velocity() - viewer) - @share * (runner.belt - viewer))
+
   belt = race.runners[lane].belt - (if @anchor == :view { race.drift } else { 0 })
   100 * race.runners[lane].speed + (100 - @share) * race.runners[lane].heading.sign * belt
 }
@@ -45,6 +51,13 @@ pub fn Eye.order(self, race: Race) -> List<Lane> {
 // Whether some other child seems strictly faster than the real winner.
 pub fn Eye.is_fooled_by(self, race: Race) -> Bool {
   claim if @share == 100 { not result }
+
+  // The child whom a fooled eye puts first is the decoy that the result's panel names.
+  spec favorite = @order(race)[0]
+  claim result == (favorite != race.winner())
+  claim if result {
+    @impression(race, favorite) > @impression(race, race.winner())
+  }
 
   winning_impression = @impression(race, race.winner())
   lanes.any(lane => @impression(race, lane) > winning_impression)

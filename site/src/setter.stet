@@ -15,13 +15,18 @@ const trap_candidates = 600
 const measuring_candidates = 40
 
 // A trap is set for an eye that subtracts a certain share.
-pub data Setting { race: Race, trap_for: Share? = none }
-
-pub fn set_race(found: Estimate, edit rng: Rng) -> Setting {
-  claim if result.trap_for is some(share) {
-    share == weak_share(found)
-      and every anchor: Anchor { Eye { share, anchor }.is_fooled_by(result.race) }
+pub type Setting { pub readonly race: Race, pub readonly trap_for: Share? = none }
+  // A trap fools that eye, and spares one that's 25 points nearer to exact.
+  claim if @trap_for is some(share) {
+    every anchor: Anchor {
+      Eye { share, anchor }.is_fooled_by(@race)
+        and not Eye { share: share + (100 - share).clamp(-25, 25), anchor }.is_fooled_by(@race)
+    }
   }
+
+// Traps are searched for, and each candidate is checked. If none passes, the race isn't a trap.
+pub fn set_race(found: Estimate, edit rng: Rng) -> Setting {
+  claim if result.trap_for is some(share) { found.is_known() and share == weak_share(found) }
 
   if found.round_count == 0 { return Setting { race: opening_race(edit rng) } }
   if found.is_known() and rng.chance(trap_chance) {
@@ -37,6 +42,9 @@ pub fn set_race(found: Estimate, edit rng: Rng) -> Setting {
 // Speeds are whole numbers, so hardly any race fools an eye that's within 20 points of perfect. A
 // player who is that good gets the finest traps that there are, on the side that they lean to.
 fn weak_share(found: Estimate) -> Share {
+  claim if 80 < found.share < 120 { result is 80 | 120 } else { result == found.share }
+  claim (result > 100) == (found.share > 100)
+
   if found.share <= 100 { min(found.share, 80) } else { max(found.share, 120) }
 }
 
