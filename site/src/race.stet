@@ -60,7 +60,11 @@ fn are_distinct(a: Runner, b: Runner) -> Bool {
 // Returns none if these runners would break a rule of the race.
 pub fn Race.of(runners: [Runner], drift: Belt) -> Race? {
   spec is_fair = runners.size == lane_count and every a in 0..lane_count {
-    runners[a].belt != drift and every b in 0..a { are_distinct(runners[a], runners[b]) }
+    runners[a].belt != drift and every b in 0..a {
+      runners[a].speed != runners[b].speed
+        and runners[a].child != runners[b].child
+        and runners[a].belt != runners[b].belt
+    }
   }
 
   claim (result is not none) == is_fair

@@ -21,6 +21,11 @@ pub fn Ranking.new() -> Ranking { Ranking { picks: [] } }
 
 // Returns none if a lane is repeated.
 pub fn Ranking.of(picks: [Lane]) -> Ranking? {
+  spec has_no_repeat = every a in 0..picks.size {
+    every b in 0..a { picks[a] != picks[b] }
+  }
+
+  claim (result is not none) == (picks.size <= lane_count and has_no_repeat)
   claim if result is some(ranking) { ranking.picks == picks }
 
   if picks.size > lane_count { return none }
@@ -45,6 +50,8 @@ pub fn Ranking.toggle(edit self, lane: Lane) {
     @picks.has(lane) == not (old @picks).has(lane)
   }
 
+  // A new pick takes the next place, and nobody else's place moves.
+  claim if not (old @picks).has(lane) { @picks.get(old @picks.size) == lane }
   claim every place in 0..min(@picks.size, old @picks.size) { @picks[place] == (old @picks)[place] }
 
   if @picks.get(lane_count - 1) == lane { return }
@@ -66,16 +73,25 @@ fn Ranking.add(edit self, lane: Lane) {
 // How many of the six pairs of children were put the right way round.
 pub fn Ranking.right_pairs(self, race: Race) -> Int {
   require @is_complete()
+  spec speeds = @picks.map(lane => race.runners[lane].speed)
+  claim result == lanes.sum(place => speeds[..place].count(ahead => ahead > speeds[place]))
 
   [a, b, c, d] = @picks.map(lane => race.runners[lane].speed) else never
   [a > b, a > c, a > d, b > c, b > d, c > d].count(is_right => is_right)
 }
 
-pub fn Ranking.has_winner(self, race: Race) -> Bool { @picks.first() == race.winner() }
+pub fn Ranking.has_winner(self, race: Race) -> Bool {
+  claim result
+    == (@picks.first() is some(first)
+      and race.runners.all(runner => runner.speed <= race.runners[first].speed))
+
+  @picks.first() == race.winner()
+}
 
 pub fn Ranking.points(self, race: Race) -> Int {
   require @is_complete()
   spec speeds = @picks.map(lane => race.runners[lane].speed)
+  claim result == (if @has_winner(race) { 40 } else { 0 }) + 10 * @right_pairs(race)
   claim 0 <= result <= 100
   claim (result == 100) == (speeds[0] > speeds[1] > speeds[2] > speeds[3])
 
