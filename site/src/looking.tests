@@ -104,6 +104,7 @@ pub table Mark  | color: Str | down: F64 | gap: Int {
   own_rail_mark | "#8b7a3a"  | 4.0       | 2_750
   own_seam      | "#39415f"  | 16.0      | 5_500
   window_frame  | "#1b2038"  | -60.0     | 5_500
+  finish_square | "#ffffff"  | 10.0      | 2_750
 }
 
 // The left edge of the first whole mark after `from`. On both of the tests' screens a unit is two

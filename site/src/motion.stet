@@ -13,7 +13,8 @@ const margin = 1_375
 pub const lap = view_span + 2 * margin
 
 // Milliseconds of play. The limit is over thirty years, and keeps every distance within an Int.
-pub type Ms = Int where 0 <= it <= 1_000_000_000_000
+pub const longest_ms = 1_000_000_000_000
+pub type Ms = Int where 0 <= it <= longest_ms
 
 pub const marking_gap = 2_750
 pub const stride_ms = 560

@@ -1,6 +1,6 @@
 // The race for real. The belts brake, the children line up, and they run until the first of them
 // reaches the line. Times are measured from when the player stopped the belts.
-import ./motion { Ms, Shot, Track, on_belts, stride }
+import ./motion { Ms, Shot, Track, longest_ms, on_belts, stride, watching }
 import ./race { Lane, Race, lanes }
 
 pub const start_line = 11_000
@@ -24,7 +24,11 @@ pub fn call_at(ms: Ms) -> Call {
 
 fn winning_time(race: Race) -> Int { course_length / race.runners[race.winner()].speed }
 
-pub fn finish_ms(race: Race) -> Ms { go_ms + winning_time(race) }
+pub fn finish_ms(race: Race) -> Ms {
+  claim race.runners[race.winner()].speed * (result - go_ms) == course_length
+
+  go_ms + winning_time(race)
+}
 
 // Nothing moves after this.
 pub fn last_ms(race: Race) -> Ms { finish_ms(race) + cheering_ms }
@@ -72,6 +76,27 @@ fn track_on_floor(race: Race, lane: Lane, ms: Ms) -> Track {
   }
 }
 
+// Only the belt slows down, and each child keeps her own speed along it.
+pub proof fn children_run_on_while_braking(race: Race, lane: Lane, watched_ms: Ms, ms: Ms) {
+  require ms < braking_ms and watched_ms + ms <= longest_ms
+
+  spec before = watching(race, watched_ms).tracks[lane]
+  spec after = shot_at(race, watched_ms, ms).tracks[lane]
+  spec run = (after.position - after.markings) - (before.position - before.markings)
+  claim run == race.runners[lane].own_velocity() * ms
+}
+
+pub proof fn belts_stay_stopped(race: Race, lane: Lane, watched_ms: Ms, ms: Ms) {
+  require ms >= braking_ms
+
+  spec shot = shot_at(race, watched_ms, ms)
+  spec track = shot.tracks[lane]
+  claim shot.camera == 0 and shot.belt_heading is none
+  claim track.markings == 0 and track.camera == 0 and track.is_stopped()
+  claim track.child == race.runners[lane].child and track.heading == :forward
+  claim if ms <= go_ms { track.position == start_line }
+}
+
 pub proof fn same_children_race_on_still_belts(race: Race, lane: Lane, watched_ms: Ms, ms: Ms) {
   require go_ms <= ms <= finish_ms(race)
 
@@ -87,4 +112,14 @@ pub proof fn only_the_fastest_finishes(race: Race, lane: Lane, watched_ms: Ms, m
 
   spec run = shot_at(race, watched_ms, ms).tracks[lane].position - start_line
   claim if lane == race.winner() { run == course_length } else { run < course_length }
+}
+
+// Medals come only at the finish, and each child's counts those who are faster than her.
+pub proof fn medals_go_by_speed(race: Race, lane: Lane, watched_ms: Ms, ms: Ms) {
+  require watched_ms + ms <= longest_ms
+
+  spec track = shot_at(race, watched_ms, ms).tracks[lane]
+  spec faster = race.runners.count(other => other.speed > race.runners[lane].speed)
+  claim if ms < finish_ms(race) { track.place is none } else { track.place == faster }
+  claim (track.pose == :cheering) == (track.place == 0)
 }

@@ -65,7 +65,7 @@ test "arrows and handrails move with their belts, and the floor slides back as t
     over_floor = match trail.mark {
       :arrow | :rail_mark => race.runners[trail.lane].belt
       :own_arrow | :own_rail_mark => race.drift
-      :seam | :tile | :own_seam | :window_frame => 0
+      else => 0
     }
 
     not trail.moves_at(F64(over_floor - race.drift), picture)
