@@ -1,6 +1,6 @@
 import test_tabs { open_tab, wait }
 import ./looking { picture_in, units_per_stride }
-import ./playing { answer, names, result_rows, rows_by_lane, shown_drift }
+import ./playing { answer, names, open_on, pick, result_rows, rows_by_lane, shown_drift }
 
 with test_tabs
 
@@ -81,4 +81,15 @@ test "heads bob just the same in one race as in another" {
   // An eye's edge is blurred, so it may be found a unit higher or lower.
   for lane in 0..4 { expect (levels[0][lane] - levels[1][lane]).abs() <= 1 }
   expect (levels[0].max() else 0) - (levels[0].min() else 0) >= 3
+}
+
+test "nobody jumps when the belts begin to stop" {
+  tab = open_on(:desktop)
+  pick(tab, [0, 1, 2])
+  wait(500ms)
+  picture = picture_in(tab)
+  before = List.filled_by(4, lane => picture.find_child(lane))
+  tab.click("Stop the belts")
+  expect tab.is_visible("Belts stopping…")
+  expect List.filled_by(4, lane => picture.find_child(lane)) == before
 }

@@ -2,6 +2,7 @@
 // which it's 640 high, and 960 wide or 540 on a phone.
 import test_tabs { BoundingBox, BrowserTab, TestColor, css }
 import ./child { Child }
+import ./race { Heading }
 
 // A whole stride takes 560 ms, so a child is in the same pose before and after. In that time, a
 // speed of 1 covers this many of the picture's units.
@@ -65,7 +66,8 @@ pub fn Picture.find_arrow(self, lane: Int, child_x: Int) -> Int {
 
 // Which way the arrow whose left edge is at x points: 1 for right, and -1 for left.
 pub fn Picture.arrow_sign(self, lane: Int, x: Int) -> Int {
-  if @first_of("#ffcf3f", lane, x - 20, 20) < x { 1 } else { -1 }
+  [1, -1].first_where(sign => @color(lane, x + 3 - 8 * sign, 20) == "#ffcf3f")
+    else panic("no arrow")
 }
 
 // The arrows of the player's own belt are at every 60 units, and have their tips 5 to one side.
@@ -147,6 +149,17 @@ pub fn Picture.find_eye(self, lane: Int, shirt: Int) -> (F64, F64) {
   }
 
   panic("the child in lane {lane} has no eyes")
+}
+
+// Where a running child is. Her eyes are ahead of her middle, since she leans forward.
+pub fn Picture.find_middle(self, lane: Int, heading: Heading) -> F64 {
+  shirt = @find_shirt(lane) else panic("nobody is in lane {lane}")
+  @find_eye(lane, shirt).0 - eye_offset(heading)
+}
+
+pub table eye_offset(heading: Heading) -> F64 {
+  :forward  => 11.0
+  :backward => -19.5
 }
 
 fn Picture.is_ink(self, lane: Int, x: F64, down: F64) -> Bool {

@@ -1,6 +1,6 @@
 import test_tabs { css, open_tab, wait }
 import ./looking { picture_in, units_per_stride }
-import ./playing { answer, names, open_after, rows_by_lane, shown_drift }
+import ./playing { answer, answered_race, names, open_after, open_on, rows_by_lane, shown_drift }
 import ./samples { Player }
 
 with test_tabs
@@ -52,4 +52,23 @@ test "a replay offers the player's own share, and leaves the answer and the scor
   expect tab.is_visible("You subtract about {tab.value("Share to subtract")}% of a belt")
   tab.click("Result")
   expect tab.screen() == result
+}
+
+test "each replay begins at 0%, with the children where they started" {
+  set_time_limit(120s)
+  tab = open_on(:desktop)
+  answer(tab, [0, 1, 2, 3])
+  (race, picture) = (answered_race(tab), picture_in(tab))
+  for _ in 0..2 {
+    tab.click("Replay")
+    expect tab.value("Share to subtract") == "0"
+    for lane, runner in race.runners {
+      expect picture.find_middle(lane, runner.heading).is_near(9.6 * F64(runner.start), 1.0)
+    }
+
+    tab.click("All of it")
+    wait(1s)
+    tab.click("Result")
+    wait(1s)
+  }
 }

@@ -16,10 +16,9 @@ test "on solid floor, each child runs at her own speed from the start to the che
   wait(3s)
   for run_ms in [300, 1300, 2300] {
     for lane, runner in race.runners {
-      shirt = picture.find_shirt(lane) else panic("nobody is in lane {lane}")
-      middle = picture.find_eye(lane, shirt).0 - 11.0
+      middle = picture.find_middle(lane, :forward)
       expect middle.is_near(start + picture.distance(F64(runner.speed), run_ms), 1.0)
-      expect not picture.is_bare_panel(lane, shirt)
+      expect not picture.is_bare_panel(lane, middle.to_int_clamped() - 10)
       expect picture.find_mark(:finish_square, lane, finish - 20.0).is_near(finish, 1.0)
     }
 

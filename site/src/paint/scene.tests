@@ -1,5 +1,5 @@
 import test_tabs { BrowserTab, css, wait }
-import ../looking { picture_in }
+import ../looking { eye_offset, picture_in }
 import ../playing { Screen, answer, answered_race, open_on }
 import ../race { Lane, Race, lanes }
 
@@ -52,7 +52,7 @@ test "from her starting place, each child crosses the picture by her own speed p
       if not (60.0 < x < picture.width - 70.0) { continue }
       seen =
         sightings.first_where(it => it.lane == lane and it.ms == ms) else panic("she's missing")
-      expect seen.eye_x.is_near(x + if own > 0 { 11.0 } else { -19.5 }, 1.0)
+      expect seen.eye_x.is_near(x + eye_offset(runner.heading), 1.0)
       if x != unwrapped { has_come_back = true }
     }
   }

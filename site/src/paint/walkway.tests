@@ -59,8 +59,13 @@ test "arrows and handrails move with their belts, and the floor slides back as t
     Trail { mark: :window_frame, lane: 0 },
   ]
   trails = film(picture, trails_in_lanes() + others)
+  signs = trails.filter(trail => trail.mark == :arrow).map(trail => {
+    picture.arrow_sign(trail.lane, (trail.places.last() else never).to_int_clamped())
+  })
+
   answer(tab, [0, 1, 2, 3])
   race = answered_race(tab)
+  expect lanes.all(lane => signs[lane] * race.runners[lane].belt > 0)
   astray = trails.filter(trail => {
     over_floor = match trail.mark {
       :arrow | :rail_mark => race.runners[trail.lane].belt
