@@ -39,6 +39,7 @@ pub fn estimate(rounds: [Round]) -> Estimate {
 }
 
 pub fn Estimate.reading(self) -> Reading {
+  claim (result == :too_early) == (@round_count < 3)
   claim if result == :too_little { @share < 100 }
   claim if result == :too_much { @share > 100 }
 
