@@ -17,27 +17,38 @@ The brief says that every belt shows moving markings. The children's four belts 
 
 ## Its rules
 
-The proofs are about the positions and poses that the picture is painted from, and about calls that return. The painting itself is only tested, by reading the canvas's pixels.
-
 **Proved**
 
-- While you decide, a child's speed over the floor is exactly her own whole-number speed plus her belt's, where a speed is negative going left.
-- No two children in a race have the same speed of their own, even if they run opposite ways. All five belts move, and no two at the same speed in the same direction. This is checked whenever a race is dealt or read from storage.
-- While you decide, the markings on each child's belt move with it, and move across your view. At ten frames a second or more, they move less than half their spacing in a frame, so they can't seem to run backward.
-- While you decide, the pose that sets a child's bobbing depends only on her lane and the time, and so is the same in any two races.
-- In the real race the belts are still, the same children run at their own speeds, and only the fastest reaches the line.
-- Nobody is ranked twice. Only the right order scores 100. Naming the winner scores at least 70, and missing her at most 50.
-- A replay that subtracts all of each belt from the start shows just the children's own speeds.
-- **Forget my races** does nothing until you've said yes.
+- While you decide, a child's speed over the floor is exactly her own whole-number speed plus her belt's, where a speed is negative going left. She faces the way that she runs.
+- While you decide, the markings on each child's belt point the way that it goes, move with it, and move across your view. At ten frames a second or more, they move less than half their spacing in a frame, so they can't seem to run backward.
+- While you decide, the pose that sets a child's bobbing depends only on her lane and the time, and so is the same in any two races. The painter draws her in that pose and no other, and draws her panel after her.
+- While you decide, a child's speed changes nothing in the picture but how far she has moved from her starting place.
+- While the belts brake, each child keeps her own speed along her belt. In the real race the belts are still, the same children run at their own speeds, and only the fastest reaches the line. Medals come only at the finish, and go by speed.
+- Tapping never ranks anyone twice. The score is 40 for the winner and 10 for each pair in the right order. So only the right order scores 100, naming the winner scores at least 70, and missing her at most 50.
+- From any moment of a replay, wherever the slider has been, each child crosses the view at the speed that the panel gives her, to within 1/44,000 of its width in each frame. At 100% that's exactly her own speed. The slider moves only the cameras.
+- An estimate counts as a figure just when it rests on three races or more and its likely range is at most 70 points wide. No trap is set without one.
+- **Forget my races** does nothing until you've said yes. Nothing else writes to what's saved, apart from stopping the belts and starting the next race. Recording an answer or closing a trip keeps your last 16 races, and never lowers your best score.
+
+**Where the proofs stop**
+
+They're about the positions and poses that the picture is painted from, and about calls that return. Apart from the two facts about the painter above, turning those into pixels is only tested. So is game.stet, which keeps the time, chooses what to show, and hands the rules their race, share and journal. The claims about the painter, the yes and what's saved also trust Stet's experimental page runtime.
 
 **Checked as the page runs**
 
-- A race that's called a trap fools the page's model of an eye at the share that it was set for, and not at one that's 25 points better. The setter checks up to 600 races each time, and if none passes, it sets an ordinary one. What's proved is that no race can be called a trap without passing. That any ever does is only tested.
+These hold because the page checks each candidate and drops any that fails. What's proved is that no code can get around the check.
+
+- No two children in a race have the same speed of their own, even if they run opposite ways. All five belts move, and no two at the same speed in the same direction. This is checked whenever a race is dealt or read from storage.
+- A ranking that's dragged, or read from storage, has nobody in it twice.
+- A race that's called a trap fools the page's model of an eye at the share that it was set for, and not at one that's 25 points better. The setter checks 600 races each time, and if none passes, it sets an ordinary one. That it finds any is only tested.
 
 **Only tested**
 
-- The panels hide the legs, and the children, arrows and medals on the canvas agree with the result's table.
-- Neither a child's lane nor her looks make her likelier to win.
+- The canvas, by reading its pixels over several frames, at a desktop's width and a phone's:
+  - The children, arrows, handrails, panels, tiles and windows move at the right speeds while you decide, and so do the lanes' markings and floors in a replay.
+  - At 14 points of a bob, the panels hide the legs, and heads are at the same height in two races with different speeds.
+  - In the real race, the children run at their own speeds toward a line that's in the right place.
+- At a desktop's width only, the medals and the children's speeds in a replay agree with the result's table.
+- A child's lane, looks, direction and starting place say nothing of her speed. That's tested by statistics, on races as they're dealt and as the setter chooses them, so a very faint hint could get past.
 - The estimate finds the share of simulated players, its likely range usually holds the truth, and it seldom gives a figure for someone who guesses. It hasn't been checked against real people.
 - Those players fall into most of the traps that are set for them.
 - The figures in the panels, the keys, dragging, saving, two tabs at once, and the fit on a phone.
@@ -46,7 +57,7 @@ The proofs are about the positions and poses that the picture is painted from, a
 
 The model is that a child seems to run at her own speed, plus whatever part of her belt's motion you haven't subtracted. Each share from 0 to 150% is weighed by how well it explains your last 16 rankings. That allows for an unsteady eye, for slips of the finger, and for judging against either the floor or the edges of the view. The meter gives the median, and the middle 80% as its likely range. It gives no figure while that range is over 70 points wide.
 
-Once there's a figure, about two races in three are traps, in which the wrong child seems fastest at your share but not at one that's 25 points better. If you're within 20 points of exact, traps are set for 80% or 120%. The other races are chosen to tell the plausible shares apart.
+Once there's a figure, about two races in three are traps, in which the wrong child seems fastest at your share but not at one that's 25 points better. If you're within 20 points of exact, traps are set for 80% or 120%. The other races are chosen to tell the plausible shares apart. Where two children seem equally fast, the setter takes it that you'd pick the faster, so that their lanes have no say in its choice.
 
 You get 40 points for the winner, and 10 for each of the six pairs in the right order. An answer counts as soon as you stop the belts, even if you reload.
 
@@ -62,6 +73,6 @@ It's all in site/src, with each file's tests beside it.
 | The state of play | game, commands |
 | The canvas | hall, and paint/ |
 | The panels | app, picking, result, second_look, meter, progress, boarding, help, toolbar, portrait, wording |
-| Helpers for tests | samples, playing, looking |
+| Helpers for tests | samples, playing, looking, hints |
 
 It uses Stet's look, sortable, data_table, dialog, shortcuts, toasts, tooltips and icons. It leaves out the shortcuts' command palette, which would be slower than the nine keys that it lists.
