@@ -45,7 +45,7 @@ These hold because the page checks each candidate and drops any that fails. What
 
 - The canvas, by reading its pixels over several frames, at a desktop's width and a phone's:
   - The children, arrows, handrails, panels, tiles and windows move at the right speeds while you decide, and so do the lanes' markings and floors in a replay.
-  - At 14 points of a bob, the panels hide the legs, and heads are at the same height in two races with different speeds.
+  - At 14 points of a bob, for each child who is well in view, the panels hide the legs, and heads are at the same height in two races with different speeds.
   - In the real race, the children run at their own speeds toward a line that's in the right place.
 - At a desktop's width only, the medals and the children's speeds in a replay agree with the result's table.
 - A child's lane, looks, direction and starting place say nothing of her speed. That's tested by statistics, on races as they're dealt and as the setter chooses them, so a very faint hint could get past.
