@@ -1,5 +1,5 @@
-import test_tabs { css }
-import ./playing { answer, open_after }
+import test_tabs { css, open_tab }
+import ./playing { answer, open_after, pick }
 import ./samples { Player, sample_rounds }
 
 with test_tabs
@@ -61,4 +61,17 @@ test "the list shows the estimate moving as the player improves" {
   shown = open_after(rounds).texts(css("tbody td:nth-child(5)"))
   expect shown == List.filled_by(8, race => share_in_words(estimate(rounds[..17 + race])))
   expect shown[7] == "100%" and shown[0] != shown[7]
+}
+
+test "going on in an old tab doesn't take away the pass that's being earned in another" {
+  old_tab = open_after(Player { percent: 40 }.play_many(6, 1))
+  answer(old_tab, [0, 1, 2, 3])
+  tab = open_tab("/")
+  pick(tab, [0, 1, 2])
+  tab.click("Stop the belts")
+  old_tab.click("Next race")
+  tab.click("Skip")
+  expect tab.texts(css(".actions .primary")) == ["Get your boarding pass"]
+  tab.reload()
+  expect tab.count(css(".pass")) == 1
 }
