@@ -17,8 +17,8 @@ import ./toolbar { Toolbar }
 // The player's races are erased only after they've said yes.
 claim before game.forget() { dialog.confirm returned true }
 
-// Nothing else writes to what's saved, apart from an answer and the end of a trip.
-claim never uses Storage.set except [game.forget, game.stop_belts, game.next_race]
+// Nothing else writes to what's saved, apart from an answer and handing in a boarding pass.
+claim never uses Storage.set except [game.forget, game.stop_belts, game.new_trip]
 
 view Page() {
   <div class="terminal" on.keydown={commands.hear_key(event)}>

@@ -1,6 +1,7 @@
+import json
 import test_tabs { css, open_tab }
 import ./playing { answer, open_after, pick }
-import ./samples { Player, sample_rounds }
+import ./samples { Player, journal_of, sample_rounds }
 
 with test_tabs
 
@@ -74,4 +75,45 @@ test "going on in an old tab doesn't take away the pass that's being earned in a
   expect tab.texts(css(".actions .primary")) == ["Get your boarding pass"]
   tab.reload()
   expect tab.count(css(".pass")) == 1
+}
+
+// Each tab stops the belts, skips to the finish and goes on. These are the orders in which those
+// steps can come, as the tab that takes each one. Tab 0 is whichever answers first.
+fn interleavings() -> List<List<Int>> {
+  List
+    .filled_by(64, bits => List.filled_by(6, step => (bits >> step) & 1))
+    .filter(order => order[0] == 0 and order.sum() == 3)
+}
+
+test "however two tabs take turns, the one that answers the eighth race gets that trip's pass" {
+  set_time_limit(120s)
+  played = (sample_rounds() + sample_rounds())[..each(6, 7)]
+  tabs = [open_after(played), open_tab("/")]
+  tabs[1].set_frame_rate(4)
+  var steps = [0, 0], won = [0, 0]
+  for turn in interleavings()[each(0..10)] {
+    tab = tabs[turn]
+    match steps[turn] {
+      0 => for key in ["1", "2", "3", "enter"] { tab.press(key) }
+      1 => {
+        tab.press("s")
+        won[turn] = tab.texts(css(".points"))[0].to_int() else never
+      }
+      else => tab.press("enter")
+    }
+
+    steps[turn] += 1
+  }
+
+  eighth = 7 - played.size
+  points = played.sum(round => round.points()) + won[..=eighth].sum()
+  expect tabs[eighth].texts(css(".pass dd")).first() == "{points} of 800"
+}
+
+test "handing in an old pass doesn't end a later trip, whose own pass is shown instead" {
+  (mixed, perfect) = (sample_rounds() + sample_rounds(), List.filled(8, sample_rounds()[0]))
+  tab = open_after(mixed)
+  tab.store(:local, "journal", json.encode(journal_of(mixed + perfect)))
+  tab.click("New trip")
+  expect tab.texts(css(".pass dd")).first() == "800 of 800"
 }
