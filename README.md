@@ -27,7 +27,7 @@ The brief says that every belt shows moving markings. The children's four belts 
 - Tapping never ranks anyone twice. The score is 40 for the winner and 10 for each pair in the right order. So only the right order scores 100, naming the winner scores at least 70, and missing her at most 50.
 - From any moment of a replay, wherever the slider has been, each child crosses the view at the speed that the panel gives her, to within 1/44,000 of its width in each frame. At 100% that's exactly her own speed. The slider moves only the cameras.
 - An estimate counts as a figure just when it rests on three races or more and its likely range is at most 70 points wide. No trap is set without one.
-- **Forget my races** does nothing until you've said yes. Nothing else writes to what's saved, apart from stopping the belts and starting the next race. Recording an answer or closing a trip keeps your last 16 races, and never lowers your best score.
+- **Forget my races** does nothing until you've said yes. Nothing else writes to what's saved, apart from **Stop the belts** and **New trip**. Handing in a boarding pass ends only the trip that's on it. Recording an answer or closing a trip keeps your last 16 races, and never lowers your best score.
 
 **Where the proofs stop**
 
@@ -59,7 +59,7 @@ The model is that a child seems to run at her own speed, plus whatever part of h
 
 Once there's a figure, about two races in three are traps, in which the wrong child seems fastest at your share but not at one that's 25 points better. If you're within 20 points of exact, traps are set for 80% or 120%. The other races are chosen to tell the plausible shares apart. Where two children seem equally fast, the setter takes it that you'd pick the faster, so that their lanes have no say in its choice.
 
-You get 40 points for the winner, and 10 for each of the six pairs in the right order. An answer counts as soon as you stop the belts, even if you reload.
+You get 40 points for the winner, and 10 for each of the six pairs in the right order. An answer counts as soon as you stop the belts, even if you reload. Tabs share one trip, and the one that answers its eighth race gets the pass. A ninth answer, from a tab that was still in a race, begins the next trip.
 
 ## The code
 

@@ -24,6 +24,9 @@ live saved = storage.slot("journal", Journal())
 // away.
 pub var progress = @saved.value
 
+// The journal as this tab's answer left it. By the finish, another tab may have begun a new trip.
+var progress_at_finish = Journal()
+
 pub live found = estimate.estimate(@progress.rounds())
 
 pub var stage: Stage = if @progress.is_trip_over() { :boarding } else { :watching }
@@ -62,6 +65,7 @@ pub fn stop_belts() {
   if @stage != :watching or not @ranking.is_complete() { return }
   round = Round { race: @race, ranking: @ranking }
   @saved.change(it => it.record(round))
+  @progress_at_finish = @saved.value
   @showdown_ms = 0
   enter(:racing)
 }
@@ -69,7 +73,7 @@ pub fn stop_belts() {
 pub fn finish() {
   if @stage != :racing { return }
   @showdown_ms = showdown.finish_ms(@race)
-  @progress = @saved.value
+  @progress = @progress_at_finish
   enter(:finished)
 }
 
@@ -94,16 +98,19 @@ pub fn go_on() {
 }
 
 pub fn new_trip() {
-  if @stage == :boarding { next_race() }
+  if @stage != :boarding { return }
+  shown = @progress.trip
+  @saved.change(it => it.hand_in_pass(shown))
+  next_race()
 }
 
+// If another tab has finished the trip, its pass comes first.
 fn next_race() {
-  if @saved.value.is_trip_over() { @saved.change(it => it.close_trip()) }
   @progress = @saved.value
   @setting = new_setting()
   @ranking = Ranking()
   @watched_ms = 0
-  enter(:watching)
+  enter(if @progress.is_trip_over() { :boarding } else { :watching })
 }
 
 pub fn forget() {

@@ -47,8 +47,21 @@ pub fn Journal.record(edit self, round: Round) {
   @trip.push(round)
 }
 
+// The player is done with the pass for the trip `shown`. Another tab may have played on since.
+pub fn Journal.hand_in_pass(edit self, shown: [Round]) {
+  claim if old @is_trip_over() and old @trip == shown {
+    @trip.is_empty() and @best == max(old @points(), old @best else 0)
+  } else {
+    identical(self, old self)
+  }
+
+  claim keeps_latest(@earlier + @trip, old @earlier + old @trip)
+
+  if @trip == shown { @close_trip() }
+}
+
 // Makes way for a new trip, if this one is over.
-pub fn Journal.close_trip(edit self) {
+fn Journal.close_trip(edit self) {
   claim if not old @is_trip_over() { identical(self, old self) }
   claim if old @is_trip_over() {
     @trip.is_empty() and @best == max(old @points(), old @best else 0)
