@@ -57,6 +57,13 @@ test "a double click on the way to the pass doesn't throw it away" {
   expect tab.count(css(".pass")) == 1
 }
 
+test "a second Enter on the way to the pass doesn't throw it away" {
+  tab = open_after(Player { percent: 40 }.play_many(7, 1))
+  answer(tab, [0, 1, 2, 3])
+  for _ in 0..2 { tab.press("enter") }
+  expect tab.count(css(".pass")) == 1
+}
+
 test "the list shows the estimate moving as the player improves" {
   rounds = Player { percent: 0 }.play_many(8, 1) + Player { percent: 100 }.play_many(16, 2)
   shown = open_after(rounds).texts(css("tbody td:nth-child(5)"))
