@@ -64,6 +64,31 @@ test "a second Enter on the way to the pass doesn't throw it away" {
   expect tab.count(css(".pass")) == 1
 }
 
+test "however the pass is reached, no key hands it in until the player has moved to New trip" {
+  set_time_limit(120s)
+  tab = open_after(Player { percent: 40 }.play_many(7, 1))
+  answer(tab, [0, 1, 2, 3])
+  match each("result", "replay", "reload") {
+    "reload" => tab.reload()
+    way => {
+      if way == "replay" { tab.click("Replay") }
+      tab.press_in("Get your boarding pass", "space")
+    }
+  }
+
+  for key in ["enter", "space", "escape", "1", "2", "3", "4", "c", "s", "r", "p", "enter"] {
+    tab.press(key)
+    expect tab.count(css(".pass")) == 1
+  }
+
+  for _ in 0..3 {
+    if not tab.is_focused("New trip") { tab.press("tab") }
+  }
+
+  tab.press("enter")
+  expect tab.texts(css(".progress [aria-current]")) == ["1"]
+}
+
 test "the list shows the estimate moving as the player improves" {
   rounds = Player { percent: 0 }.play_many(8, 1) + Player { percent: 100 }.play_many(16, 2)
   shown = open_after(rounds).texts(css("tbody td:nth-child(5)"))
