@@ -40,8 +40,9 @@ action copy_summary(text: Text) {
   }
 }
 
+// The pass takes the focus. If New trip did, a second Enter would throw the pass away unread.
 pub view BoardingPass(journal: Journal, found: Estimate) {
-  <article class="pass" aria-label="Boarding pass">
+  <article class="pass" aria-label="Boarding pass" tabindex="-1" autofocus>
     <p class="airline"><Icon name={icons.plane_takeoff}/>"Boarding pass"</p>
     <h2>{cabin(journal.points())}</h2>
     if journal.best is some(best) {
@@ -107,7 +108,7 @@ pub view TripLog(journal: Journal, found: Estimate) {
     </data_table.Table>
     <div class="actions">
       <button on.click={copy_summary(summary(journal, found))}>"Copy my result"</button>
-      <button class="primary" autofocus on.click={game.new_trip()}>"New trip"</button>
+      <button class="primary" on.click={game.new_trip()}>"New trip"</button>
     </div>
   </section>
 }
