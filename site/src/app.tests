@@ -63,6 +63,13 @@ test "every stage fits a phone, and the picture is in view for each race" {
   expect not tab.overflows_horizontally(css("html"))
 }
 
+test "a small phone on its side shows the bottom lane along with the top one" {
+  tab = open_tab("/")
+  tab.resize(568, 320)
+  bottom_lane = tab.bounding_boxes(css(".lane"))[3]
+  expect bottom_lane.y + bottom_lane.height <= 320.0
+}
+
 test "random clicks and reloads break nothing" {
   set_time_limit(120s)
   tab = open_after(Player { percent: 40 }.play_many(7, 1))
