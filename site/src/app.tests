@@ -1,6 +1,6 @@
-import test_tabs { becomes_true, css, open_tab, wait }
-import ./playing { listed_picks, names, open_after, pick }
-import ./samples { Player }
+import test_tabs { BoundingBox, becomes_true, css, open_tab, wait }
+import ./playing { answer, listed_picks, names, open_after, pick }
+import ./samples { Player, sample_rounds }
 
 with test_tabs
 
@@ -68,6 +68,39 @@ test "a small phone on its side shows the bottom lane along with the top one" {
   tab.resize(568, 320)
   bottom_lane = tab.bounding_boxes(css(".lane"))[3]
   expect bottom_lane.y + bottom_lane.height <= 320.0
+}
+
+fn is_within(inner: BoundingBox, outer: BoundingBox) -> Bool {
+  outer.x <= inner.x <= outer.x + outer.width - inner.width
+    and outer.y <= inner.y <= outer.y + outer.height - inner.height
+}
+
+test "in a window of any shape, the whole picture, the score and the pass are in view" {
+  set_time_limit(240s)
+  tab = open_after(List.filled(15, sample_rounds()[0]))
+  var faults = List<Text>()
+  for has_pass in [false, true] {
+    if has_pass {
+      answer(tab, [0, 1, 2, 3])
+      tab.click("Get your boarding pass")
+    }
+
+    // These are on both sides of each size at which the layout changes.
+    for width in [320, 390, 599, 600, 667, 899, 900, 1400] {
+      for height in [320, 500, 501, 800] {
+        tab.resize(width, height)
+        (hall, size) = (tab.bounding_box(css("#hall")), "{width}x{height}")
+        top = tab.bounding_box(css("#top")).y
+        if hall.y + hall.height - top > F64(height) { faults.push("{size} cuts the picture") }
+        if tab.overflows_horizontally(css("html")) { faults.push("{size} is too narrow") }
+        if has_pass and not is_within(tab.bounding_box(css(".pass")), hall) {
+          faults.push("{size} cuts the pass")
+        }
+      }
+    }
+  }
+
+  expect faults.join(", ") == ""
 }
 
 test "random clicks and reloads break nothing" {
