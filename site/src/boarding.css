@@ -6,7 +6,7 @@
   background: #fbf7ec;
   box-shadow: 0 1.5em 3em #000a;
   color: var(--night);
-  font-size: clamp(0.8rem, 2.1cqw, 1.4rem);
+  font-size: clamp(min(0.8rem, 3.3cqw), 2.1cqw, 1.4rem);
   rotate: -2deg;
 }
 

@@ -1,6 +1,10 @@
 .hall {
   position: relative;
   container-type: inline-size;
+
+  /* In a short window, the picture shrinks until all of it fits below the header. */
+  width: min(100%, (100svh - 6rem) * var(--aspect));
+  margin-inline: auto;
   overflow: hidden;
   border-radius: 14px;
   box-shadow: 0 0 0 1px #ffffff1c;
@@ -40,7 +44,7 @@ canvas {
   position: absolute;
   top: calc(100% * 58 / 106);
   left: 0.5rem;
-  height: calc(100% * 28 / 106);
+  height: max(100% * 28 / 106, 1em);
   display: flex;
   align-items: center;
   gap: 0.45em;

@@ -14,9 +14,9 @@ data Fit { width: F64, density: F64 }
 var fit = measure()
 
 fn measure() -> Fit {
-  window_width = F64(Window.size().0)
-  width = if window_width < 600.0 { 540.0 } else { 960.0 }
-  Fit { width, density: (window_width * window.device_pixel_ratio / width).clamp(1.0, 2.0) }
+  (across, down) = Window.size()
+  width = if across < min(600, down) { 540.0 } else { 960.0 }
+  Fit { width, density: (F64(across) * window.device_pixel_ratio / width).clamp(1.0, 2.0) }
 }
 
 task follow_window {
@@ -51,7 +51,7 @@ table words_for(call: Call) -> Str {
 }
 
 pub view Hall() {
-  <div class="hall">
+  <div class="hall" style.--aspect="{@fit.width / height}">
     // A change of size wipes a canvas, so each size gets a new one.
     <canvas
       id="hall"

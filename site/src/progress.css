@@ -8,6 +8,7 @@
 ol {
   display: flex;
   gap: 0.25rem;
+  min-width: 0;
   margin: 0;
   padding: 0;
   list-style: none;
