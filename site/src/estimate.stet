@@ -43,6 +43,11 @@ pub fn Estimate.reading(self) -> Reading {
   claim if result == :too_little { @share < 100 }
   claim if result == :too_much { @share > 100 }
 
+  // Only a player who is close to exact is told that the belts hardly fool them.
+  claim if result != :too_early and result != :unclear {
+    (result == :about_right) == ((@share - 100).abs() <= 10)
+  }
+
   if @round_count < least_rounds { return :too_early }
   if @high - @low > 70 { return :unclear }
   if @share < 90 { return :too_little }

@@ -41,6 +41,11 @@ pub fn Journal.record(edit self, round: Round) {
   claim @trip == if old @is_trip_over() { [round] } else { old @trip + [round] }
   claim keeps_latest(@earlier + @trip, old @earlier + old @trip + [round])
   claim (@best else 0) >= (old @best else 0)
+  claim if old @is_trip_over() {
+    @best == max(old @points(), old @best else 0)
+  } else {
+    @best == old @best
+  }
 
   // Another tab may have finished the trip while this race was being watched.
   @close_trip()

@@ -54,6 +54,9 @@ pub fn Ranking.toggle(edit self, lane: Lane) {
   claim if not (old @picks).has(lane) { @picks.get(old @picks.size) == lane }
   claim every place in 0..min(@picks.size, old @picks.size) { @picks[place] == (old @picks)[place] }
 
+  // Taking a pick back leaves those who were ahead of her.
+  claim if (old @picks).find(lane) is some(place) { @picks.size >= place }
+
   if @picks.get(lane_count - 1) == lane { return }
   if @picks.find(lane) is some(place) { return @picks.truncate(place) }
   @add(lane)
