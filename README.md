@@ -20,7 +20,7 @@ The brief says that every belt shows moving markings. The children's four belts 
 **Proved**
 
 - While you decide, a child's speed over the floor is exactly her own whole-number speed plus her belt's, where a speed is negative going left. She faces the way that she runs.
-- While you decide, the markings on each child's belt point the way that it goes, move with it, and move across your view. At ten frames a second or more, they move less than half their spacing in a frame, so they can't seem to run backward.
+- While you decide, the markings on each child's belt point the way that it goes, move with it, and move across your view in every frame. At eight frames a second or more, they move less than half their spacing in a frame, so they can't seem to run backward.
 - While you decide, the pose that sets a child's bobbing depends only on her lane and the time, and so is the same in any two races. The painter draws her in that pose and no other, and draws her panel after her.
 - While you decide, a child's speed changes nothing in the picture but how far she has moved from her starting place.
 - While the belts brake, each child keeps her own speed along her belt. In the real race the belts are still, the same children run at their own speeds, and only the fastest reaches the line. Medals come only at the finish, and go by speed.

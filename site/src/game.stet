@@ -4,16 +4,13 @@ import storage
 import ./estimate
 import ./eye { Share }
 import ./journal { Journal }
-import ./motion { Ms }
+import ./motion { Ms, longest_frame_ms }
 import ./race { Lane }
 import ./ranking { Ranking }
 import ./replay { Replay }
 import ./round { Round }
 import ./setter { Setting, set_race }
 import ./showdown
-
-// A hidden tab gets no frames, so a long gap between two counts as a short one.
-const longest_frame_ms = 250
 
 pub type Stage = watching | racing | finished | replaying | boarding
 

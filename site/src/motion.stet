@@ -16,6 +16,9 @@ pub const lap = view_span + 2 * margin
 pub const longest_ms = 1_000_000_000_000
 pub type Ms = Int where 0 <= it <= longest_ms
 
+// A hidden tab gets no frames, so a long gap between two counts as a short one.
+pub const longest_frame_ms = 250
+
 pub const marking_gap = 2_750
 pub const stride_ms = 560
 
@@ -121,14 +124,16 @@ pub proof fn floor_speed_is_own_plus_belt(race: Race, lane: Lane, from: Ms, to: 
   claim after.camera - before.camera == race.drift * (to - from)
 }
 
-// Markings that jumped half a gap or more between frames would seem to stand still or go backward.
+// Markings move in every frame, however slow the device is. If they jump half a gap or more they
+// can seem to go backward, and that takes fewer than eight frames a second.
 pub proof fn markings_move_in_view(race: Race, lane: Lane, from: Ms, to: Ms) {
-  require 1 <= to - from <= 100
+  require 1 <= to - from <= longest_frame_ms
 
   spec before = watching(race, from).tracks[lane]
   spec after = watching(race, to).tracks[lane]
   spec shift = (after.markings - after.camera) - (before.markings - before.camera)
-  claim 0 < shift.abs() < marking_gap / 2
+  claim 0 < shift.abs() < marking_gap
+  claim if to - from <= 125 { shift.abs() < marking_gap / 2 }
   claim after.markings_in_view() != before.markings_in_view()
 }
 
