@@ -27,6 +27,13 @@ test "the belts stop, the same children race, and the next race starts afresh" {
   expect listed_picks(tab) == [] and names(tab) != children
 }
 
+test "each visit is dealt a race of its own, so answers can't be learned" {
+  tab = open_tab("/")
+  children = names(tab)
+  tab.reload()
+  expect names(tab) != children
+}
+
 test "a double click on the button doesn't skip the race" {
   tab = open_tab("/")
   pick(tab, [0, 1, 2])
