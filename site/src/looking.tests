@@ -36,13 +36,17 @@ fn Picture.color_at(self, lane: Int, x: F64, down: F64) -> Text {
   "#{color.r.hex(2)}{color.g.hex(2)}{color.b.hex(2)}"
 }
 
-// Whether there's nothing but the pale blue steel of a panel where a child's legs would be. The
-// browser dithers a panel's shading, so it has no exact color.
+// Whether there's nothing but a panel where a child's legs would be.
 pub fn Picture.is_bare_panel(self, lane: Int, x: Int) -> Bool {
-  [62, 72, 82].all(down => List.filled_by(15, step => x - 20 + 4 * step).all(across => {
-    color = @pixel(lane, F64(across), F64(down))
+  List.filled_by(15, step => x - 20 + 4 * step).all(across => @is_steel(lane, across))
+}
+
+// The browser dithers the shading of a panel's pale blue steel, so it has no exact color.
+pub fn Picture.is_steel(self, lane: Int, x: Int) -> Bool {
+  [62, 72, 82].all(down => {
+    color = @pixel(lane, F64(x), F64(down))
     100 < color.r < color.g < color.b and 25 < color.b - color.r < 52
-  }))
+  })
 }
 
 // Finds the child in a lane by her shirt, and gives its left edge. Her arm may cover most of it.

@@ -80,6 +80,39 @@ test "at every point of a stride, legs are hidden and heads bob alike at any spe
   }
 }
 
+// A phone's picture is narrow enough to show a child at both of its sides at once.
+test "a child who is partly off the picture shows her face there, and not her legs" {
+  set_time_limit(240s)
+  tab = open_on(:phone)
+  answer(tab, [0, 1, 2, 3])
+  (race, picture) = (answered_race(tab), picture_in(tab))
+  lap_width = picture.width * 17.0 / 16.0
+  var early_sides = Set<Int>()
+
+  // In a replay the race is known, so this can look only when a child is at a side.
+  tab.click("Replay")
+  for ms in 0..90_000 by 250 {
+    for lane, runner in race.runners {
+      start = picture.width * F64(runner.start) / 100.0
+      middle = start + picture.distance(F64(race.seen_velocity(lane)), ms)
+      for side in [0, 539] {
+        offset = (F64(side) - middle + lap_width / 2.0).floor_mod(lap_width) - lap_width / 2.0
+        ahead = F64(runner.heading.sign) * offset
+        if ahead.abs() < 20.0 { expect picture.is_steel(lane, side) }
+        if not (12.0 < ahead < 22.5) { continue }
+        expect [11, 13, 15, 17].any(down => picture.color(lane, side, down) == runner.child.skin)
+
+        // Her face has come in at this side before her middle has come round to it.
+        if (side == 0) == (offset > 0.0) and ahead > 18.0 { early_sides.add(side) }
+      }
+    }
+
+    wait(250ms)
+  }
+
+  expect early_sides.size == 2
+}
+
 test "each lane's button lies over that lane, and its name tag covers only the panel" {
   tab = open_on(each(Screen.desktop, Screen.phone))
   canvas = tab.bounding_box(css("#hall"))
