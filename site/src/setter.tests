@@ -2,8 +2,9 @@ import random
 import ./child { Child }
 import ./estimate { estimate }
 import ./hints { hints_in }
+import ./race { lanes }
 import ./round { Round }
-import ./samples { Player }
+import ./samples { Player, ranked }
 
 // Plays the races that the setter chooses, and gives each round with the share that it was a trap
 // for.
@@ -59,6 +60,29 @@ test "a perfect player still meets traps, and falls into none" {
   played = play_along(Player { percent: 100, noise: 0.0 }, 20, 1)
   expect played.count(((_, trap_for)) => trap_for is 80 | 120) >= 8
   expect played.all(((round, _)) => round.points() == 100)
+}
+
+// Races that are set for someone who subtracts too little mostly have a winner who runs against her
+// belt, and the same way as the player. The setter has to turn on a player who relies on that.
+test "a player who goes only by which way things point does no better than chance" {
+  set_time_limit(120s)
+  var rng = random.new(1), wins = 0
+  for _ in 0..20 {
+    var rounds = List<Round>()
+    for _ in 0..8 {
+      race = set_race(estimate(rounds), edit rng).race
+      picks = lanes.sorted_by(lane => {
+        runner = race.runners[lane]
+        (runner.heading.sign * runner.belt > 0, runner.heading.sign * race.drift < 0)
+      })
+
+      rounds.push(Round { race, ranking: ranked(picks) })
+    }
+
+    wins += rounds.count(round => round.has_winner())
+  }
+
+  expect wins <= 20 * 8 / 4
 }
 
 test "the setter's choice doesn't favor a lane, a child, a direction or a starting place" {
