@@ -11,9 +11,13 @@ Tap the lanes from fastest to slowest, or press 1 to 4, and then **Stop the belt
 
 It's written in Stet, whose web pages are experimental. It has been tried only in Chromium.
 
-## An open question
+## Open questions
 
-The brief says that every belt shows moving markings. The children's four belts always do while you decide. Your own belt has markings too, but you're standing on it, so they keep their place in your view while its panel and the floor slide past. The same happens to a child's belt in a replay that subtracts all of its motion.
+1. **Should your own belt's markings move across the view?** The brief says that every belt shows moving markings. The children's four belts always do while you decide. You're standing on yours, so its markings keep their place while its panel and the floor slide past. The same happens to a child's belt in a replay that subtracts all of its motion. They'd move if you walked along your belt, but your drift would then differ from its speed.
+2. **May the arrows hint at the winner?** A race that's set around your weakness has a winner whom that weakness hides. For someone who subtracts half, she runs against her belt in 94% of races, and the same way as you in 84%. Relying on that moves the estimate, and the hint turns round. Dealing the races that aren't traps at random would weaken it, but they'd tell less about your eye.
+3. **Should the meter hold back its verdict while 100% is in its likely range?** It goes by the median. After three races, it tells about two in five exact but shaky players that they overcorrect or are fooled, and after eight, one in five. Holding back would leave more players with a figure and no advice.
+4. **Should every race start paused for someone who has asked for less motion?** Only the first of a visit does, and going on to anything else ends a pause.
+5. **Should a very slow device play in slow motion?** It keeps real time down to four frames a second, and below six the fastest arrows can seem to go backward.
 
 ## Its rules
 
@@ -21,17 +25,17 @@ The brief says that every belt shows moving markings. The children's four belts 
 
 - While you decide, a child's speed over the floor is exactly her own whole-number speed plus her belt's, where a speed is negative going left. She faces the way that she runs.
 - While you decide, the markings on each child's belt point the way that it goes, move with it, and move across your view in every frame. At eight frames a second or more, they move less than half their spacing in a frame, so they can't seem to run backward.
-- While you decide, the pose that sets a child's bobbing depends only on her lane and the time, and so is the same in any two races. The painter draws her in that pose and no other, and draws her panel after her.
+- While you decide, the pose that sets a child's bobbing depends only on her lane and the time, and so is the same in any two races. The painter draws her in no other pose, and in painting her lane it draws her panel after her.
 - While you decide, a child's speed changes nothing in the picture but how far she has moved from her starting place.
 - While the belts brake, each child keeps her own speed along her belt. In the real race the belts are still, the same children run at their own speeds, and only the fastest reaches the line. Medals come only at the finish, and go by speed.
-- Tapping never ranks anyone twice. The score is 40 for the winner and 10 for each pair in the right order. So only the right order scores 100, naming the winner scores at least 70, and missing her at most 50.
+- Tapping never ranks anyone twice, and taking a pick back leaves those ahead of it. The score is 40 for the winner and 10 for each pair in the right order. So only the right order scores 100, naming the winner scores at least 70, and missing her at most 50.
 - From any moment of a replay, wherever the slider has been, each child crosses the view at the speed that the panel gives her, to within 1/44,000 of its width in each frame. At 100% that's exactly her own speed. The slider moves only the cameras.
-- An estimate counts as a figure just when it rests on three races or more and its likely range is at most 70 points wide. No trap is set without one.
+- An estimate counts as a figure just when it rests on three races or more and its likely range is at most 70 points wide. No trap is set without one. A figure counts as about right just when it's from 90 to 110%.
 - **Forget my races** does nothing until you've said yes. Nothing else writes to what's saved, apart from **Stop the belts** and **New trip**. Handing in a boarding pass ends only the trip that's on it. Recording an answer or closing a trip keeps your last 16 races, and never lowers your best score.
 
 **Where the proofs stop**
 
-They're about the positions and poses that the picture is painted from, and about calls that return. Apart from the two facts about the painter above, turning those into pixels is only tested. So is game.stet, which keeps the time, chooses what to show, and hands the rules their race, share and journal. The claims about the painter, the yes and what's saved also trust Stet's experimental page runtime.
+They're about the positions and poses that the picture is painted from, and about calls that return. Apart from the two facts about the painter above, turning those into pixels is only tested. So is game.stet, which keeps the time, chooses what to show, and hands the rules their race, share and journal. So are adding up a trip's points, and working out the estimate. The claims about the painter, the yes and what's saved also trust Stet's experimental page runtime.
 
 **Checked as the page runs**
 
@@ -46,12 +50,13 @@ These hold because the page checks each candidate and drops any that fails. What
 - The canvas, by reading its pixels over several frames, at a desktop's width and a phone's:
   - The children, arrows, handrails, panels, tiles and windows move at the right speeds while you decide, and so do the lanes' markings and floors in a replay.
   - At 14 points of a bob, for each child who is well in view, the panels hide the legs, and heads are at the same height in two races with different speeds.
+  - On a phone, in a replay, a child who is partly off either side shows her face there, and not her legs.
   - In the real race, the children run at their own speeds toward a line that's in the right place.
 - At a desktop's width only, the medals and the children's speeds in a replay agree with the result's table.
-- A child's lane, looks, direction and starting place say nothing of her speed. That's tested by statistics, on races as they're dealt and as the setter chooses them, so a very faint hint could get past.
-- The estimate finds the share of simulated players, its likely range usually holds the truth, and it seldom gives a figure for someone who guesses. It hasn't been checked against real people.
+- Taken one at a time, a child's lane, looks, starting place and whether she runs left or right say nothing of her speed. That's tested by statistics, on races as they're dealt and as the setter chooses them, so a very faint hint could get past. Her direction does say something when it's compared with the belts' (question 2), but a player who goes only by that does no better than chance.
+- The estimate finds the share of simulated players, its likely range usually holds the truth, and it gives a figure to only about one guesser in ten. It has no separate figure for your own drift, so someone who subtracts everything but that reads as about 65%. It hasn't been checked against real people.
 - Those players fall into most of the traps that are set for them.
-- The figures in the panels, the keys, dragging, saving, two tabs at once, and the fit on a phone.
+- The figures in the panels, the keys, dragging, saving, two tabs at once, and the fit in windows from 320 pixels each way.
 
 ## How it reads your eye
 
