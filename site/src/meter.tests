@@ -30,6 +30,14 @@ test "someone who overcorrects is told so" {
   expect tab.has_text(css(".meter"), "You overcorrect")
 }
 
+test "an exact but shaky player gets a figure after three races, and no verdict" {
+  (seed, share, range) = each((0, 80, "65–100"), (17, 125, "95–145"), (7, 105, "70–140"))
+  tab = open_after(Player { percent: 100, noise: 1.0 }.play_many(3, seed))
+  expect tab.texts(css(".meter h2")) == ["You subtract about {share}% of a belt"]
+  expect tab.texts(css(".range")) == ["likely {range}%"]
+  expect tab.texts(css(".meter p")) == ["Your races don’t yet show whether the belts fool you."]
+}
+
 test "a trap is owned up to afterward, and its decoy does seem fastest at that share" {
   rounds = Player { percent: 40 }.play_many(16, 1)
   tab = open_after(rounds)

@@ -56,6 +56,17 @@ test "a player who subtracts 25 points more escapes the trap" {
   expect Player { percent: share + 26, noise: 0.0 }.play(setting.race, edit rng).has_winner()
 }
 
+test "traps are set from the figure, even while 100% is in its likely range" {
+  (seed, share) = each((0, 80), (17, 125), (7, 120))
+  found = estimate(Player { percent: 100, noise: 1.0 }.play_many(3, seed))
+  var rng = random.new(1), traps = Set<Int>()
+  for _ in 0..10 {
+    if set_race(found, edit rng).trap_for is some(trap_for) { traps.add(trap_for) }
+  }
+
+  expect traps == Set.of([share])
+}
+
 test "a perfect player still meets traps, and falls into none" {
   played = play_along(Player { percent: 100, noise: 0.0 }, 20, 1)
   expect played.count(((_, trap_for)) => trap_for is 80 | 120) >= 8
