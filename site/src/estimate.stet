@@ -40,12 +40,16 @@ pub fn estimate(rounds: [Round]) -> Estimate {
 
 pub fn Estimate.reading(self) -> Reading {
   claim (result == :too_early) == (@round_count < 3)
-  claim if result == :too_little { @share < 100 }
-  claim if result == :too_much { @share > 100 }
 
-  // Only a player who is close to exact is told that the belts hardly fool them.
-  claim if result != :too_early and result != :unclear {
-    (result == :about_right) == ((@share - 100).abs() <= 10)
+  // Nobody who may well be exact is told that they're fooled, or that they overcorrect.
+  claim if @low <= 100 <= @high { result is not :too_little | :too_much }
+
+  // A figure gets the first verdict that its whole range bears out.
+  spec is_close = (@share - 100).abs() <= 10 and 100 - @low <= 20 and @high - 100 <= 20
+  claim if result is not :too_early | :unclear {
+    (result == :about_right) == is_close
+      and (result == :too_little) == (not is_close and @high < 100)
+      and (result == :too_much) == (not is_close and min(@low, @high) > 100)
   }
 
   if @round_count < least_rounds { return :too_early }

@@ -1,9 +1,36 @@
 import test_tabs { css }
 import ./estimate { estimate }
+import ./eye { Share }
 import ./playing { answer, open_after, result_rows, shown_drift }
 import ./samples { Player }
 
 with test_tabs
+
+const hardly_fooled = "The belts hardly fool you, so expect close races."
+const fooled = "The rest you mistake for running, so expect races where a belt flatters someone."
+const overcorrects = "You overcorrect, so expect races where the winner has a belt behind her."
+const not_shown_yet = "Your races don’t yet show whether the belts fool you."
+
+fn advice_at(share: Share, low: Share, high: Share) -> Text {
+  advice(Estimate { chances: [], share, low, high, round_count: 3 })
+}
+
+test "the verdict changes at the edges of the figure and its range" {
+  expect advice_at(100, 80, 120) == hardly_fooled and advice_at(90, 80, 95) == hardly_fooled
+  expect advice_at(90, 75, 95) == fooled and advice_at(85, 70, 95) == fooled
+  expect advice_at(110, 105, 125) == overcorrects
+  expect advice_at(100, 75, 120) == not_shown_yet and advice_at(115, 100, 120) == not_shown_yet
+}
+
+test "no range that has 100% in it gets the words for being fooled or overcorrecting" {
+  for low in 0..=100 by 5 {
+    for high in 100..=150 by 5 {
+      for share in low..=high by 5 {
+        expect not [fooled, overcorrects].has(advice_at(share, low, high))
+      }
+    }
+  }
+}
 
 test "there's no figure until three races have been run" {
   tab = open_after(Player { percent: 40 }.play_many(1, 1))
@@ -35,7 +62,7 @@ test "an exact but shaky player gets a figure after three races, and no verdict"
   tab = open_after(Player { percent: 100, noise: 1.0 }.play_many(3, seed))
   expect tab.texts(css(".meter h2")) == ["You subtract about {share}% of a belt"]
   expect tab.texts(css(".range")) == ["likely {range}%"]
-  expect tab.texts(css(".meter p")) == ["Your races don’t yet show whether the belts fool you."]
+  expect tab.texts(css(".meter p")) == [not_shown_yet]
 }
 
 test "a trap is owned up to afterward, and its decoy does seem fastest at that share" {
