@@ -15,9 +15,8 @@ It's written in Stet, whose web pages are experimental. It has been tried only i
 
 1. **Should your own belt's markings move across the view?** The brief says that every belt shows moving markings. The children's four belts always do while you decide. You're standing on yours, so its markings keep their place while its panel and the floor slide past. The same happens to a child's belt in a replay that subtracts all of its motion. They'd move if you walked along your belt, but your drift would then differ from its speed.
 2. **May the arrows hint at the winner?** A race that's set around your weakness has a winner whom that weakness hides. For someone who subtracts half, she runs against her belt in 94% of races, and the same way as you in 84%. Relying on that moves the estimate, and the hint turns round. Dealing the races that aren't traps at random would weaken it, but they'd tell less about your eye.
-3. **Should the meter hold back its verdict while 100% is in its likely range?** It goes by the median. After three races, it tells about two in five exact but shaky players that they overcorrect or are fooled, and after eight, one in five. Holding back would leave more players with a figure and no advice.
-4. **Should every race start paused for someone who has asked for less motion?** Only the first of a visit does, and going on to anything else ends a pause.
-5. **Should a very slow device play in slow motion?** It keeps real time down to four frames a second, and below six the fastest arrows can seem to go backward.
+3. **Should every race start paused for someone who has asked for less motion?** Only the first of a visit does, and going on to anything else ends a pause.
+4. **Should a very slow device play in slow motion?** It keeps real time down to four frames a second, and below six the fastest arrows can seem to go backward.
 
 ## Its rules
 
@@ -30,7 +29,8 @@ It's written in Stet, whose web pages are experimental. It has been tried only i
 - While the belts brake, each child keeps her own speed along her belt. In the real race the belts are still, the same children run at their own speeds, and only the fastest reaches the line. Medals come only at the finish, and go by speed.
 - Tapping never ranks anyone twice, and taking a pick back leaves those ahead of it. The score is 40 for the winner and 10 for each pair in the right order. So only the right order scores 100, naming the winner scores at least 70, and missing her at most 50.
 - From any moment of a replay, wherever the slider has been, each child crosses the view at the speed that the panel gives her, to within 1/44,000 of its width in each frame. At 100% that's exactly her own speed. The slider moves only the cameras.
-- An estimate counts as a figure just when it rests on three races or more and its likely range is at most 70 points wide. No trap is set without one. A figure counts as about right just when it's from 90 to 110%.
+- An estimate counts as a figure just when it rests on three races or more and its likely range is at most 70 points wide. No trap is set without one.
+- A figure's verdict is the one that's given under "How it reads your eye". So it's never that you're fooled, or that you overcorrect, while 100% is in your likely range, ends included. Putting a verdict into words is only tested.
 - **Forget my races** does nothing until you've said yes. Nothing else writes to what's saved, apart from **Stop the belts** and **New trip**. Handing in a boarding pass ends only the trip that's on it. Recording an answer or closing a trip keeps your last 16 races, and never lowers your best score.
 
 **Where the proofs stop**
@@ -62,7 +62,16 @@ These hold because the page checks each candidate and drops any that fails. What
 
 The model is that a child seems to run at her own speed, plus whatever part of her belt's motion you haven't subtracted. Each share from 0 to 150% is weighed by how well it explains your last 16 rankings. That allows for an unsteady eye, for slips of the finger, and for judging against either the floor or the edges of the view. The meter gives the median, and the middle 80% as its likely range. It gives no figure while that range is over 70 points wide.
 
-Once there's a figure, about two races in three are traps, in which the wrong child seems fastest at your share but not at one that's 25 points better. If you're within 20 points of exact, traps are set for 80% or 120%. The other races are chosen to tell the plausible shares apart. Where two children seem equally fast, the setter takes it that you'd pick the faster, so that their lanes have no say in its choice.
+A figure comes with the first of these verdicts that applies:
+
+| If | The meter says |
+|-|-|
+| The figure is from 90 to 110%, and the whole range is from 80 to 120%, ends included | The belts hardly fool you… |
+| The range ends below 100% | The rest you mistake for running… |
+| The range begins above 100% | You overcorrect… |
+| Otherwise | Your races don’t yet show whether the belts fool you. |
+
+Once there's a figure, whatever its verdict, about two races in three are traps, in which the wrong child seems fastest at your share but not at one that's 25 points better. If you're within 20 points of exact, traps are set for 80% or 120%. The other races are chosen to tell the plausible shares apart. Where two children seem equally fast, the setter takes it that you'd pick the faster, so that their lanes have no say in its choice.
 
 You get 40 points for the winner, and 10 for each of the six pairs in the right order. An answer counts as soon as you stop the belts, even if you reload. Tabs share one trip, and the one that answers its eighth race gets the pass. A ninth answer, from a tab that was still in a race, begins the next trip.
 

@@ -22,7 +22,8 @@ const order_count = 24.0
 // the truth is from `low` to `high`.
 pub data Estimate { chances: List<F64>, share: Share, low: Share, high: Share, round_count: Int }
 
-pub type Reading = too_early | unclear | too_little | about_right | too_much
+// The first two have no figure. `undecided` has one, but its range bears out no verdict.
+pub type Reading = too_early | unclear | undecided | too_little | about_right | too_much
 
 pub fn estimate(rounds: [Round]) -> Estimate {
   recent = rounds[max(0, rounds.size - most_rounds)..]
@@ -49,19 +50,20 @@ pub fn Estimate.reading(self) -> Reading {
   claim if result is not :too_early | :unclear {
     (result == :about_right) == is_close
       and (result == :too_little) == (not is_close and @high < 100)
-      and (result == :too_much) == (not is_close and min(@low, @high) > 100)
+      and (result == :too_much) == (not is_close and @high >= 100 and @low > 100)
   }
 
   if @round_count < least_rounds { return :too_early }
   if @high - @low > 70 { return :unclear }
-  if @share < 90 { return :too_little }
-  if @share > 110 { :too_much } else { :about_right }
+  if 90 <= @share <= 110 and @low >= 80 and @high <= 120 { return :about_right }
+  if @high < 100 { return :too_little }
+  if @low > 100 { :too_much } else { :undecided }
 }
 
 pub fn Estimate.is_known(self) -> Bool {
   claim result == (@round_count >= 3 and @high - @low <= 70)
 
-  @reading() is :too_little | :about_right | :too_much
+  @reading() is not :too_early | :unclear
 }
 
 // The player's anchor and steadiness aren't known either, so this adds up over all of them.

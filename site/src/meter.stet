@@ -13,6 +13,7 @@ fn advice(found: Estimate) -> Str {
   match found.reading() {
     :too_early => "Your rankings will show how much of a belt’s motion you really subtract."
     :unclear => "Try watching how fast each child passes the arrows on her own belt."
+    :undecided => "Your races don’t yet show whether the belts fool you."
     :too_little =>
       "The rest you mistake for running, so expect races where a belt flatters someone."
     :about_right => "The belts hardly fool you, so expect close races."
