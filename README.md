@@ -55,12 +55,13 @@ These hold because the page checks each candidate and drops any that fails. What
 - At a desktop's width only, the medals and the children's speeds in a replay agree with the result's table.
 - Taken one at a time, a child's lane, looks, starting place and whether she runs left or right say nothing of her speed. That's tested by statistics, on races as they're dealt and as the setter chooses them, so a very faint hint could get past. Her direction does say something when it's compared with the belts' (question 2), but a player who goes only by that does no better than chance.
 - The estimate finds the share of simulated players, its likely range usually holds the truth, and it gives a figure to only about one guesser in ten. It has no separate figure for your own drift, so someone who subtracts everything but that reads as about 65%. It hasn't been checked against real people.
+- An unclear estimate has no figure on the meter, on the pass, in what's copied or among a replay's presets. Each reading gets its own advice.
 - Those players fall into most of the traps that are set for them.
 - The figures in the panels, the keys, dragging, saving, two tabs at once, and the fit in windows from 320 pixels each way.
 
 ## How it reads your eye
 
-The model is that a child seems to run at her own speed, plus whatever part of her belt's motion you haven't subtracted. Each share from 0 to 150% is weighed by how well it explains your last 16 rankings. That allows for an unsteady eye, for slips of the finger, and for judging against either the floor or the edges of the view. The meter gives the median, and the middle 80% as its likely range. It gives no figure while that range is over 70 points wide.
+The model is that a child seems to run at her own speed, plus whatever part of her belt's motion you haven't subtracted. Each share from 0 to 150% is weighed by how well it explains your last 16 rankings. That allows for an unsteady eye, for slips of the finger, and for judging against either the floor or the edges of the view. The meter gives the median, and the middle 80% as its likely range. It gives no figure while that range is over 70 points wide, and nor does anything else. A trap's note still names the share that it was set for, and each row of a trip's list has what the meter said after that race.
 
 A figure comes with the first of these verdicts that applies:
 

@@ -1,7 +1,7 @@
 import json
 import test_tabs { css, open_tab }
 import ./playing { answer, open_after, pick }
-import ./samples { Player, journal_of, sample_rounds }
+import ./samples { Player, guesser, journal_of, sample_rounds }
 
 with test_tabs
 
@@ -48,6 +48,14 @@ test "the result can be copied" {
   expect tab.copied()
     == "Who Is Really Running ★★★★★★★★ 800/800. I subtract about {share} of a belt."
   expect tab.is_visible("Copied your result.")
+}
+
+test "an unclear estimate has no figure on the pass, in its list or in what's copied" {
+  tab = open_after(guesser.play_many(8, 1))
+  expect tab.texts(css(".pass dd"))[2] == "–"
+  expect tab.texts(css("tbody td:nth-child(5)")) == List.filled(8, Text("–"))
+  tab.click("Copy my result")
+  expect tab.copied() == "Who Is Really Running ✗✗✗✗✗✓✗✗ 210/800."
 }
 
 test "a double click on the way to the pass doesn't throw it away" {

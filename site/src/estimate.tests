@@ -1,4 +1,4 @@
-import ./samples { Player, ranked, sample_race }
+import ./samples { Player, guesser, ranked, sample_race }
 
 test "with no rounds, every share is as likely as another" {
   found = estimate([])
@@ -41,7 +41,6 @@ test "each kind of player gets the reading that fits" {
 }
 
 test "someone who guesses is seldom given a figure" {
-  guesser = Player { percent: 100, noise: 1000.0 }
   expect List.filled_by(40, seed => estimate(guesser.play_many(8, seed))).count(it => it.is_known())
     <= 4
 }

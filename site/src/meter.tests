@@ -2,7 +2,7 @@ import test_tabs { css }
 import ./estimate { estimate }
 import ./eye { Share }
 import ./playing { answer, open_after, result_rows, shown_drift }
-import ./samples { Player }
+import ./samples { Player, guesser }
 
 with test_tabs
 
@@ -38,6 +38,8 @@ test "there's no figure until three races have been run" {
   answer(tab, [0, 1, 2, 3])
   expect tab.texts(css(".meter h2")) == ["1 more race to measure your eye"]
   expect tab.count(css(".likely")) == 0 and tab.count(css(".range")) == 0
+  expect tab.texts(css(".meter p"))
+    == ["Your rankings will show how much of a belt’s motion you really subtract."]
 }
 
 test "the meter gives the share and its range, and draws its tallest bar there" {
@@ -55,6 +57,26 @@ test "the meter gives the share and its range, and draws its tallest bar there" 
 test "someone who overcorrects is told so" {
   tab = open_after(Player { percent: 140 }.play_many(16, 1))
   expect tab.has_text(css(".meter"), "You overcorrect")
+}
+
+test "each steady player gets the advice that fits" {
+  (percent, words) = each((40, fooled), (100, hardly_fooled), (140, overcorrects))
+  tab = open_after(Player { percent }.play_many(16, 1))
+  expect tab.texts(css(".meter p")) == [words]
+  if percent == 100 {
+    expect tab.texts(css(".meter h2")) == ["You subtract about 100% of a belt"]
+    expect tab.texts(css(".range")) == ["likely 95–105%"]
+  }
+}
+
+test "someone who guesses gets no figure and no range, and is told what to watch" {
+  rounds = guesser.play_many(8, 1)
+  (tab, found) = (open_after(rounds), estimate(rounds))
+  expect (found.low, found.high) == (20, 140)
+  expect tab.texts(css(".meter h2")) == ["No clear pattern yet"]
+  expect tab.count(css(".likely")) == 0 and tab.count(css(".range")) == 0
+  expect tab.texts(css(".meter p"))
+    == ["Try watching how fast each child passes the arrows on her own belt."]
 }
 
 test "an exact but shaky player gets a figure after three races, and no verdict" {

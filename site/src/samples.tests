@@ -32,6 +32,8 @@ pub fn ranked(picks: [Lane]) -> Ranking { Ranking.of(picks) else panic("a lane i
 // take off `percent` of the motion of her belt's markings, and misjudge by about `noise`.
 pub data Player { percent: Int, noise: F64 = 0.3, removes_drift: Bool = false }
 
+pub const guesser = Player { percent: 100, noise: 1000.0 }
+
 pub fn Player.play(self, race: Race, edit rng: Rng) -> Round {
   drift = if @removes_drift { 0 } else { race.drift }
   var guesses = List<F64>()

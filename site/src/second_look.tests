@@ -1,7 +1,7 @@
 import test_tabs { css, open_tab, wait }
 import ./looking { picture_in, units_per_stride }
 import ./playing { answer, answered_race, names, open_after, open_on, rows_by_lane, shown_drift }
-import ./samples { Player }
+import ./samples { Player, guesser }
 
 with test_tabs
 
@@ -52,6 +52,14 @@ test "a replay offers the player's own share, and leaves the answer and the scor
   expect tab.is_visible("You subtract about {tab.value("Share to subtract")}% of a belt")
   tab.click("Result")
   expect tab.screen() == result
+}
+
+test "a replay offers no share of the player's own while the estimate is unclear" {
+  tab = open_after(guesser.play_many(7, 1))
+  answer(tab, [0, 1, 2, 3])
+  tab.click("Replay")
+  expect tab.texts(css(".meter h2")) == ["No clear pattern yet"]
+  expect tab.texts(css(".presets button")) == ["None", "All of it"]
 }
 
 test "each replay begins at 0%, with the children where they started" {
