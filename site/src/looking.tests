@@ -68,6 +68,11 @@ pub fn Picture.find_arrow(self, lane: Int, child_x: Int) -> Int {
   @first_of("#ffcf3f", lane, some_arrow + 30, 27)
 }
 
+// The colors from one arrow to the next on the top belt, which change as it moves.
+pub fn Picture.arrow_colors(self) -> List<Text> {
+  List.filled_by(12, step => @color(0, 100 + 5 * step, 27))
+}
+
 // Which way the arrow whose left edge is at x points: 1 for right, and -1 for left.
 pub fn Picture.arrow_sign(self, lane: Int, x: Int) -> Int {
   [1, -1].first_where(sign => @color(lane, x + 3 - 8 * sign, 20) == "#ffcf3f")
