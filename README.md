@@ -4,6 +4,8 @@ Four children run forward and backward on airport walkways, with their legs hidd
 
 Tap the lanes from fastest to slowest, or press 1 to 4, and then **Stop the belts**. Afterward, **Replay** has a slider that takes the belts' motion away. After three races the page can start to say how much of a belt's motion you subtract, and it sets traps to match. Eight races earn a boarding pass. Your races are kept in your browser.
 
+If you've asked your device for less motion, every new race starts paused, and the picture behind a boarding pass is still, with no notice over it. The real race and a replay play at once. Whenever the page says **Paused**, press that to resume.
+
     stet run --watch    # serves it at http://127.0.0.1:8080
     stet test           # needs Node 22.15 or later, and Chromium
     stet prove
@@ -15,8 +17,7 @@ It's written in Stet, whose web pages are experimental. It has been tried only i
 
 1. **Should your own belt's markings move across the view?** The brief says that every belt shows moving markings. The children's four belts always do while you decide. You're standing on yours, so its markings keep their place while its panel and the floor slide past. The same happens to a child's belt in a replay that subtracts all of its motion. They'd move if you walked along your belt, but your drift would then differ from its speed.
 2. **May the arrows hint at the winner?** A race that's set around your weakness has a winner whom that weakness hides. For someone who subtracts half, she runs against her belt in 94% of races, and the same way as you in 84%. Relying on that moves the estimate, and the hint turns round. Dealing the races that aren't traps at random would weaken it, but they'd tell less about your eye.
-3. **Should every race start paused for someone who has asked for less motion?** Only the first of a visit does, and going on to anything else ends a pause.
-4. **Should a very slow device play in slow motion?** It keeps real time down to four frames a second, and below six the fastest arrows can seem to go backward.
+3. **Should a very slow device play in slow motion?** It keeps real time down to four frames a second, and below six the fastest arrows can seem to go backward.
 
 ## Its rules
 
@@ -57,6 +58,7 @@ These hold because the page checks each candidate and drops any that fails. What
 - The estimate finds the share of simulated players, its likely range usually holds the truth, and it gives a figure to only about one guesser in ten. It has no separate figure for your own drift, so someone who subtracts everything but that reads as about 65%. It hasn't been checked against real people.
 - An unclear estimate has no figure on the meter, on the pass, in what's copied or among a replay's presets. Each reading gets its own advice.
 - Those players fall into most of the traps that are set for them.
+- With less motion asked for, no new race moves until you start it, and nor does the picture behind a pass. That's tried for 13 ways of getting there. At every stage, pressing **Paused** resumes, and picks nobody.
 - The figures in the panels, the keys, dragging, saving, two tabs at once, and the fit in windows from 320 pixels each way.
 
 ## How it reads your eye

@@ -14,6 +14,9 @@ import ./showdown
 
 pub type Stage = watching | racing | finished | replaying | boarding
 
+// `still` is a pause that has no notice, so that nothing covers a boarding pass.
+pub type Playback = playing | paused | still
+
 live saved = storage.slot("journal", Journal())
 
 // An answer is saved as soon as it's given, so a reload can't take it back. The page shows this
@@ -29,13 +32,14 @@ pub live found = estimate.estimate(@progress.rounds())
 pub var stage: Stage = if @progress.is_trip_over() { :boarding } else { :watching }
 pub var setting = new_setting()
 pub var ranking = Ranking()
-pub var is_paused = Window.matches_media("(prefers-reduced-motion: reduce)")
+pub var playback = playback_on_entering(@stage)
 var watched_ms: Ms = 0
 var showdown_ms: Ms = 0
 var rerun = Replay()
 pub var replay_share: Share = 0
 
 pub live race = @setting.race
+pub live is_paused = @playback != :playing
 
 pub live shot = match @stage {
   :watching | :boarding => motion.watching(@race, @watched_ms)
@@ -115,11 +119,23 @@ pub fn forget() {
   next_race()
 }
 
-pub fn toggle_pause() { @is_paused = not @is_paused }
+pub fn toggle_pause() {
+  @playback = if @is_paused { :playing } else { :paused }
+}
 
 fn enter(next: Stage) {
   @stage = next
-  @is_paused = false
+  @playback = playback_on_entering(next)
+}
+
+// The device is asked each time, since its setting can change while the page is open.
+fn playback_on_entering(next: Stage) -> Playback {
+  if not Window.matches_media("(prefers-reduced-motion: reduce)") { return :playing }
+  match next {
+    :watching => :paused
+    :boarding => :still
+    :racing | :finished | :replaying => :playing
+  }
 }
 
 fn advance(ms: Ms) {

@@ -83,15 +83,24 @@ canvas {
   pointer-events: none;
 }
 
-.call span {
-  display: inline-block;
+.call > * {
   padding: 0.2em 0.8em;
   border-radius: 10px;
-  background: var(--night);
-  color: var(--sign);
   font-size: clamp(1.1rem, 3.6cqw, 2.5rem);
   font-weight: 800;
   line-height: 1.25;
+}
+
+.call span {
+  display: inline-block;
+  background: var(--night);
+  color: var(--sign);
+}
+
+.call button {
+  min-height: 2.625rem;
+  box-shadow: 0 0 0 3px var(--night);
+  pointer-events: auto;
 }
 
 .call .go {

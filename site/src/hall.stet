@@ -1,5 +1,6 @@
 // The canvas that shows the walkways.
 import browser
+import icons { Icon }
 import ./boarding { BoardingPass }
 import ./game
 import ./paint/brush { Brush, height }
@@ -70,8 +71,11 @@ pub view Hall() {
       </div>
     }
     <div class="call" role="status">
-      if game.is_paused {
-        <span>"Paused"</span>
+      if game.playback == :paused {
+        <button class="primary" on.click={game.toggle_pause()}>
+          <Icon name={icons.play}/>
+          "Paused"
+        </button>
       } else if game.call is some(call) {
         <span key={call.name} class={call.name}>{words_for(call)}</span>
       }
