@@ -1,4 +1,4 @@
-import test_tabs { BoundingBox, becomes_true, css, open_tab, wait }
+import test_tabs { BoundingBox, BrowserTab, becomes_true, css, open_tab, wait }
 import ./playing { answer, listed_picks, names, open_after, pick }
 import ./samples { Player, sample_rounds }
 
@@ -108,6 +108,37 @@ test "in a window of any shape, the whole picture, the score and the pass are in
   }
 
   expect faults.join(", ") == ""
+}
+
+fn is_in_window(tab: BrowserTab, target: Str, width: Int, height: Int) -> Bool {
+  window = BoundingBox { x: 0.0, y: 0.0, width: F64(width), height: F64(height) }
+  tab.bounding_boxes(target).all(box => is_within(box, window))
+}
+
+// The browser takes a moment to report that the page has scrolled or changed its size.
+fn comes_to_say_more(tab: BrowserTab, has_more: Bool) -> Bool {
+  becomes_true(2s, () => tab.is_visible("More below") == has_more)
+}
+
+test "on a phone, a trap's result says that there's more below until the meter is in view" {
+  set_time_limit(120s)
+  tab = open_after(Player { percent: 40 }.play_many(3, 1))
+  tab.resize(375, 667)
+  answer(tab, [0, 1, 2, 3])
+  while tab.count(css(".trap")) == 0 {
+    tab.click("Next race")
+    answer(tab, [0, 1, 2, 3])
+  }
+
+  expect comes_to_say_more(tab, true)
+  for target in [css(".lane"), "Next race", css(".more")] {
+    expect is_in_window(tab, target, 375, 667)
+  }
+
+  tab.scroll_by(css(".lane:first-child"), 0.0, 2000.0)
+  expect comes_to_say_more(tab, false) and is_in_window(tab, css(".meter"), 375, 667)
+  tab.resize(1366, 768)
+  expect is_in_window(tab, css("#top, .meter"), 1366, 768) and comes_to_say_more(tab, false)
 }
 
 test "random clicks and reloads break nothing" {
