@@ -141,6 +141,60 @@ test "on a phone, a trap's result says that there's more below until the meter i
   expect is_in_window(tab, css("#top, .meter"), 1366, 768) and comes_to_say_more(tab, false)
 }
 
+// Phones either way up, with and without a browser's bars, a tablet, and a desktop's windows.
+const windows: List<(Int, Int)> = [
+  (320, 480),
+  (375, 553),
+  (375, 667),
+  (390, 844),
+  (568, 320),
+  (667, 375),
+  (932, 430),
+  (768, 1024),
+  (800, 600),
+  (1280, 560),
+  (1366, 768),
+]
+
+test "each stage opens on the picture and its button, and says so just while there's more below" {
+  set_time_limit(120s)
+  (width, height) = windows[each(0..windows.size)]
+  tab = open_after(Player { percent: 40 }.play_many(7, 1))
+  tab.resize(width, height)
+  for button in ["Stop the belts", "Skip", "Replay", "Get your boarding pass", "New trip"] {
+    expect is_in_window(tab, css("#hall"), width, height)
+
+    // So low a window has no room for a button under a picture that's large enough to play on.
+    if (width, height) != (568, 320) { expect is_in_window(tab, button, width, height) }
+    expect not tab.bounding_box(button).overlaps(tab.bounding_box(css("#hall")))
+    if button == "Stop the belts" {
+      for key in ["1", "2", "3"] { tab.press(key) }
+    }
+
+    for _ in 0..12 {
+      has_more = not is_in_window(tab, css(".meter"), width, height)
+      expect comes_to_say_more(tab, has_more)
+      if not has_more { break }
+      expect is_in_window(tab, css(".more"), width, height)
+      expect not tab.bounding_box(css(".more")).overlaps(tab.bounding_box(button))
+      tab.scroll_by(css(".more"), 0.0, 100.0)
+    }
+
+    expect is_in_window(tab, css(".meter"), width, height)
+    tab.click(button)
+  }
+}
+
+test "a replay's slider shows between the picture and the buttons at 375 by 667" {
+  tab = open_after([])
+  tab.resize(375, 667)
+  answer(tab, [0, 1, 2, 3])
+  tab.click("Replay")
+  slider = tab.bounding_box("Share to subtract")
+  expect is_in_window(tab, css("#top"), 375, 667)
+  expect slider.y + slider.height <= tab.bounding_box(css(".actions")).y
+}
+
 test "random clicks and reloads break nothing" {
   set_time_limit(120s)
   tab = open_after(Player { percent: 40 }.play_many(7, 1))
