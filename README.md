@@ -6,6 +6,8 @@ Tap the lanes from fastest to slowest, or press 1 to 4, and then **Stop the belt
 
 If you've asked your device for less motion, every new race starts paused, and the picture behind a boarding pass is still, with no notice over it. The real race and a replay play at once. Whenever the page says **Paused**, press that to resume.
 
+Each stage opens with the whole picture and its main button in view. While there's more to scroll to, a sign says **More below**, and text fades out at the pinned buttons. In a window that's under 600 pixels wide and about 400 high or less, there's room only for the picture and the sign.
+
     stet run --watch    # serves it at http://127.0.0.1:8080
     stet test           # needs Node 22.15 or later, and Chromium
     stet prove
@@ -59,6 +61,7 @@ These hold because the page checks each candidate and drops any that fails. What
 - An unclear estimate has no figure on the meter, on the pass, in what's copied or among a replay's presets. Each reading gets its own advice.
 - Those players fall into most of the traps that are set for them.
 - With less motion asked for, no new race moves until you start it, and nor does the picture behind a pass. That's tried for 13 ways of getting there. At every stage, pressing **Paused** resumes, and picks nobody.
+- In 11 windows, each stage opens on the picture and its button, and the sign shows just until the whole meter is in view. The fade has only been looked at, in screenshots.
 - The figures in the panels, the keys, dragging, saving, two tabs at once, and the fit in windows from 320 pixels each way.
 
 ## How it reads your eye

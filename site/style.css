@@ -5,6 +5,7 @@
 
 :root {
   --radius: 10px;
+  --more-height: 1.25rem;
   --sign: #ffcf3f;
   --night: #0e1222;
   --panel: #181e36;
@@ -91,14 +92,12 @@ body {
   white-space: nowrap;
 }
 
-/* On a small screen, a panel's buttons stay within reach while the picture is in view. */
-@media (max-width: 899px) {
-  .panel .actions {
-    position: sticky;
-    bottom: 0;
-    z-index: 2;
-    margin-block: -0.5rem;
-    padding-block: 0.5rem;
-    background: var(--panel);
-  }
+/* A panel's buttons stay within reach, above the sign that there's more. Text fades out at them. */
+.panel .actions {
+  position: sticky;
+  bottom: var(--more-height);
+  z-index: 2;
+  margin-block: -0.625rem -0.25rem;
+  padding-block: 1.25rem 0.25rem;
+  background: linear-gradient(#0000, var(--panel) 1.125rem);
 }

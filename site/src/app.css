@@ -1,5 +1,6 @@
 .terminal {
   /* The picture is as large as it can be without pushing its foot off the screen. */
+  --hall-height: calc(100svh - 6rem);
   max-width: max(60rem, (100dvh - 6rem) * 1.5 + 27rem);
   margin-inline: auto;
   padding: 0 1.25rem 1.25rem;
@@ -35,21 +36,26 @@ main {
 }
 
 .side {
-  display: grid;
-  grid-template-columns: minmax(0, 1fr);
-  gap: 1rem;
+  --side-gap: 1rem;
+  display: flex;
+  flex-direction: column;
+  gap: var(--side-gap);
 }
 
 @media (max-width: 899px) {
   main {
     grid-template-columns: minmax(0, 1fr);
     gap: 0.625rem;
+
+    /* The panel is under the picture, which leaves room for its buttons unless it would get tiny. */
+    --hall-height: max(100svh - 11.5rem, min(100svh - 6rem, 14rem));
   }
 }
 
 /* On a phone that's on its side, the picture stays in view while the panels scroll beside it. */
 @media (min-width: 600px) and (max-width: 899px) and (max-height: 500px) {
   main {
+    --hall-height: inherit;
     grid-template-columns: minmax(0, 1fr) 21rem;
   }
 

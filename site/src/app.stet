@@ -8,6 +8,7 @@ import ./game
 import ./hall { Hall }
 import ./help { Help }
 import ./meter { Meter }
+import ./more_below { MoreBelow }
 import ./picking { Picking, Racing }
 import ./progress { Progress }
 import ./result { Result }
@@ -46,6 +47,7 @@ view Page() {
           :boarding => <TripLog journal={game.progress} found={game.found}/>
         }
         <Meter found={game.found}/>
+        <MoreBelow/>
       </div>
     </main>
     if commands.shows_help { <Help on.close={commands.show_help(false)}/> }

@@ -135,7 +135,7 @@ test "on a phone, a trap's result says that there's more below until the meter i
     expect is_in_window(tab, target, 375, 667)
   }
 
-  tab.scroll_by(css(".lane:first-child"), 0.0, 2000.0)
+  tab.scroll_by(css("h1"), 0.0, 2000.0)
   expect comes_to_say_more(tab, false) and is_in_window(tab, css(".meter"), 375, 667)
   tab.resize(1366, 768)
   expect is_in_window(tab, css("#top, .meter"), 1366, 768) and comes_to_say_more(tab, false)

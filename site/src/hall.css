@@ -3,7 +3,7 @@
   container-type: inline-size;
 
   /* In a short window, the picture shrinks until all of it fits below the header. */
-  width: min(100%, (100svh - 6rem) * var(--aspect));
+  width: min(100%, var(--hall-height) * var(--aspect));
   margin-inline: auto;
   overflow: hidden;
   border-radius: 14px;

@@ -28,8 +28,8 @@ task follow_window {
 }
 
 // On a small screen, the player may have scrolled down to the panels.
-task show_each_race {
-  restart on game.race, game.stage == :racing, game.stage == :boarding
+task show_each_stage {
+  restart on game.race, game.stage
 
   Window.scroll_into_view("top")
 }

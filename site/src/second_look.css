@@ -62,3 +62,10 @@ li {
   color: var(--sign);
   font-weight: 700;
 }
+
+/* The slider comes straight after the picture, where it shows without scrolling. */
+@media (max-width: 599px) {
+  .dial {
+    order: -1;
+  }
+}
