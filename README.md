@@ -15,12 +15,6 @@ Each stage opens with the whole picture and its main button in view. While there
 
 It's written in Stet, whose web pages are experimental. It has been tried only in Chromium.
 
-## Open questions
-
-1. **Should your own belt's markings move across the view?** The brief says that every belt shows moving markings. The children's four belts always do while you decide. You're standing on yours, so its markings keep their place while its panel and the floor slide past. The same happens to a child's belt in a replay that subtracts all of its motion. They'd move if you walked along your belt, but your drift would then differ from its speed.
-2. **May the arrows hint at the winner?** A race that's set around your weakness has a winner whom that weakness hides. For someone who subtracts half, she runs against her belt in 94% of races, and the same way as you in 84%. Relying on that moves the estimate, and the hint turns round. Dealing the races that aren't traps at random would weaken it, but they'd tell less about your eye.
-3. **Should a very slow device play in slow motion?** It keeps real time down to four frames a second, and below six the fastest arrows can seem to go backward.
-
 ## Its rules
 
 **Proved**
@@ -56,13 +50,20 @@ These hold because the page checks each candidate and drops any that fails. What
   - On a phone, in a replay, a child who is partly off either side shows her face there, and not her legs.
   - In the real race, the children run at their own speeds toward a line that's in the right place.
 - At a desktop's width only, the medals and the children's speeds in a replay agree with the result's table.
-- Taken one at a time, a child's lane, looks, starting place and whether she runs left or right say nothing of her speed. That's tested by statistics, on races as they're dealt and as the setter chooses them, so a very faint hint could get past. Her direction does say something when it's compared with the belts' (question 2), but a player who goes only by that does no better than chance.
+- Taken one at a time, a child's lane, looks, starting place and whether she runs left or right say nothing of her speed. That's tested by statistics, on races as they're dealt and as the setter chooses them, so a very faint hint could get past. Her direction does say something when it's compared with the belts', but a player who goes only by that does no better than chance.
 - The estimate finds the share of simulated players, its likely range usually holds the truth, and it gives a figure to only about one guesser in ten. It has no separate figure for your own drift, so someone who subtracts everything but that reads as about 65%. It hasn't been checked against real people.
 - An unclear estimate has no figure on the meter, on the pass, in what's copied or among a replay's presets. Each reading gets its own advice.
 - Those players fall into most of the traps that are set for them.
 - With less motion asked for, no new race moves until you start it, and nor does the picture behind a pass. That's tried for 13 ways of getting there. At every stage, pressing **Paused** resumes, and picks nobody.
 - In 11 windows, each stage opens on the picture and its button, and the sign shows just until the whole meter is in view. The fade has only been looked at, in screenshots.
 - The figures in the panels, the keys, dragging, saving, two tabs at once, and the fit in windows from 320 pixels each way.
+
+**Limits**
+
+- You ride your own belt, so its markings needn't move across the view. Nor need a child's, in a replay that subtracts all of her belt.
+- The arrows may hint at the winner of a race that's set around a weakness, so long as going by them alone does no better than chance.
+- A slow device keeps real time, down to four frames a second, though below six the fastest arrows can seem to go backward.
+- A pass can be missed if its tab closes before showing it and another tab answers a ninth race. The best score is kept.
 
 ## How it reads your eye
 
@@ -92,7 +93,7 @@ It's all in site/src, with each file's tests beside it.
 | Reading the player, and setting races | eye, estimate, setter |
 | The state of play | game, commands |
 | The canvas | hall, and paint/ |
-| The panels | app, picking, result, second_look, meter, progress, boarding, help, toolbar, portrait, wording |
+| The panels | app, picking, result, second_look, meter, progress, boarding, help, toolbar, more_below, portrait, wording |
 | Helpers for tests | samples, playing, looking, hints |
 
 It uses Stet's look, sortable, data_table, dialog, shortcuts, toasts, tooltips and icons. It leaves out the shortcuts' command palette, which would be slower than the nine keys that it lists.
