@@ -52,8 +52,8 @@ These hold because the page checks each candidate and drops any that fails. What
 - At a desktop's width only, the medals and the children's speeds in a replay agree with the result's table.
 - Taken one at a time, a child's lane, looks, starting place and whether she runs left or right say nothing of her speed. That's tested by statistics, on races as they're dealt and as the setter chooses them, so a very faint hint could get past. Her direction does say something when it's compared with the belts', but a player who goes only by that does no better than chance.
 - The estimate finds the share of simulated players, its likely range usually holds the truth, and it gives a figure to only about one guesser in ten. It has no separate figure for your own drift, so someone who subtracts everything but that reads as about 65%. It hasn't been checked against real people.
-- An unclear estimate has no figure on the meter, on the pass, in what's copied or among a replay's presets. Each reading gets its own advice.
 - Those players fall into most of the traps that are set for them.
+- An unclear estimate has no figure on the meter, on the pass, in what's copied or among a replay's presets. Each reading gets its own advice.
 - With less motion asked for, no new race moves until you start it, and nor does the picture behind a pass. That's tried for 13 ways of getting there. At every stage, pressing **Paused** resumes, and picks nobody.
 - In 11 windows, each stage opens on the picture and its button, and the sign shows just until the whole meter is in view. The fade has only been looked at, in screenshots.
 - The figures in the panels, the keys, dragging, saving, two tabs at once, and the fit in windows from 320 pixels each way.

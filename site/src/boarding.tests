@@ -89,6 +89,9 @@ test "however the pass is reached, no key hands it in until the player has moved
     expect tab.count(css(".pass")) == 1
   }
 
+  // The first Tab goes to the notice, since P has paused the picture.
+  tab.press("tab")
+  expect tab.is_focused("Paused")
   for _ in 0..3 {
     if not tab.is_focused("New trip") { tab.press("tab") }
   }
