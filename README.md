@@ -15,6 +15,18 @@ Each stage opens with the whole picture and its main button in view. While there
 
 It's written in Stet, whose web pages are experimental. It has been tried only in Chromium.
 
+## Flights
+
+A trip's traps follow you, so its score compares nothing. A **flight** is eight races a day that are the same for everyone. Scoring, the real race and Replay are as in a trip.
+
+- **Its races** depend on the date alone. There's one trap each for eyes at 0, 15, 30, 45, 60, 70, 130 and 150%, in an order that varies by date, and only a race's result names its share. In each, two children face the way of their arrows and two against, and the winner is as likely to be in either pair.
+- **Today’s flight** opens the flight of your device's date, and **Back to my trip** leaves it. The page's address with `?flight=2027-01-09` opens that date's, from 28 days ago to tomorrow. For any other, the page shows your trip and says why. A flight on screen carries on past midnight.
+- **Only your first answer to a race counts,** from the moment that you stop the belts. A flight resumes at its first unanswered race. If another tab answered first, the page says so and moves on.
+- **Your trip waits,** and keeps its answers, points and best. As after a reload, the race that you hadn't answered is dealt afresh. A flight's answers count among the meter's last 16 races, in the order given, and a trip's list still has what the meter said after each of its races.
+- **The eighth answer earns a pass,** whose eye is from those eight races alone. Opening a finished flight shows it again. **Copy my result** gives your marks, points and eye with the flight's link, and no child, lane or speed.
+- **My flights** lists the 60 latest dates that you've finished, latest first, and marks the best of them, which is the earliest in a tie. From two flights on, it charts your points and your eye by date.
+- **Forget my races** erases flights too. So forgetting lets you fly a date again, and so does another browser.
+
 ## Its rules
 
 **Proved**
