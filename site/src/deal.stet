@@ -30,7 +30,7 @@ fn deal_runners(edit rng: Rng) -> List<Runner> {
 }
 
 // Children run both ways, and nobody crosses the view too fast to follow.
-fn is_watchable(race: Race) -> Bool {
+pub fn is_watchable(race: Race) -> Bool {
   Heading.all.all(heading => race.runners.any(runner => runner.heading == heading))
     and lanes.all(lane => race.seen_velocity(lane).abs() <= 13)
 }

@@ -1,10 +1,12 @@
 // Races and players that several tests share.
 import random { Rng }
+import time { Date }
 import ./deal { deal }
 import ./journal { Journal }
 import ./race { Lane, Race, Runner, lanes }
 import ./ranking { Ranking }
 import ./round { Round }
+import ./schedule { scheduled_race }
 
 // The player drifts at +2.
 //
@@ -68,4 +70,10 @@ pub fn journal_of(rounds: [Round]) -> Journal {
   var journal = Journal()
   for round in rounds { journal.record(round) }
   journal
+}
+
+pub fn day(text: Str) -> Date { Date.parse(text) else panic("{text} isn't a date") }
+
+pub fn races_on(date: Date) -> List<Race> {
+  List.filled_by(8, index => scheduled_race(date, index).race)
 }

@@ -24,6 +24,13 @@ pub type Setting { pub readonly race: Race, pub readonly trap_for: Share? = none
     }
   }
 
+// Returns none if the race isn't a trap for that share.
+pub fn Setting.trap(race: Race, share: Share) -> Setting? {
+  claim if result is some(setting) { setting.race == race and setting.trap_for == share }
+
+  if is_trap(race, share) { Setting { race, trap_for: share } } else { none }
+}
+
 // Traps are searched for, and each candidate is checked. If none passes, the race isn't a trap.
 pub fn set_race(found: Estimate, edit rng: Rng) -> Setting {
   claim if result.trap_for is some(share) { found.is_known() and share == weak_share(found) }

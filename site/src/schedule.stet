@@ -1,0 +1,114 @@
+// The races of each date's flight. Friends compare their scores, so a date's races must never
+// change: schedule.tests pins them. Of `random`, this uses only the calls that Stet keeps the same
+// from one release to the next, and it has its own dealer, so that a trip's is free to change.
+import random { Rng }
+import time { Date }
+import ./child { Child }
+import ./deal { is_watchable }
+import ./eye { Anchor, Eye, Share }
+import ./race { Heading, Lane, Race, Runner, Speed, lane_count, lanes }
+import ./ranking { Ranking }
+import ./setter { Setting }
+
+pub const flight_length = 8
+
+// A flight's first race is 0.
+pub type RaceIndex = Int where 0 <= it < flight_length
+
+const trap_shares: List<Share> = [0, 15, 30, 45, 60, 70, 130, 150]
+const cast: List<Child> = [:ada, :bisi, :cleo, :dita, :emi, :fern, :gita, :hope]
+const speeds: List<Speed> = [3, 4, 5, 6, 7, 8, 9]
+const candidates = 600
+
+// Of the traps that are found, a flight takes the one that's hardest on an eye that's this good.
+// Otherwise it would score almost as well as an exact one.
+const good_share = 75
+
+// What a player can tell of a child at a glance, without judging a speed.
+data Outline { child: Child, start: Int, heading: Heading, is_with_arrows: Bool }
+
+spec fn faces_her_arrows(runner: Runner) -> Bool {
+  (runner.heading == :forward) == (runner.belt > 0)
+}
+
+spec fn has_two_with_arrows(race: Race) -> Bool { race.runners.count(faces_her_arrows) == 2 }
+
+pub fn scheduled_race(date: Date, index: RaceIndex) -> Setting {
+  claim result.trap_for == shares_on(date)[index]
+  claim has_two_with_arrows(result.race)
+
+  var rng = random.stream(date.day_number(), index)
+  (share, wins_with_arrows) = (shares_on(date)[index], rng.below(2) == 0)
+  loop {
+    if find_trap(share, wins_with_arrows, edit rng) is some(setting) { return setting }
+  }
+}
+
+fn shares_on(date: Date) -> List<Share> {
+  claim is_permutation(result, [0, 15, 30, 45, 60, 70, 130, 150])
+
+  var rng = random.stream(date.day_number(), flight_length), shares = trap_shares
+  rng.shuffle(edit shares)
+  shares
+}
+
+// The winner and all that shows at a glance are drawn first, and only the speeds are searched for.
+// So the search can't favor races in which the arrows point to the winner.
+fn find_trap(share: Share, wins_with_arrows: Bool, edit rng: Rng) -> Setting? {
+  claim if result is some(trap) { trap.trap_for == share and has_two_with_arrows(trap.race) }
+
+  [winner, partner] = rng.sample(lanes, 2) else never
+  var outlines = List<Outline>()
+  for lane, child in rng.sample(cast, lane_count) {
+    outlines.push(Outline {
+      child,
+      start: 25 + rng.below(51),
+      heading: draw_heading(edit rng),
+      is_with_arrows: (lane == winner or lane == partner) == wins_with_arrows,
+    })
+  }
+
+  drifting = draw_heading(edit rng)
+  var traps = List<Setting>()
+  for _ in 0..candidates {
+    invariant every trap in traps { trap.trap_for == share and has_two_with_arrows(trap.race) }
+
+    race = deal_speeds(outlines, winner, drifting, edit rng) else continue
+    if is_watchable(race) and Setting.trap(race, share) is some(trap) { traps.push(trap) }
+  }
+
+  traps.min_by(trap => points_for_good_eye(trap.race))
+}
+
+fn draw_heading(edit rng: Rng) -> Heading {
+  if rng.below(2) == 0 { :forward } else { :backward }
+}
+
+fn deal_speeds(outlines: [Outline], winner: Lane, drifting: Heading, edit rng: Rng) -> Race? {
+  claim if result is some(race) {
+    race.runners.count(faces_her_arrows) == outlines.count(outline => outline.is_with_arrows)
+  }
+
+  var own_speeds = rng.sample(speeds, lane_count), runners = List<Runner>()
+  own_speeds.swap(winner, lanes.max_by(lane => own_speeds[lane]) else never)
+  for lane, outline in outlines {
+    belt_sign = if outline.is_with_arrows { outline.heading.sign } else { -outline.heading.sign }
+    runners.push(Runner {
+      child: outline.child,
+      speed: own_speeds[lane],
+      heading: outline.heading,
+      belt: belt_sign * (1 + rng.below(5)),
+      start: outline.start,
+    })
+  }
+
+  Race.of(runners, drifting.sign * (1 + rng.below(3)))
+}
+
+fn points_for_good_eye(race: Race) -> Int {
+  Anchor.all.sum(anchor => {
+    ranking =
+      Ranking.of(Eye { share: good_share, anchor }.order(race)) else panic("an order has no repeat")
+    ranking.points(race)
+  })
+}

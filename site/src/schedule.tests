@@ -1,0 +1,124 @@
+import codec
+import sha256
+import ./hints { hints_in }
+import ./samples { day, races_on, ranked }
+
+fn dates_from_new_year(count: Int) -> List<Date> {
+  List.filled_by(count, days => day("2027-01-01").plus_days(days) else never)
+}
+
+fn races_of_200_flights() -> List<Race> { dates_from_new_year(200).flat_map(races_on) }
+
+// Each race's share and drift, and then each child's own velocity, belt and starting place.
+fn spell_out(date: Date) -> List<Text> {
+  List.filled_by(8, index => {
+    setting = scheduled_race(date, index)
+    runners = setting.race.runners.map(
+      runner => "{runner.child.name} {runner.own_velocity()} {runner.belt} {runner.start}"
+    )
+
+    "{setting.trap_for else never}% {setting.race.drift}: {runners.join(", ")}"
+  })
+}
+
+// If this fails, mend the code and not the test: people have flown these races.
+test "a date's races are the same in every version of the page" {
+  set_time_limit(120s)
+  expect spell_out(day("2027-01-09")) == [
+    "30% -1: gita -4 -4 51, ada -5 -5 51, cleo -8 3 71, bisi 9 -3 41",
+    "0% -3: bisi 3 5 27, dita 6 1 46, ada 4 -1 26, emi -5 3 48",
+    "15% -2: gita 7 -1 34, hope 6 4 64, bisi -3 3 72, ada 8 1 49",
+    "70% 2: fern -5 3 31, gita 4 -4 55, dita 6 5 66, hope 7 1 40",
+    "60% 2: hope 5 -4 68, cleo 9 -1 62, emi -3 -5 68, fern 8 4 43",
+    "150% -2: bisi -6 5 41, cleo 3 -4 72, gita -4 -5 44, hope 9 2 60",
+    "45% -3: fern -5 4 33, cleo 6 1 49, gita 3 -2 39, ada 4 5 39",
+    "130% 3: cleo -5 2 43, emi 6 5 71, gita 7 -5 51, hope 8 4 35",
+  ]
+
+  all = dates_from_new_year(200).flat_map(spell_out).join("\n")
+  expect codec.hex(sha256.sha256(all))
+    == "9bc941af9eed10b490a6f8916feaace5cdbafcd3071427d79e2d37eb906b739b"
+}
+
+// A steady eye, from the README's words. Of two children who seem equal, it takes the faster.
+fn seeming(race: Race, lane: Lane, percent: Int, by_floor: Bool) -> Int {
+  runner = race.runners[lane]
+  belt = runner.belt - (if by_floor { 0 } else { race.drift })
+  100 * runner.speed + (100 - percent) * runner.heading.sign * belt
+}
+
+fn steady_ranking(race: Race, percent: Int, by_floor: Bool) -> Ranking {
+  ranked(
+    lanes.sorted_by(lane => (-seeming(race, lane, percent, by_floor), -race.runners[lane].speed))
+  )
+}
+
+fn faces_arrows(runner: Runner) -> Bool { (runner.heading == :forward) == (runner.belt > 0) }
+
+test "any date's flight has one trap for each share, and two children face each way" (date: Date) {
+  var shares = List<Share>()
+  for index in 0..8 {
+    setting = scheduled_race(date, index)
+    (race, share) = (setting.race, setting.trap_for else never)
+    shares.push(share)
+    better = if share < 100 { share + 25 } else { share - 25 }
+    for by_floor in [false, true] {
+      expect not steady_ranking(race, share, by_floor).has_winner(race)
+      expect steady_ranking(race, better, by_floor).has_winner(race)
+    }
+
+    expect race.runners.count(faces_arrows) == 2
+    expect 1 <= race.runners.count(runner => runner.heading == :forward) <= 3
+    expect race.runners.all(runner => (runner.floor_velocity() - race.drift).abs() <= 13)
+  }
+
+  expect shares.sorted() == [0, 15, 30, 45, 60, 70, 130, 150]
+}
+
+test "no race comes twice in 200 flights, and each share turns up at each place in the order" {
+  set_time_limit(120s)
+  dates = dates_from_new_year(200)
+  expect Set.of(dates.flat_map(spell_out)).size == 1600
+  for index in 0..8 {
+    expect Set.of(dates.map(date => shares_on(date)[index])).size == 8
+  }
+}
+
+test "over 200 flights, a better eye scores more" {
+  set_time_limit(120s)
+  races = races_of_200_flights()
+  for by_floor in [false, true] {
+    for flight in races.chunks(8) {
+      expect flight.sum(race => steady_ranking(race, 100, by_floor).points(race)) == 800
+      expect flight.count(race => steady_ranking(race, 0, by_floor).has_winner(race)) <= 2
+    }
+
+    totals = [20, 50, 75, 100].map(
+      percent => races.sum(race => steady_ranking(race, percent, by_floor).points(race))
+    )
+
+    for step in 1..4 { expect totals[step] - totals[step - 1] >= 80 * 200 }
+  }
+}
+
+test "over 200 flights, nothing that shows at a glance gives the winner away" {
+  set_time_limit(120s)
+  races = races_of_200_flights()
+  expect 720 <= races.count(race => not faces_arrows(race.runners[race.winner()])) <= 880
+  expect hints_in(races) == []
+
+  // A child faces with or against her own arrows, and with or against the player's. Whichever of
+  // those four kinds a player favors, in whatever order, they name about one winner in four.
+  for code in 0..256 {
+    favor = List.filled_by(4, kind => (code >> (2 * kind)) & 3)
+    wins = races.count(
+      race => race.winner() == lanes.max_by(lane => {
+        runner = race.runners[lane]
+        faces_drift = runner.heading.sign * race.drift > 0
+        favor[(if faces_arrows(runner) { 2 } else { 0 }) + (if faces_drift { 1 } else { 0 })]
+      })
+    )
+
+    expect wins <= 1600 * 28 / 100
+  }
+}
