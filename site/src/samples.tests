@@ -3,6 +3,7 @@ import random { Rng }
 import time { Date }
 import ./deal { deal }
 import ./journal { Journal }
+import ./logbook { Flight, Logbook }
 import ./race { Lane, Race, Runner, lanes }
 import ./ranking { Ranking }
 import ./round { Round }
@@ -76,4 +77,32 @@ pub fn day(text: Str) -> Date { Date.parse(text) else panic("{text} isn't a date
 
 pub fn races_on(date: Date) -> List<Race> {
   List.filled_by(8, index => scheduled_race(date, index).race)
+}
+
+// A flight's answers, one for each mark. ★ is the right order, ✓ is the winner and then the rest
+// reversed, and ✗ is the reverse order. They score 100, 70 and 0.
+pub fn flown(date: Date, marks: Str) -> List<Round> {
+  var rounds = List<Round>()
+  for mark in marks.chars {
+    race = scheduled_race(date, rounds.size).race
+    var picks = race.finishing_order()
+    if mark == '✓' { picks[1..].reverse() }
+    if mark == '✗' { picks.reverse() }
+    rounds.push(Round { race, ranking: ranked(picks) })
+  }
+
+  rounds
+}
+
+pub fn logbook_of(flights: [Flight]) -> Logbook {
+  var logbook = Logbook()
+  for flight in flights {
+    for index, round in flight.rounds { _ = logbook.record(flight.date, index, round) }
+  }
+
+  logbook
+}
+
+pub fn flight_of(date: Str, marks: Str) -> Flight {
+  Flight { date: day(date), rounds: flown(day(date), marks) }
 }
