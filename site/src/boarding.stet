@@ -4,12 +4,13 @@ import icons { Icon }
 import extra/data_table
 import widgets/toasts
 import ./child { Child }
-import ./estimate { Estimate, estimate }
+import ./estimate { Estimate }
 import ./game
 import ./journal { Journal, trip_length }
 import ./portrait { Portrait }
 import ./progress { outcome_of }
 import ./ranking { full_points }
+import ./wording { share_in_words }
 
 const most_points = trip_length * full_points
 
@@ -18,10 +19,6 @@ table cabin(points: Int) -> Str {
   400..=559 => "Economy"
   560..=719 => "Business"
   else      => "First class"
-}
-
-fn share_in_words(found: Estimate) -> Text {
-  if found.is_known() { "{found.share}%" } else { "–" }
 }
 
 fn summary(journal: Journal, found: Estimate) -> Text {
@@ -58,7 +55,7 @@ pub view BoardingPass(journal: Journal, found: Estimate) {
         <dt>"Winners"</dt>
         <dd>"{journal.winners_spotted()}" <small>" of {trip_length}"</small></dd>
       </div>
-      <div><dt>"You subtract"</dt><dd>{share_in_words(found)}</dd></div>
+      <div><dt>"You subtract"</dt><dd>{share_in_words(found.figure())}</dd></div>
     </dl>
     <div class="stub"></div>
   </article>
@@ -69,7 +66,7 @@ data Leg { number: Int, winner: Child, picked: Child, points: Int, share: Text }
 Leg is fields.Fields
 
 fn legs(journal: Journal) -> List<Leg> {
-  rounds = journal.rounds()
+  readings = journal.readings()
   List.filled_by(journal.trip.size, index => {
     round = journal.trip[index]
     Leg {
@@ -77,7 +74,7 @@ fn legs(journal: Journal) -> List<Leg> {
       winner: round.race.runners[round.race.winner()].child,
       picked: round.race.runners[round.ranking.picks[0]].child,
       points: round.points(),
-      share: share_in_words(estimate(rounds[..=journal.earlier.size + index])),
+      share: share_in_words(readings[index]),
     }
   })
 }

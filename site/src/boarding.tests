@@ -1,5 +1,6 @@
 import json
 import test_tabs { css, open_tab }
+import ./estimate { estimate }
 import ./playing { answer, open_after, pick }
 import ./samples { Player, guesser, journal_of, sample_rounds }
 
@@ -103,7 +104,7 @@ test "however the pass is reached, no key hands it in until the player has moved
 test "the list shows the estimate moving as the player improves" {
   rounds = Player { percent: 0 }.play_many(8, 1) + Player { percent: 100 }.play_many(16, 2)
   shown = open_after(rounds).texts(css("tbody td:nth-child(5)"))
-  expect shown == List.filled_by(8, race => share_in_words(estimate(rounds[..17 + race])))
+  expect shown == List.filled_by(8, race => share_in_words(estimate(rounds[..17 + race]).figure()))
   expect shown[7] == "100%" and shown[0] != shown[7]
 }
 

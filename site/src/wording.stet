@@ -16,6 +16,10 @@ pub fn with_arrow(velocity: Int) -> Text {
   if velocity < 0 { "←{-velocity}" } else { "0" }
 }
 
+pub fn share_in_words(figure: Share?) -> Text {
+  if figure is some(share) { "{share}%" } else { "–" }
+}
+
 pub fn headline(race: Race, ranking: Ranking) -> Text {
   winner = race.runners[race.winner()].child.title
   if ranking.picks == race.finishing_order() { return "{winner} wins. Perfect order!" }
