@@ -32,6 +32,11 @@ body {
   background: var(--night);
 }
 
+/* A notice stays clear of a panel's pinned buttons. */
+.toasts {
+  --toasts-inset: auto 1rem 4.75rem auto;
+}
+
 .panel {
   display: grid;
   gap: 0.625rem;

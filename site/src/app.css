@@ -15,11 +15,29 @@ header {
   min-height: 4rem;
 }
 
+hgroup {
+  flex: 1;
+  gap: 0;
+  line-height: 1.1;
+}
+
 h1 {
-  margin: 0 auto 0 0;
+  margin: 0;
   font-size: clamp(1.05rem, 4.4vw, 1.6rem);
   font-weight: 800;
   letter-spacing: -0.02em;
+  line-height: inherit;
+  white-space: nowrap;
+}
+
+.flight {
+  margin: 0;
+  color: var(--sign);
+  font-size: 0.875rem;
+  font-weight: 700;
+}
+
+time {
   white-space: nowrap;
 }
 
@@ -59,13 +77,25 @@ main {
     grid-template-columns: minmax(0, 1fr) 21rem;
   }
 
-  header {
-    min-height: 3rem;
-  }
-
   main > :global(.hall) {
     position: sticky;
     top: 0.5rem;
+  }
+}
+
+/* The strip of races gets a row of its own. */
+@media (max-width: 959px) {
+  header {
+    padding-block: 0.375rem 0.5rem;
+  }
+
+  h1 {
+    font-size: 1.05rem;
+  }
+
+  .trip {
+    order: 1;
+    width: 100%;
   }
 }
 
@@ -73,13 +103,17 @@ main {
   .terminal {
     padding-inline: 0.5rem;
   }
+}
 
-  header {
-    padding-block: 0.375rem 0.5rem;
+/* Beside the buttons there's room for two short lines. On a flight, they say which one it is. */
+@media (max-width: 459px) {
+  h1 {
+    font-size: 0.875rem;
+    white-space: normal;
   }
 
-  .trip {
-    order: 1;
-    width: 100%;
+  h1:has(+ .flight) {
+    position: absolute;
+    clip-path: inset(50%);
   }
 }

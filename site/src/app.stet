@@ -24,10 +24,16 @@ claim never uses Storage.set except [game.forget, game.stop_belts, game.new_trip
 view Page() {
   <div class="terminal" on.keydown={commands.hear_key(event)}>
     <header id="top">
-      <h1>"Who Is " <em>"Really"</em> " Running"</h1>
+      <hgroup>
+        <h1>"Who Is " <em>"Really"</em> " Running"</h1>
+        if game.flight is some(flight) {
+          <p class="flight">"Flight of " <time>"{flight.date}"</time></p>
+        }
+      </hgroup>
       <Progress
         class="trip"
-        journal={game.progress}
+        rounds={game.rounds}
+        label={if game.flight is none { "This trip’s races" } else { "This flight’s races" }}
         is_in_race={game.stage is :watching | :racing}
       />
       <Toolbar/>
@@ -44,7 +50,9 @@ view Page() {
             trap_for={game.setting.trap_for}
           />
           :replaying => <SecondLook race={game.race}/>
-          :boarding => <TripLog journal={game.progress} found={game.found}/>
+          :boarding => if game.flight is none {
+            <TripLog journal={game.progress} found={game.found}/>
+          }
         }
         <Meter found={game.found}/>
         <MoreBelow/>

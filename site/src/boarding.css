@@ -22,6 +22,11 @@
   text-transform: uppercase;
 }
 
+.date {
+  margin-inline-start: auto;
+  letter-spacing: normal;
+}
+
 .pass h2 {
   margin: 0.45em 0.58em 0.3em;
   color: inherit;

@@ -1,6 +1,8 @@
-// The end of a trip: a boarding pass with the player's score, and the list of its races.
+// The end of a trip or a flight: a boarding pass with the player's score, and the list of its
+// races.
 import fields
 import icons { Icon }
+import time { Date }
 import extra/data_table
 import widgets/toasts
 import ./child { Child }
@@ -10,6 +12,7 @@ import ./journal { Journal, trip_length }
 import ./portrait { Portrait }
 import ./progress { outcome_of }
 import ./ranking { full_points }
+import ./round { Round, total_points, winners_spotted }
 import ./wording { share_in_words }
 
 const most_points = trip_length * full_points
@@ -38,22 +41,28 @@ action copy_summary(text: Text) {
 }
 
 // The pass takes the focus. If New trip did, a second Enter would throw the pass away unread.
-pub view BoardingPass(journal: Journal, found: Estimate) {
+pub view BoardingPass(rounds: List<Round>, found: Estimate, best: Int? = none, date: Date? = none) {
+  live points = total_points(rounds)
+
   <article class="pass" aria-label="Boarding pass" tabindex="-1" autofocus>
-    <p class="airline"><Icon name={icons.plane_takeoff}/>"Boarding pass"</p>
-    <h2>{cabin(journal.points())}</h2>
-    if journal.best is some(best) {
-      if journal.points() > best {
+    <p class="airline">
+      <Icon name={icons.plane_takeoff}/>
+      "Boarding pass"
+      if date is some(day) { <span class="date">"{day}"</span> }
+    </p>
+    <h2>{cabin(@points)}</h2>
+    if best is some(to_beat) {
+      if @points > to_beat {
         <p class="best stamp">"New best"</p>
       } else {
-        <p class="best">"Your best is {best}"</p>
+        <p class="best">"Your best is {to_beat}"</p>
       }
     }
     <dl>
-      <div><dt>"Points"</dt><dd>"{journal.points()}" <small>" of {most_points}"</small></dd></div>
+      <div><dt>"Points"</dt><dd>"{@points}" <small>" of {most_points}"</small></dd></div>
       <div>
         <dt>"Winners"</dt>
-        <dd>"{journal.winners_spotted()}" <small>" of {trip_length}"</small></dd>
+        <dd>"{winners_spotted(rounds)}" <small>" of {trip_length}"</small></dd>
       </div>
       <div><dt>"You subtract"</dt><dd>{share_in_words(found.figure())}</dd></div>
     </dl>

@@ -66,7 +66,9 @@ pub fn Estimate.is_known(self) -> Bool {
   @reading() is not :too_early | :unclear
 }
 
-pub fn Estimate.figure(self) -> Share? { if @is_known() { @share } else { none } }
+pub fn Estimate.figure(self) -> Share? {
+  if @is_known() { @share } else { none }
+}
 
 // The player's anchor and steadiness aren't known either, so this adds up over all of them.
 fn weight_of(share: Share, rounds: [Round]) -> F64 {

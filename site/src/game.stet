@@ -1,14 +1,21 @@
 // The state of play, and everything that changes it.
+import locale
 import random
+import router
 import storage
+import time { Date }
+import widgets/toasts
+import ./departures { Refusal, check_in }
 import ./estimate
 import ./eye { Share }
 import ./journal { Journal }
+import ./logbook { Flight, Logbook, Receipt }
 import ./motion { Ms, longest_frame_ms }
 import ./race { Lane }
 import ./ranking { Ranking }
 import ./replay { Replay }
 import ./round { Round }
+import ./schedule { RaceIndex, flight_length, scheduled_race }
 import ./setter { Setting, set_race }
 import ./showdown
 
@@ -18,6 +25,7 @@ pub type Stage = watching | racing | finished | replaying | boarding
 pub type Playback = playing | paused | still
 
 live saved = storage.slot("journal", Journal())
+live saved_flights = storage.slot("flights", Logbook())
 
 // An answer is saved as soon as it's given, so a reload can't take it back. The page shows this
 // copy, which catches up only when the race is over, so that the score doesn't give the result
@@ -26,6 +34,15 @@ pub var progress = @saved.value
 
 // The journal as this tab's answer left it. By the finish, another tab may have begun a new trip.
 var progress_at_finish = Journal()
+
+// The flight that's on screen, or none on the trip. It catches up at the finish, as `progress`
+// does.
+pub var flight: Flight? = none
+var flight_at_finish: Flight? = none
+
+// The answered races of whichever is on screen.
+pub live rounds = if @flight is some(flight) { flight.rounds } else { @progress.trip }
+live has_pass = @flight?.is_finished() else @progress.is_trip_over()
 
 pub live found = estimate.estimate(@progress.rounds())
 
@@ -50,6 +67,11 @@ pub live shot = match @stage {
 pub live call = if @stage == :racing { some(showdown.call_at(@showdown_ms)) } else { none }
 
 fn new_setting() -> Setting {
+  // A finished flight has its last race behind its pass.
+  if @flight is some(flight) {
+    return scheduled_race(flight.date, min(flight.rounds.size, flight_length - 1))
+  }
+
   var rng = random.new(Random.bytes(8).load_le64(0))
   set_race(@found, edit rng)
 }
@@ -65,16 +87,47 @@ pub fn reorder(picks: [Lane]) {
 pub fn stop_belts() {
   if @stage != :watching or not @ranking.is_complete() { return }
   round = Round { race: @race, ranking: @ranking }
-  @saved.change(it => it.record(round))
+  if @flight is some(flight) {
+    match save_to_flight(flight.date, flight.rounds.size, round) {
+      :counted(flown) => @flight_at_finish = flown
+      :too_late => return move_on(
+        "That race was already answered in another tab, so this answer isn’t counted."
+      )
+      :too_early =>
+        return move_on("Your races were forgotten in another tab, so this answer isn’t counted.")
+    }
+
+    save_to_meter(round)
+  } else {
+    save_to_trip(round)
+    @flight_at_finish = none
+  }
+
   @progress_at_finish = @saved.value
   @showdown_ms = 0
   enter(:racing)
 }
 
+fn save_to_trip(round: Round) { @saved.change(it => it.record(round)) }
+
+fn save_to_flight(date: Date, index: RaceIndex, round: Round) -> Receipt {
+  @saved_flights.change(it => it.record(date, index, round))
+}
+
+fn save_to_meter(round: Round) { @saved.change(it => it.record_flown(round)) }
+
+fn move_on(why: Str) {
+  warn(why)
+  next_race()
+}
+
+fn warn(notice: Str) { toasts.show(notice, kind: :warning, duration: 10s) }
+
 pub fn finish() {
   if @stage != :racing { return }
   @showdown_ms = showdown.finish_ms(@race)
   @progress = @progress_at_finish
+  @flight = @flight_at_finish
   enter(:finished)
 }
 
@@ -87,15 +140,11 @@ pub fn toggle_replay() {
 
 pub fn set_replay_share(share: Share) { @replay_share = share }
 
-pub live onward_label = if @progress.is_trip_over() {
-  "Get your boarding pass"
-} else {
-  "Next race"
-}
+pub live onward_label = if @has_pass { "Get your boarding pass" } else { "Next race" }
 
 pub fn go_on() {
   if @stage is not :finished | :replaying { return }
-  if @progress.is_trip_over() { enter(:boarding) } else { next_race() }
+  if @has_pass { enter(:boarding) } else { next_race() }
 }
 
 pub fn new_trip() {
@@ -105,17 +154,53 @@ pub fn new_trip() {
   next_race()
 }
 
-// If another tab has finished the trip, its pass comes first.
-fn next_race() {
+fn next_race() { resume(@flight?.date) }
+
+// Goes to the first unanswered race of this date's flight, or of the trip if there's no date. If
+// that has been finished, even in another tab, its pass comes first.
+fn resume(date: Date?) {
   @progress = @saved.value
+  @flight = if date is some(day) { @saved_flights.value.flight_on(day) } else { none }
+  if date is not none and @flight is none { warn(Refusal.left.message) }
   @setting = new_setting()
   @ranking = Ranking()
   @watched_ms = 0
-  enter(if @progress.is_trip_over() { :boarding } else { :watching })
+  enter(if @has_pass { :boarding } else { :watching })
+}
+
+fn today() -> Date {
+  locale.local_date(Clock.now()) else panic("a device knows its own zone")
+}
+
+pub fn fly_today() {
+  date = today()
+  if @flight?.date == date { return }
+
+  // The address may be this one already, if its link was opened too soon.
+  resume(date)
+  if @flight is not none { router.push("?flight={date}") }
+}
+
+pub fn leave_flight() { router.push("/") }
+
+// A link is checked only on arrival, so a flight carries on past midnight.
+task follow_address {
+  restart on router.query("flight")
+
+  date = linked_date()
+  if date != @flight?.date { resume(date) }
+}
+
+fn linked_date() -> Date? {
+  check_in(try router.query("flight"), today()) catch refusal {
+    warn(refusal.message)
+    return none
+  }
 }
 
 pub fn forget() {
   @saved.set(Journal())
+  @saved_flights.set(Logbook())
   next_race()
 }
 

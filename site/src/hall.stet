@@ -64,7 +64,13 @@ pub view Hall() {
       on.mount={await keep_painting(element)}
     ></canvas>
     if game.stage == :boarding {
-      <div class="gate"><BoardingPass journal={game.progress} found={game.found}/></div>
+      <div class="gate">
+        if game.flight is some(flight) {
+          <BoardingPass rounds={flight.rounds} found={flight.eye()} date={flight.date}/>
+        } else {
+          <BoardingPass rounds={game.progress.trip} found={game.found} best={game.progress.best}/>
+        }
+      </div>
     } else {
       <div class="lanes">
         for lane in lanes { <LaneButton lane={lane}/> }

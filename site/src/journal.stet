@@ -2,7 +2,7 @@
 import json { Json }
 import ./estimate { estimate, most_rounds }
 import ./eye { Share }
-import ./round { Round }
+import ./round { Round, total_points }
 
 pub const trip_length = 8
 
@@ -44,9 +44,7 @@ pub fn Journal.readings(self) -> List<Share?> {
   )
 }
 
-pub fn Journal.points(self) -> Int { @trip.sum(round => round.points()) }
-
-pub fn Journal.winners_spotted(self) -> Int { @trip.count(round => round.has_winner()) }
+pub fn Journal.points(self) -> Int { total_points(@trip) }
 
 pub fn Journal.is_trip_over(self) -> Bool {
   claim result == (@trip.size == 8)

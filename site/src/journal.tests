@@ -1,9 +1,10 @@
 import json
+import ./round { winners_spotted }
 import ./samples { Player, journal_of, sample_rounds }
 
 test "a trip adds up its points and its winners" {
   journal = journal_of(sample_rounds())
-  expect journal.points() == 220 and journal.winners_spotted() == 2
+  expect journal.points() == 220 and winners_spotted(journal.trip) == 2
   expect not journal.is_trip_over() and journal.best is none
 }
 

@@ -2,7 +2,8 @@
 // nothing that's done on a trip can touch it.
 import json { Json }
 import time { Date }
-import ./round { Round }
+import ./estimate { Estimate, estimate }
+import ./round { Round, total_points }
 import ./schedule { RaceIndex, flight_length }
 
 pub const log_length = 60
@@ -14,7 +15,10 @@ pub data Flight { date: Date, rounds: Answers }
 
 pub fn Flight.is_finished(self) -> Bool { @rounds.size == flight_length }
 
-pub fn Flight.points(self) -> Int { @rounds.sum(round => round.points()) }
+pub fn Flight.points(self) -> Int { total_points(@rounds) }
+
+// The player's eye, from this flight's races alone.
+pub fn Flight.eye(self) -> Estimate { estimate(@rounds) }
 
 // `dropped` has the dates of finished flights that the log had no more room for. They're kept so
 // that those can't be flown again, from a tab that was left open or by setting the clock back.

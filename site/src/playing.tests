@@ -1,10 +1,13 @@
 // Steps and readings that the page tests share.
 import json
-import test_tabs { BrowserTab, css, open_tab, wait }
+import clock { FakeClock }
+import time
+import test_tabs { BrowserTab, css, open_blank_tab, open_tab, wait }
 import ./journal { Journal }
+import ./logbook { Flight }
 import ./race { Race }
 import ./round { Round }
-import ./samples { journal_of }
+import ./samples { journal_of, logbook_of }
 
 // Opens the page as someone who has already played these rounds.
 pub fn open_after(rounds: [Round]) -> BrowserTab {
@@ -13,6 +16,32 @@ pub fn open_after(rounds: [Round]) -> BrowserTab {
   tab.reload()
   tab.set_frame_rate(4)
   tab
+}
+
+pub fn clock_at(moment: Str) -> FakeClock {
+  FakeClock { ms: time.parse(moment)?.ms() else panic("{moment} isn't a time") }
+}
+
+// Opens this address as someone who has already flown these flights.
+pub fn open_with(flights: [Flight], address: Str, browser: Str = "tab") -> BrowserTab {
+  tab = open_blank_tab(browser: browser)
+  if not flights.is_empty() { tab.store(:local, "flights", json.encode(logbook_of(flights))) }
+  tab.visit(address)
+  tab.set_frame_rate(4)
+  tab
+}
+
+// Gives these rounds' answers by the keys, and goes on after each.
+pub fn play(tab: BrowserTab, rounds: [Round]) {
+  for round in rounds {
+    for lane in round.ranking.picks[..3] { tab.press("{lane + 1}") }
+    for key in ["enter", "s", "enter"] { tab.press(key) }
+  }
+}
+
+// Which race of which flight is on screen, and the score so far.
+pub fn whereabouts(tab: BrowserTab) -> Text {
+  tab.texts(css("#top .flight, .progress [aria-current], .score")).join(", ")
 }
 
 // The picture is narrower on a phone, and is painted by the same code.

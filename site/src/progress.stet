@@ -1,7 +1,7 @@
-// The strip that shows how far along a trip the player is.
-import ./journal { Journal, trip_length }
+// The strip that shows how far along a trip or a flight the player is.
+import ./journal { trip_length }
 import ./ranking { full_points }
-import ./round { Round }
+import ./round { Round, total_points }
 
 pub table Outcome | label: Str       | mark: Str {
   perfect         | "perfect order"  | "★"
@@ -14,22 +14,22 @@ pub fn outcome_of(round: Round) -> Outcome {
   if round.has_winner() { :spotted } else { :missed }
 }
 
-pub view Progress(journal: Journal, is_in_race: Bool, ...div) {
+pub view Progress(rounds: List<Round>, label: Str, is_in_race: Bool, ...div) {
   <div class="progress" ...>
-    <ol aria-label="This trip’s races">
+    <ol aria-label={label}>
       for index in 0..trip_length {
-        if journal.trip.get(index) is some(round) {
+        if rounds.get(index) is some(round) {
           outcome = outcome_of(round)
           <li class={outcome.name} aria-label="Race {index + 1}: {outcome.label}">
             {outcome.mark}
           </li>
-        } else if is_in_race and index == journal.trip.size {
+        } else if is_in_race and index == rounds.size {
           <li aria-current="step">"{index + 1}"</li>
         } else {
           <li>"{index + 1}"</li>
         }
       }
     </ol>
-    <p class="score"><strong>"{journal.points()}"</strong> " points"</p>
+    <p class="score"><strong>"{total_points(rounds)}"</strong> " points"</p>
   </div>
 }

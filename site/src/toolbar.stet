@@ -5,6 +5,11 @@ import ./game
 
 pub view Toolbar() {
   <div class="toolbar">
+    if game.flight is none {
+      <button class="small way" on.click={game.fly_today()}>"Today’s flight"</button>
+    } else {
+      <button class="small way" on.click={game.leave_flight()}>"Back to my trip"</button>
+    }
     <Tool label={if game.is_paused { "Resume" } else { "Pause" }} on.press={game.toggle_pause()}>
       if game.is_paused { <Icon name={icons.play}/> } else { <Icon name={icons.pause}/> }
     </Tool>

@@ -1,0 +1,211 @@
+// Flights, as they're played on the page.
+import json
+import test_tabs { BrowserTab, css, open_blank_tab, wait }
+import ./estimate { estimate }
+import ./journal { Journal }
+import ./logbook { Flight }
+import ./playing {
+  answer, clock_at, names, open_after, open_with, pick, play, rows_by_lane, shown_drift,
+  whereabouts,
+}
+import ./race { Race }
+import ./round { Round }
+import ./samples { Player, day, flight_of, flown, journal_of, races_on, sample_rounds }
+
+with test_tabs
+with Clock = clock_at("2027-01-09T12:00:00Z")
+
+const link = "/?flight=2027-01-09"
+
+fn rounds_for_meter(tab: BrowserTab) -> List<Round> {
+  json.decode<Journal>(tab.stored(:local, "journal") else never).rounds()
+}
+
+test "a newcomer on a phone and a regular on a desktop get the same races, however they answer" {
+  set_time_limit(120s)
+  (regular, newcomer) =
+    (open_after(Player { percent: 40 }.play_many(16, 1)), open_with([], "/", browser: "phone"))
+  newcomer.resize(375, 667)
+  races = races_on(day("2027-01-09"))
+  for (tab, order) in [(regular, [0, 1, 2, 3]), (newcomer, [3, 1, 0, 2])] {
+    tab.click("Today’s flight")
+    var shares = List<Text>()
+    for race in races {
+      expect tab.count(css(".trap")) == 0
+      expect names(tab) == race.runners.map(runner => Text(runner.child.title))
+      answer(tab, order)
+      expect rows_by_lane(tab).map(row => (row.own, row.belt))
+        == race.runners.map(runner => (runner.own_velocity(), Int(runner.belt)))
+      expect shown_drift(tab) == race.drift
+      shares.push(tab.texts(css(".trap"))[0].words().list()[9])
+      tab.press("enter")
+    }
+
+    expect shares == ["30%", "0%", "15%", "70%", "60%", "150%", "45%", "130%"]
+    expect rounds_for_meter(tab).map(round => round.race).ends_with(races)
+  }
+}
+
+test "a link opens its flight, or else the trip with the reason, and saves nothing" {
+  set_time_limit(120s)
+  tab = open_with([], "/")
+  for date in ["2026-12-12", "2027-01-10"] {
+    tab.visit("/?flight={date}")
+    expect whereabouts(tab) == "Flight of {date}, 1, 0 points" and tab.count(css(".toast")) == 0
+    expect names(tab) == races_on(day(date))[0].runners.map(runner => Text(runner.child.title))
+  }
+
+  refusals: List<(Text, Text)> = [
+    ("2026-12-11", "That flight has left."),
+    ("2027-01-11", "That flight isn’t boarding yet."),
+    ("2027-02-30", "There’s no such flight."),
+    ("soon", "There’s no such flight."),
+  ]
+
+  for (date, reason) in refusals {
+    tab.visit("/?flight={date}")
+    expect whereabouts(tab) == "1, 0 points" and tab.is_visible(reason)
+  }
+
+  expect tab.stored_keys(:local) == []
+  tab.click("Today’s flight")
+  expect whereabouts(tab) == "Flight of 2027-01-09, 1, 0 points"
+}
+
+test "today is the device's own date, and a link from farther east works"
+    with Clock = clock_at("2027-01-09T23:30:00Z") {
+  (tokyo, los_angeles) = (open_blank_tab(browser: "tokyo"), open_blank_tab(browser: "la"))
+  tokyo.set_time_zone("Asia/Tokyo")
+  los_angeles.set_time_zone("America/Los_Angeles")
+  for tab in [tokyo, los_angeles] {
+    tab.visit("/")
+    tab.click("Today’s flight")
+  }
+
+  expect whereabouts(tokyo) == "Flight of 2027-01-10, 1, 0 points"
+  expect whereabouts(los_angeles) == "Flight of 2027-01-09, 1, 0 points"
+  los_angeles.visit(tokyo.address())
+  expect whereabouts(los_angeles) == whereabouts(tokyo) and names(los_angeles) == names(tokyo)
+}
+
+test "a flight carries on past midnight, even if it's then too old for a link" {
+  set_time_limit(120s)
+  date = each("2027-01-09", "2026-12-12")
+  tab = open_with([flight_of(date, "★★★★")], "/?flight={date}")
+  tab.hide()
+  wait(13h)
+  tab.show()
+  play(tab, flown(day(date), "★★★★✓✓✗✗")[4..])
+  expect tab.texts(css(".pass .date")) == [date] and tab.texts(css(".pass dd"))[0] == "540 of 800"
+  for button in ["Back to my trip", "Today’s flight"] { tab.click(button) }
+  expect whereabouts(tab) == "Flight of 2027-01-10, 1, 0 points"
+}
+
+test "a link that was opened too soon doesn't keep Today’s flight from opening on the day" {
+  tab = open_with([], "/?flight=2027-01-11")
+  tab.hide()
+  wait(48h)
+  tab.show()
+  tab.click("Today’s flight")
+  expect whereabouts(tab) == "Flight of 2027-01-11, 1, 0 points"
+  tab.click("Back to my trip")
+  expect whereabouts(tab) == "1, 0 points"
+}
+
+test "a flight resumes after leaving at any stage, by the buttons or by the browser's own" {
+  set_time_limit(120s)
+  tab = open_with([flight_of("2027-01-09", "★✓")], "/")
+  expect whereabouts(tab) == "1, 0 points"
+  tab.click("Today’s flight")
+  pick(tab, races_on(day("2027-01-09"))[2].finishing_order()[..3])
+  steps = ["Stop the belts", "Skip", "Replay"][..each(0..4)]
+  for step in steps { tab.click(step) }
+  place = if steps.is_empty() { "3, 170 points" } else { "4, 270 points" }
+  tab.click("Back to my trip")
+  expect whereabouts(tab) == "1, 0 points" and tab.address() == "/" and tab.is_disabled("Clear")
+  tab.back()
+  expect whereabouts(tab) == "Flight of 2027-01-09, {place}"
+  tab.back()
+  expect whereabouts(tab) == "1, 0 points"
+  tab.click("Today’s flight")
+  expect whereabouts(tab) == "Flight of 2027-01-09, {place}"
+}
+
+test "of two tabs, only the first answer counts, and a reload doesn't take one back" {
+  set_time_limit(120s)
+  rounds = flown(day("2027-01-09"), "✓✗★✓")
+  first = open_with([], link)
+  play(first, rounds[..2])
+  second = open_with([], link)
+  pick(first, rounds[2].ranking.picks[..3])
+  pick(second, rounds[2].ranking.picks.reversed()[..3])
+  for tab in [first, second] { tab.click("Stop the belts") }
+  expect second.is_visible(
+    "That race was already answered in another tab, so this answer isn’t counted."
+  )
+  expect whereabouts(second) == "Flight of 2027-01-09, 4, 170 points"
+  expect rounds_for_meter(second) == rounds[..3]
+
+  // The score doesn't give the result away before the finish.
+  expect whereabouts(first) == "Flight of 2027-01-09, 3, 70 points"
+  pick(second, rounds[3].ranking.picks[..3])
+  second.click("Stop the belts")
+  second.reload()
+  expect whereabouts(second) == "Flight of 2027-01-09, 5, 240 points"
+  for button in ["Skip", "Next race"] { first.click(button) }
+  expect whereabouts(first) == whereabouts(second) and rounds_for_meter(first) == rounds
+}
+
+test "a tab that slept through the end of its flight is shown the pass that was earned" {
+  tab = open_with([flight_of("2027-01-09", "★★")], link)
+  elsewhere = samples.logbook_of([flight_of("2027-01-09", "★★★★✓✓✗✗")])
+  tab.store(:local, "flights", json.encode(elsewhere), is_heard: false)
+  pick(tab, [0, 1, 2])
+  tab.click("Stop the belts")
+  expect tab.texts(css(".pass dd"))[0] == "540 of 800" and tab.stored(:local, "journal") is none
+}
+
+test "a flight that was forgotten in another tab starts over, without the answer to a later race" {
+  tab = open_with([flight_of("2027-01-09", "★★")], link)
+  other = open_with([], "/")
+  for button in ["How to play", "Forget my races", "Forget"] { other.click(button) }
+  pick(tab, [0, 1, 2])
+  tab.click("Stop the belts")
+  expect tab.is_visible("Your races were forgotten in another tab, so this answer isn’t counted.")
+  expect whereabouts(tab) == "Flight of 2027-01-09, 1, 0 points" and rounds_for_meter(tab) == []
+}
+
+test "a trip from before flights waits, and neither it nor the flight changes the other" {
+  set_time_limit(180s)
+  (earlier, trip) = (Player { percent: 20 }.play_many(8, 1), sample_rounds()[..3])
+  tab = open_blank_tab()
+  tab.store(
+    :local,
+    "journal",
+    "\{\"trip\":{json.encode(trip)},\"earlier\":{json.encode(earlier)},\"best\":600}",
+  )
+  tab.visit("/")
+  tab.set_frame_rate(4)
+  tab.click("Today’s flight")
+  flight = flown(day("2027-01-09"), "★★★★★★★★")
+  play(tab, flight)
+  pass = tab.texts(css(".pass dd"))
+  expect pass == ["800 of 800", "8 of 8", "{estimate(flight).share}%"]
+  expect rounds_for_meter(tab) == earlier[3..] + trip + flight
+
+  tab.click("Back to my trip")
+  expect whereabouts(tab) == "4, 220 points"
+  play(tab, sample_rounds() + sample_rounds()[..1])
+  expect tab.texts(css(".best")) == ["Your best is 600"]
+  expect tab.texts(css("tbody td:nth-child(5)"))[..3]
+    == List.filled_by(3, race => "{estimate(earlier + trip[..=race]).share}%")
+  tab.click("Today’s flight")
+  expect tab.texts(css(".pass dd")) == pass
+}
+
+test "a flight goes on when nothing can be saved" {
+  tab = open_with([], link)
+  tab.set_storage_full(true)
+  play(tab, flown(day("2027-01-09"), "★✓"))
+  expect whereabouts(tab) == "Flight of 2027-01-09, 3, 170 points"
+}
