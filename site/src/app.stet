@@ -2,7 +2,7 @@
 import widgets/dialog
 import widgets/toasts
 import widgets/tooltips
-import ./boarding { TripLog }
+import ./boarding { Landed, TripLog }
 import ./commands
 import ./game
 import ./hall { Hall }
@@ -50,7 +50,9 @@ view Page() {
             trap_for={game.setting.trap_for}
           />
           :replaying => <SecondLook race={game.race}/>
-          :boarding => if game.flight is none {
+          :boarding => if game.flight is some(flight) {
+            <Landed flight={flight}/>
+          } else {
             <TripLog journal={game.progress} found={game.found}/>
           }
         }

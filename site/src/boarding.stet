@@ -1,5 +1,6 @@
 // The end of a trip or a flight: a boarding pass with the player's score, and the list of its
 // races.
+import browser
 import fields
 import icons { Icon }
 import time { Date }
@@ -7,10 +8,12 @@ import extra/data_table
 import widgets/toasts
 import ./child { Child }
 import ./estimate { Estimate }
+import ./eye { Share }
 import ./game
 import ./journal { Journal, trip_length }
+import ./logbook { Flight }
 import ./portrait { Portrait }
-import ./progress { outcome_of }
+import ./progress { marks_of }
 import ./ranking { full_points }
 import ./round { Round, total_points, winners_spotted }
 import ./wording { share_in_words }
@@ -24,10 +27,14 @@ table cabin(points: Int) -> Str {
   else      => "First class"
 }
 
-fn summary(journal: Journal, found: Estimate) -> Text {
-  marks = journal.trip.map(round => outcome_of(round).mark).join("")
+fn summary(rounds: [Round], found: Estimate) -> Text {
   eye = if found.is_known() { " I subtract about {found.share}% of a belt." } else { "" }
-  "Who Is Really Running {marks} {journal.points()}/{most_points}.{eye}"
+  "{marks_of(rounds)} {total_points(rounds)}/{most_points}.{eye}"
+}
+
+fn flight_summary(flight: Flight) -> Text {
+  link = "{window.origin}{window.location.pathname}?flight={flight.date}"
+  "Who Is Really Running, flight of {flight.date}: {summary(flight.rounds, flight.eye())} {link}"
 }
 
 action copy_summary(text: Text) {
@@ -74,47 +81,71 @@ pub view BoardingPass(rounds: List<Round>, found: Estimate, best: Int? = none, d
 data Leg { number: Int, winner: Child, picked: Child, points: Int, share: Text }
 Leg is fields.Fields
 
-fn legs(journal: Journal) -> List<Leg> {
-  readings = journal.readings()
-  List.filled_by(journal.trip.size, index => {
-    round = journal.trip[index]
+fn legs(rounds: [Round], readings: [Share?]?) -> List<Leg> {
+  List.filled_by(rounds.size, index => {
+    round = rounds[index]
     Leg {
       number: index + 1,
       winner: round.race.runners[round.race.winner()].child,
       picked: round.race.runners[round.ranking.picks[0]].child,
       points: round.points(),
-      share: share_in_words(readings[index]),
+      share: if readings is some(figures) { share_in_words(figures[index]) } else { "" },
     }
   })
 }
 
-pub view TripLog(journal: Journal, found: Estimate) {
-  live rows = legs(journal)
+view Legs(label: Str, rounds: List<Round>, readings: List<Share?>? = none) {
+  live rows = legs(rounds, readings)
   live columns = [
     data_table.column("number", "Race", sortable: false),
     data_table.column("winner", "Winner", sortable: false),
     data_table.column("picked", "Your pick", sortable: false),
     data_table.column("points", "Points", sortable: false),
-    data_table.column("share", "Your eye", sortable: false, numeric: true),
+    data_table.column(
+      "share",
+      "Your eye",
+      sortable: false,
+      hidden: readings is none,
+      numeric: true,
+    ),
   ]
   live table = data_table.table(@rows, row => "{row.number}", @columns)
 
+  <data_table.Table table={@table} label={label} cards={false} class="compact">
+    view cell(row, field) {
+      match field {
+        "winner" => <Portrait child={row.winner}/>
+        "picked" => <span class={if row.picked == row.winner { "right" } else { "wrong" }}>
+          {row.picked.title}
+        </span>
+        else => "{@table.cell_text(row, field)}"
+      }
+    }
+  </data_table.Table>
+}
+
+pub view TripLog(journal: Journal, found: Estimate) {
   <section class="panel" aria-label="Your trip">
     <h2>"You’ve reached the gate"</h2>
-    <data_table.Table table={@table} label="This trip’s races" cards={false} class="compact">
-      view cell(row, field) {
-        match field {
-          "winner" => <Portrait child={row.winner}/>
-          "picked" => <span class={if row.picked == row.winner { "right" } else { "wrong" }}>
-            {row.picked.title}
-          </span>
-          else => "{@table.cell_text(row, field)}"
-        }
-      }
-    </data_table.Table>
+    <Legs label="This trip’s races" rounds={journal.trip} readings={journal.readings()}/>
     <div class="actions">
-      <button on.click={copy_summary(summary(journal, found))}>"Copy my result"</button>
+      <button on.click={copy_summary("Who Is Really Running {summary(journal.trip, found)}")}>
+        "Copy my result"
+      </button>
       <button class="primary" on.click={game.new_trip()}>"New trip"</button>
+    </div>
+  </section>
+}
+
+pub view Landed(flight: Flight) {
+  <section class="panel" aria-label="Your flight">
+    <h2>"You’ve landed"</h2>
+    <p class="quiet">"Friends who open your result’s link get the same eight races."</p>
+    <Legs label="This flight’s races" rounds={flight.rounds}/>
+    <div class="actions">
+      <button class="primary" on.click={copy_summary(flight_summary(flight))}>
+        "Copy my result"
+      </button>
     </div>
   </section>
 }

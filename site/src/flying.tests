@@ -3,14 +3,13 @@ import json
 import test_tabs { BrowserTab, css, open_blank_tab, wait }
 import ./estimate { estimate }
 import ./journal { Journal }
-import ./logbook { Flight }
 import ./playing {
   answer, clock_at, names, open_after, open_with, pick, play, rows_by_lane, shown_drift,
   whereabouts,
 }
 import ./race { Race }
 import ./round { Round }
-import ./samples { Player, day, flight_of, flown, journal_of, races_on, sample_rounds }
+import ./samples { Player, guesser, day, flight_of, flown, journal_of, races_on, sample_rounds }
 
 with test_tabs
 with Clock = clock_at("2027-01-09T12:00:00Z")
@@ -208,4 +207,38 @@ test "a flight goes on when nothing can be saved" {
   tab.set_storage_full(true)
   play(tab, flown(day("2027-01-09"), "★✓"))
   expect whereabouts(tab) == "Flight of 2027-01-09, 3, 170 points"
+}
+
+test "the eighth answer earns a pass, whose copied link opens race 1 for a friend" {
+  set_time_limit(120s)
+  tab = open_after(Player { percent: 10 }.play_many(16, 1))
+  tab.visit("{link}&from=chat#top")
+  rounds = flown(day("2027-01-09"), "★★★★✓✓✗✗")
+  play(tab, rounds)
+  tab.press("enter")
+  expect tab.texts(css(".pass .date, .pass h2")) == ["2027-01-09", "Economy"]
+  expect not estimate(rounds).is_known()
+  expect tab.texts(css(".pass dd")) == ["540 of 800", "6 of 8", "–"]
+  expect tab.texts(css("tbody tr"))[3..7]
+    == ["4 Hope Hope 100", "5 Cleo Cleo 70", "6 Hope Hope 70", "7 Cleo Gita 0"]
+
+  tab.click("Copy my result")
+  (words, some(address)) = (tab.copied() else never).cut_last(' ') else never
+  expect words == "Who Is Really Running, flight of 2027-01-09: ★★★★✓✓✗✗ 540/800."
+  expect address.split('/').list() is ["http:" | "https:", "", host, "?flight=2027-01-09"]
+    and host != ""
+  expect whereabouts(open_with([], link, browser: "friend")) == "Flight of 2027-01-09, 1, 0 points"
+  expect open_with([], link).texts(css(".pass dd")) == tab.texts(css(".pass dd"))
+}
+
+test "a pass and its copy have the flight's own eye, or none, whatever the meter says" {
+  (player, eye) = each((guesser, Text("–")), (Player { percent: 60 }, Text("55%")))
+  tab = open_with([player.fly(day("2027-01-09"))], "/")
+  tab.store(:local, "journal", json.encode(journal_of(Player { percent: 140 }.play_many(16, 1))))
+  tab.click("Today’s flight")
+  expect tab.texts(css(".pass dd"))[2] == eye
+  expect tab.texts(css(".meter h2")) == ["You subtract about 140% of a belt"]
+  tab.click("Copy my result")
+  sentence = if eye == "–" { "" } else { " I subtract about {eye} of a belt." }
+  expect (tab.copied() else never).contains("/800.{sentence} http")
 }

@@ -14,6 +14,8 @@ pub fn outcome_of(round: Round) -> Outcome {
   if round.has_winner() { :spotted } else { :missed }
 }
 
+pub fn marks_of(rounds: [Round]) -> Text { rounds.map(round => outcome_of(round).mark).join("") }
+
 pub view Progress(rounds: List<Round>, label: Str, is_in_race: Bool, ...div) {
   <div class="progress" ...>
     <ol aria-label={label}>

@@ -106,3 +106,9 @@ pub fn logbook_of(flights: [Flight]) -> Logbook {
 pub fn flight_of(date: Str, marks: Str) -> Flight {
   Flight { date: day(date), rounds: flown(day(date), marks) }
 }
+
+pub fn Player.fly(self, date: Date) -> Flight {
+  var rng = random.new(date.day_number()), rounds = List<Round>()
+  for race in races_on(date) { rounds.push(@play(race, edit rng)) }
+  Flight { date, rounds }
+}
