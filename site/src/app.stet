@@ -9,6 +9,7 @@ import ./hall { Hall }
 import ./help { Help }
 import ./meter { Meter }
 import ./more_below { MoreBelow }
+import ./my_flights { MyFlights }
 import ./picking { Picking, Racing }
 import ./progress { Progress }
 import ./result { Result }
@@ -61,6 +62,7 @@ view Page() {
       </div>
     </main>
     if commands.shows_help { <Help on.close={commands.show_help(false)}/> }
+    if commands.shows_log { <MyFlights on.close={commands.show_log(false)}/> }
     <dialog.ConfirmDialog/>
     <toasts.ToastList/>
     <tooltips.Tooltips/>

@@ -7,6 +7,7 @@ import time { Date }
 import extra/data_table
 import widgets/toasts
 import ./child { Child }
+import ./commands
 import ./estimate { Estimate }
 import ./eye { Share }
 import ./game
@@ -143,6 +144,7 @@ pub view Landed(flight: Flight) {
     <p class="quiet">"Friends who open your result’s link get the same eight races."</p>
     <Legs label="This flight’s races" rounds={flight.rounds}/>
     <div class="actions">
+      <button on.click={commands.show_log(true)}>"My flights"</button>
       <button class="primary" on.click={copy_summary(flight_summary(flight))}>
         "Copy my result"
       </button>

@@ -18,9 +18,12 @@ pub const shortcut_list: List<Command<Shortcut>> = [
 ]
 
 pub var shows_help = false
+pub var shows_log = false
 var listener = shortcuts.Listener()
 
 pub fn show_help(is_shown: Bool) { @shows_help = is_shown }
+
+pub fn show_log(is_shown: Bool) { @shows_log = is_shown }
 
 pub fn hear_key(key: KeyEvent) {
   // A held key would pick a child and drop her again, over and over.

@@ -44,6 +44,9 @@ var flight_at_finish: Flight? = none
 pub live rounds = if @flight is some(flight) { flight.rounds } else { @progress.trip }
 live has_pass = @flight?.is_finished() else @progress.is_trip_over()
 
+// A flight stays out of the log until its last race is over.
+pub live log = @saved_flights.value.finished().filter(landed => @stage != :racing or landed.date != @flight?.date)
+
 pub live found = estimate.estimate(@progress.rounds())
 
 pub var stage: Stage = if @progress.is_trip_over() { :boarding } else { :watching }

@@ -4,13 +4,14 @@ import widgets/shortcuts
 import ./commands { shortcut_list }
 import ./estimate { most_rounds }
 import ./game
+import ./logbook { log_length }
 import ./ranking { pair_points, winner_points }
 
 pub view Help(on.close) {
   action ask_to_forget() {
     skip if running
 
-    detail = "Your score, your best trip and the measure of your eye will all start over."
+    detail = "Your flights will be erased. Your score, your best trip and the measure of your eye will all start over."
     if await dialog.confirm(
       "Forget your races?",
       detail: detail,
@@ -37,6 +38,13 @@ pub view Help(on.close) {
       "You get {winner_points} points for the winner, and {pair_points} for each pair in the right "
       "order. From your last {most_rounds} races, the page works out how much of a belt’s motion you "
       "subtract, and sets traps to match. Your races stay in this browser."
+    </p>
+    <p>
+      <strong>"Today’s flight"</strong>
+      " is eight races that are the same for everyone, so you can compare scores with friends. "
+      "Only your first answer to each counts, and your trip waits meanwhile. "
+      <strong>"My flights"</strong>
+      " keeps your latest {log_length}. Forgetting your races erases them, and lets you fly a date again."
     </p>
     <shortcuts.Sheet commands={shortcut_list} class="keys wide-only"/>
     <div class="actions">

@@ -22,3 +22,11 @@
     padding-inline: 0.5rem;
   }
 }
+
+/* On a touch screen, three full-size icons would crowd out the title. */
+@media (max-width: 374px) {
+  .icon {
+    width: 2rem;
+    min-width: 0;
+  }
+}
