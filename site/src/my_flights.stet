@@ -2,6 +2,7 @@
 import fields
 import extra/data_table { Query }
 import widgets/dialog
+import ./charts { Charts }
 import ./game
 import ./logbook { Flight, best_of, log_length }
 import ./progress { marks_of }
@@ -18,6 +19,7 @@ pub view MyFlights(on.close) {
         "You haven’t finished a flight yet. There’s one each day, with the same eight races for everyone."
       </p>
     } else {
+      <Charts log={game.log}/>
       <Entries log={game.log}/>
     }
     <div class="actions">
