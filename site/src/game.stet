@@ -9,13 +9,13 @@ import ./departures { Refusal, check_in }
 import ./estimate
 import ./eye { Share }
 import ./journal { Journal }
-import ./logbook { Flight, Logbook, Receipt }
+import ./logbook { Flight, Logbook }
 import ./motion { Ms, longest_frame_ms }
 import ./race { Lane }
 import ./ranking { Ranking }
 import ./replay { Replay }
 import ./round { Round }
-import ./schedule { RaceIndex, flight_length, scheduled_race }
+import ./schedule { flight_length, scheduled_race }
 import ./setter { Setting, set_race }
 import ./showdown
 
@@ -45,7 +45,8 @@ pub live rounds = if @flight is some(flight) { flight.rounds } else { @progress.
 live has_pass = @flight?.is_finished() else @progress.is_trip_over()
 
 // A flight stays out of the log until its last race is over.
-pub live log = @saved_flights.value.finished().filter(landed => @stage != :racing or landed.date != @flight?.date)
+pub live log = @saved_flights.value.finished()
+  .filter(landed => @stage != :racing or landed.date != @flight?.date)
 
 pub live found = estimate.estimate(@progress.rounds())
 
@@ -91,7 +92,8 @@ pub fn stop_belts() {
   if @stage != :watching or not @ranking.is_complete() { return }
   round = Round { race: @race, ranking: @ranking }
   if @flight is some(flight) {
-    match save_to_flight(flight.date, flight.rounds.size, round) {
+    (date, index) = (flight.date, flight.rounds.size)
+    match @saved_flights.change(it => it.record(date, index, round)) {
       :counted(flown) => @flight_at_finish = flown
       :too_late => return move_on(
         "That race was already answered in another tab, so this answer isn’t counted."
@@ -100,9 +102,9 @@ pub fn stop_belts() {
         return move_on("Your races were forgotten in another tab, so this answer isn’t counted.")
     }
 
-    save_to_meter(round)
+    @saved.change(it => it.record_flown(round))
   } else {
-    save_to_trip(round)
+    @saved.change(it => it.record(round))
     @flight_at_finish = none
   }
 
@@ -110,14 +112,6 @@ pub fn stop_belts() {
   @showdown_ms = 0
   enter(:racing)
 }
-
-fn save_to_trip(round: Round) { @saved.change(it => it.record(round)) }
-
-fn save_to_flight(date: Date, index: RaceIndex, round: Round) -> Receipt {
-  @saved_flights.change(it => it.record(date, index, round))
-}
-
-fn save_to_meter(round: Round) { @saved.change(it => it.record_flown(round)) }
 
 fn move_on(why: Str) {
   warn(why)
