@@ -78,6 +78,7 @@ body {
 
 .actions .primary {
   flex: 1;
+  padding-inline: 0.25rem;
   font-weight: 700;
 }
 

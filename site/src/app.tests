@@ -1,6 +1,7 @@
-import test_tabs { BoundingBox, BrowserTab, becomes_true, css, open_tab, wait }
-import ./playing { answer, listed_picks, names, open_after, pick }
-import ./samples { Player, sample_rounds }
+import json
+import test_tabs { BoundingBox, BrowserTab, becomes_true, css, open_blank_tab, open_tab, wait }
+import ./playing { answer, listed_picks, names, open_after, open_with, pick }
+import ./samples { Player, flight_of, logbook_of, sample_rounds }
 
 with test_tabs
 
@@ -185,6 +186,46 @@ test "each stage opens on the picture and its button, and says so just while the
   }
 }
 
+test "each stage of a flight opens on its date, the way back, the picture and its button" {
+  set_time_limit(120s)
+  ((width, height), has_touch) = each(
+    ((375, 667), false),
+    ((375, 667), true),
+    ((320, 480), true),
+    ((667, 375), true),
+    ((960, 560), true),
+  )
+  tab = open_blank_tab()
+  if has_touch { tab.add_touch_screen() }
+  tab.set_reduced_motion(true)
+  tab.store(:local, "flights", json.encode(logbook_of([flight_of("2027-03-01", "★★★★★★★")])))
+  tab.visit("/")
+  tab.set_frame_rate(4)
+  tab.resize(width, height)
+  expect is_in_window(tab, "Today’s flight", width, height)
+  tab.click("Today’s flight")
+  for button in ["Stop the belts", "Skip", "Replay", "Get your boarding pass", "Copy my result"] {
+    for target in [css(".flight"), "Back to my trip", css("#hall"), button] {
+      expect is_in_window(tab, target, width, height)
+    }
+
+    expect not tab.bounding_box(button).overlaps(tab.bounding_box(css("#hall")))
+    expect not tab.overflows_horizontally(css("html, hgroup"))
+    if button == "Stop the belts" { pick(tab, [0, 1, 2]) }
+    tab.click(button)
+  }
+
+  expect is_within(tab.bounding_box(css(".pass")), tab.bounding_box(css("#hall")))
+}
+
+test "a notice leaves a phone's picture and main button uncovered" {
+  tab = open_tab("/?flight=soon")
+  tab.resize(375, 667)
+  for target in [css("#hall"), "Stop the belts"] {
+    expect not tab.bounding_box(css(".toast")).overlaps(tab.bounding_box(target))
+  }
+}
+
 test "a replay's slider shows between the picture and the buttons at 375 by 667" {
   tab = open_after([])
   tab.resize(375, 667)
@@ -199,4 +240,10 @@ test "random clicks and reloads break nothing" {
   set_time_limit(120s)
   tab = open_after(Player { percent: 40 }.play_many(7, 1))
   tab.run_random_steps(80)
+}
+
+test "random clicks and reloads break nothing on a flight" {
+  set_time_limit(120s)
+  flights = [flight_of("2027-02-28", "★★★★✓✓✗✗"), flight_of("2027-03-01", "★★★★★★★")]
+  open_with(flights, "/?flight=2027-03-01").run_random_steps(80)
 }

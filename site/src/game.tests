@@ -2,7 +2,7 @@ import json
 import test_tabs { BrowserTab, css, open_blank_tab, wait }
 import ./looking { picture_in }
 import ./playing { answer, listed_picks, open_after }
-import ./samples { journal_of, sample_rounds }
+import ./samples { flight_of, journal_of, logbook_of, sample_rounds }
 
 with test_tabs
 
@@ -31,8 +31,8 @@ fn is_moving(tab: BrowserTab) -> Bool {
 }
 
 // The ways to a race or to a pass. Each has the races that were played before it, and the buttons
-// that are pressed, where "answer" is a whole race, and "elsewhere" is another tab finishing a
-// trip.
+// that are pressed, where "answer" is a whole race, "elsewhere" is another tab finishing a trip,
+// and "landed" is one finishing today's flight.
 const ways: List<(Int, List<Text>)> = [
   (0, ["reload"]),
   (0, ["answer", "Next race"]),
@@ -47,6 +47,11 @@ const ways: List<(Int, List<Text>)> = [
   (7, ["answer", "Replay", "Get your boarding pass"]),
   (0, ["answer", "elsewhere", "Next race"]),
   (8, ["elsewhere", "New trip"]),
+  (0, ["Today’s flight"]),
+  (0, ["link"]),
+  (0, ["link", "answer", "Next race"]),
+  (0, ["link", "answer", "Back to my trip"]),
+  (0, ["landed", "Today’s flight"]),
 ]
 
 fn take_step(tab: BrowserTab, step: Str) {
@@ -55,6 +60,9 @@ fn take_step(tab: BrowserTab, step: Str) {
     "answer" => answer(tab, [0, 1, 2, 3])
     "elsewhere" =>
       tab.store(:local, "journal", json.encode(journal_of(List.filled(8, sample_rounds()[1]))))
+    "link" => tab.visit("/?flight=2027-03-01")
+    "landed" =>
+      tab.store(:local, "flights", json.encode(logbook_of([flight_of("2027-03-01", "★★★★★★★★")])))
     "forget" => for button in ["How to play", "Forget my races", "Forget"] { tab.click(button) }
     button => tab.click(button)
   }

@@ -1,8 +1,8 @@
 // Steps and readings that the page tests share.
-import json
 import clock { FakeClock }
-import time
+import json
 import test_tabs { BrowserTab, css, open_blank_tab, open_tab, wait }
+import time
 import ./journal { Journal }
 import ./logbook { Flight }
 import ./race { Race }
@@ -25,7 +25,10 @@ pub fn clock_at(moment: Str) -> FakeClock {
 // Opens this address as someone who has already flown these flights.
 pub fn open_with(flights: [Flight], address: Str, browser: Str = "tab") -> BrowserTab {
   tab = open_blank_tab(browser: browser)
-  if not flights.is_empty() { tab.store(:local, "flights", json.encode(logbook_of(flights))) }
+  if not flights.is_empty() {
+    tab.store(:local, "flights", json.encode(logbook_of(flights)))
+  }
+
   tab.visit(address)
   tab.set_frame_rate(4)
   tab

@@ -10,7 +10,9 @@ pub view Toolbar() {
     } else {
       <button class="small way" on.click={game.leave_flight()}>"Back to my trip"</button>
     }
-    <Tool label="My flights" on.press={commands.show_log(true)}><Icon name={icons.tickets_plane}/></Tool>
+    <Tool label="My flights" on.press={commands.show_log(true)}>
+      <Icon name={icons.tickets_plane}/>
+    </Tool>
     <Tool label={if game.is_paused { "Resume" } else { "Pause" }} on.press={game.toggle_pause()}>
       if game.is_paused { <Icon name={icons.play}/> } else { <Icon name={icons.pause}/> }
     </Tool>
