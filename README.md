@@ -38,13 +38,18 @@ A trip's traps follow you, so its score compares nothing. A **flight** is eight 
 - While the belts brake, each child keeps her own speed along her belt. In the real race the belts are still, the same children run at their own speeds, and only the fastest reaches the line. Medals come only at the finish, and go by speed.
 - Tapping never ranks anyone twice, and taking a pick back leaves those ahead of it. The score is 40 for the winner and 10 for each pair in the right order. So only the right order scores 100, naming the winner scores at least 70, and missing her at most 50.
 - From any moment of a replay, wherever the slider has been, each child crosses the view at the speed that the panel gives her, to within 1/44,000 of its width in each frame. At 100% that's exactly her own speed. The slider moves only the cameras.
-- An estimate counts as a figure just when it rests on three races or more and its likely range is at most 70 points wide. No trap is set without one.
+- An estimate counts as a figure just when it rests on three races or more and its likely range is at most 70 points wide. No trap is set on a trip without one.
 - A figure's verdict is the one that's given under "How it reads your eye". So it's never that you're fooled, or that you overcorrect, while 100% is in your likely range, ends included. Putting a verdict into words is only tested.
 - **Forget my races** does nothing until you've said yes. Nothing else writes to what's saved, apart from **Stop the belts** and **New trip**. Handing in a boarding pass ends only the trip that's on it. Recording an answer or closing a trip keeps your last 16 races, and never lowers your best score.
+- A flight's races are worked out from the date and nothing else. They're one trap each for the eight shares, and in each, just two children face the way of their arrows.
+- The logbook counts an answer just when it's to its flight's first unanswered race. No answered race ever comes open again, and no counted answer changes, unless its whole flight is dropped from the log. Passing just the counted answers on to the meter is only tested.
+- When the meter takes a flight's answer, that becomes the latest of your last 16 races. The trip's answers, points and best stay as they were, and so do the meter's figures in its list. That a trip leaves flights alone is only tested: they're saved apart.
+- A link's date is let through just from 28 days ago to tomorrow, and otherwise gets the reason that fits. Reading the address and the device's date is only tested.
+- The log has only finished flights, latest first, and its best has the most points, at the earliest date in a tie. That it has all of the latest 60, and no more, is only tested.
 
 **Where the proofs stop**
 
-They're about the positions and poses that the picture is painted from, and about calls that return. Apart from the two facts about the painter above, turning those into pixels is only tested. So is game.stet, which keeps the time, chooses what to show, and hands the rules their race, share and journal. So are adding up a trip's points, and working out the estimate. The claims about the painter, the yes and what's saved also trust Stet's experimental page runtime.
+They're about the positions and poses that the picture is painted from, and about calls that return. Apart from the two facts about the painter above, turning those into pixels is only tested. So is game.stet, which keeps the time, chooses what to show, and hands the rules their race, share and journal. So are adding up a trip's or a flight's points, and working out the estimate. The claims about the painter, the yes and what's saved also trust Stet's experimental page runtime.
 
 **Checked as the page runs**
 
@@ -52,7 +57,7 @@ These hold because the page checks each candidate and drops any that fails. What
 
 - No two children in a race have the same speed of their own, even if they run opposite ways. All five belts move, and no two at the same speed in the same direction. This is checked whenever a race is dealt or read from storage.
 - A ranking that's dragged, or read from storage, has nobody in it twice.
-- A race that's called a trap fools the page's model of an eye at the share that it was set for, and not at one that's 25 points better. The setter checks 600 races each time, and if none passes, it sets an ordinary one. That it finds any is only tested.
+- A race that's called a trap fools the page's model of an eye at the share that it was set for, and not at one that's 25 points better. The setter checks 600 races each time, and if none passes, it sets an ordinary one. That it finds any is only tested. For a flight, the search goes on until it finds one.
 
 **Only tested**
 
@@ -65,9 +70,11 @@ These hold because the page checks each candidate and drops any that fails. What
 - Taken one at a time, a child's lane, looks, starting place and whether she runs left or right say nothing of her speed. That's tested by statistics, on races as they're dealt and as the setter chooses them, so a very faint hint could get past. Her direction does say something when it's compared with the belts', but a player who goes only by that does no better than chance.
 - The estimate finds the share of simulated players, its likely range usually holds the truth, and it gives a figure to only about one guesser in ten. It has no separate figure for your own drift, so someone who subtracts everything but that reads as about 65%. It hasn't been checked against real people.
 - Those players fall into most of the traps that are set for them.
+- The 200 flights from 2027-01-01 are pinned, so that a later version can't change them unnoticed. Over those, steady eyes at 20, 50, 75 and 100% average at least 80 points apart, whether they judge against the floor or the view. The winner faces against her arrows in 45 to 55% of races, and her lane, looks, starting place and heading say nothing. A player who goes by how each child faces her own arrows and yours names at most 28% of winners, where chance is 25%.
+- Playing a flight: links, time zones, midnight, reloads, two tabs, a trip that was saved before flights, the pass and what's copied. The log's rows and the charts' marks are read back, and 60 flights fit a phone.
 - An unclear estimate has no figure on the meter, on the pass, in what's copied or among a replay's presets. Each reading gets its own advice.
-- With less motion asked for, no new race moves until you start it, and nor does the picture behind a pass. That's tried for 13 ways of getting there. At every stage, pressing **Paused** resumes, and picks nobody.
-- In 11 windows, each stage opens on the picture and its button, and the sign shows just until the whole meter is in view. The fade has only been looked at, in screenshots.
+- With less motion asked for, no new race moves until you start it, and nor does the picture behind a pass. That's tried for 18 ways of getting there. At every stage, pressing **Paused** resumes, and picks nobody.
+- In 11 windows, each stage opens on the picture and its button, and the sign shows just until the whole meter is in view. A flight's stages are tried in four windows, with a touch screen. The fade has only been looked at, in screenshots.
 - The figures in the panels, the keys, dragging, saving, two tabs at once, and the fit in windows from 320 pixels each way.
 
 **Limits**
@@ -76,6 +83,9 @@ These hold because the page checks each candidate and drops any that fails. What
 - The arrows may hint at the winner of a race that's set around a weakness, so long as going by them alone does no better than chance.
 - A slow device keeps real time, down to four frames a second, though below six the fastest arrows can seem to go backward.
 - A pass can be missed if its tab closes before showing it and another tab answers a ninth race. The best score is kept.
+- Flights run on trust. Forgetting lets you fly a date again, as does a reload if the browser couldn't save. A browser has no lock on what's saved, so of two tabs that answer within a few milliseconds, both may count.
+- A finished flight that has dropped out of the log "has left", even if you set your clock back. Its date is kept until you forget your races, and so is an unfinished flight, which takes up to 3 KB.
+- A trip's pass gives the meter's figure, so a flight that's flown before you hand it in moves that figure.
 
 ## How it reads your eye
 
@@ -90,22 +100,23 @@ A figure comes with the first of these verdicts that applies:
 | The range begins above 100% | You overcorrect… |
 | Otherwise | Your races don’t yet show whether the belts fool you. |
 
-Once there's a figure, whatever its verdict, about two races in three are traps, in which the wrong child seems fastest at your share but not at one that's 25 points better. If you're within 20 points of exact, traps are set for 80% or 120%. The other races are chosen to tell the plausible shares apart. Where two children seem equally fast, the setter takes it that you'd pick the faster, so that their lanes have no say in its choice.
+Once there's a figure, whatever its verdict, about two of a trip's races in three are traps, in which the wrong child seems fastest at your share but not at one that's 25 points better. If you're within 20 points of exact, traps are set for 80% or 120%. The other races are chosen to tell the plausible shares apart. Where two children seem equally fast, the setter takes it that you'd pick the faster, so that their lanes have no say in its choice.
 
 You get 40 points for the winner, and 10 for each of the six pairs in the right order. An answer counts as soon as you stop the belts, even if you reload. Tabs share one trip, and the one that answers its eighth race gets the pass. A ninth answer, from a tab that was still in a race, begins the next trip.
 
 ## The code
 
-It's all in site/src, with each file's tests beside it.
+It's all in site/src, with each file's tests beside it. flying.tests plays flights on the page.
 
 | Part | Files |
 |-|-|
 | The rules of a race and of an answer | race, child, deal, ranking, round, journal |
 | Where everything is at each moment | motion, showdown, replay |
 | Reading the player, and setting races | eye, estimate, setter |
+| Flights: their races, their links and what's saved | schedule, departures, logbook |
 | The state of play | game, commands |
 | The canvas | hall, and paint/ |
-| The panels | app, picking, result, second_look, meter, progress, boarding, help, toolbar, more_below, portrait, wording |
+| The panels | app, picking, result, second_look, meter, progress, boarding, my_flights, charts, help, toolbar, more_below, portrait, wording |
 | Helpers for tests | samples, playing, looking, hints |
 
-It uses Stet's look, sortable, data_table, dialog, shortcuts, toasts, tooltips and icons. It leaves out the shortcuts' command palette, which would be slower than the nine keys that it lists.
+It uses Stet's look, sortable, data_table, dialog, shortcuts, toasts, tooltips and icons. It leaves out the shortcuts' command palette, which would be slower than the nine keys that it lists. Stet has no part for charts, so those are plain SVG.

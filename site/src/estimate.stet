@@ -67,6 +67,8 @@ pub fn Estimate.is_known(self) -> Bool {
 }
 
 pub fn Estimate.figure(self) -> Share? {
+  claim if @is_known() { result == @share } else { result is none }
+
   if @is_known() { @share } else { none }
 }
 
