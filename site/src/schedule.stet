@@ -33,7 +33,7 @@ spec fn faces_her_arrows(runner: Runner) -> Bool {
 
 spec fn has_two_with_arrows(race: Race) -> Bool { race.runners.count(faces_her_arrows) == 2 }
 
-pub fn scheduled_race(date: Date, index: RaceIndex) -> Setting {
+pub fn scheduled_race(date: Date, index: RaceIndex) -> Setting uses nothing {
   claim result.trap_for == shares_on(date)[index]
   claim has_two_with_arrows(result.race)
 
