@@ -7,7 +7,7 @@ import ./playing {
   answer, clock_at, names, open_after, open_with, pick, play, rows_by_lane, shown_drift,
   whereabouts,
 }
-import ./race { Race }
+import ./race { Race, lanes }
 import ./round { Round }
 import ./samples { Player, guesser, day, flight_of, flown, journal_of, races_on, sample_rounds }
 
@@ -241,4 +241,16 @@ test "a pass and its copy have the flight's own eye, or none, whatever the meter
   tab.click("Copy my result")
   sentence = if eye == "–" { "" } else { " I subtract about {eye} of a belt." }
   expect (tab.copied() else never).contains("/800.{sentence} http")
+}
+
+test "a flight from before 2027-01-16 gives the same pass as ever for going by the slowest belt" {
+  set_time_limit(120s)
+  tab = open_with([], link)
+  for race in races_on(day("2027-01-09")) {
+    answer(tab, lanes.sorted_by(lane => race.runners[lane].belt.abs()))
+    tab.press("enter")
+  }
+
+  expect tab.texts(css(".pass h2")) == ["Economy"]
+  expect tab.texts(css(".pass dd"))[..2] == ["520 of 800", "5 of 8"]
 }

@@ -3,9 +3,11 @@ import sha256
 import ./hints { hints_in }
 import ./samples { day, races_on, ranked }
 
-fn dates_from_new_year(count: Int) -> List<Date> {
-  List.filled_by(count, days => day("2027-01-01").plus_days(days) else never)
+fn dates_from(first: Date, count: Int) -> List<Date> {
+  List.filled_by(count, days => first.plus_days(days) else never)
 }
+
+fn dates_from_new_year(count: Int) -> List<Date> { dates_from(day("2027-01-01"), count) }
 
 fn races_of_200_flights() -> List<Race> { dates_from_new_year(200).flat_map(races_on) }
 
@@ -38,6 +40,17 @@ test "a date's races are the same in every version of the page" {
   all = dates_from_new_year(200).flat_map(spell_out).join("\n")
   expect codec.hex(sha256.sha256(all))
     == "9bc941af9eed10b490a6f8916feaace5cdbafcd3071427d79e2d37eb906b739b"
+}
+
+fn fingerprint(dates: [Date]) -> Text {
+  codec.hex(sha256.sha256(dates.flat_map(spell_out).join("\n")))
+}
+
+test "the flights up to 2027-01-15 keep the races that they were first flown with" {
+  set_time_limit(120s)
+  dates = dates_from(day("2026-06-30"), 200)
+  expect dates.last() == day("2027-01-15")
+  expect fingerprint(dates) == "50efb92fa37878c84e74e8579040c3a92e9970bae610631956cb21ba071ad37f"
 }
 
 // A steady eye, from the README's words. Of two children who seem equal, it takes the faster.
