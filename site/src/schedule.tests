@@ -135,3 +135,9 @@ test "over 200 flights, nothing that shows at a glance gives the winner away" {
     expect wins <= 1600 * 28 / 100
   }
 }
+
+test "over the 200 flights from 2027-01-16, the slowest belt names at most 32% of the winners" {
+  races = dates_from(day("2027-01-16"), 200).flat_map(races_on)
+  wins = races.count(race => race.winner() == lanes.min_by(lane => race.runners[lane].belt.abs()))
+  expect wins <= 512
+}
