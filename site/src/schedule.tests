@@ -1,7 +1,7 @@
 import codec
 import sha256
 import ./hints { hints_in }
-import ./samples { day, races_on, ranked }
+import ./samples { day, races_on, ranked, sample_runners }
 
 fn dates_from(first: Date, count: Int) -> List<Date> {
   List.filled_by(count, days => first.plus_days(days) else never)
@@ -140,4 +140,67 @@ test "over the 200 flights from 2027-01-16, the slowest belt names at most 32% o
   races = dates_from(day("2027-01-16"), 200).flat_map(races_on)
   wins = races.count(race => race.winner() == lanes.min_by(lane => race.runners[lane].belt.abs()))
   expect wins <= 512
+}
+
+table Group      | size: Int {
+  all_four       | 4
+  with_arrows    | 2
+  against_arrows | 2
+}
+
+// Puts a group's belts in order, slowest first, and names the child at one place.
+data Guess { group: Group, by_floor: Bool, place: Int }
+
+fn belt_guesses() -> List<Guess> {
+  [true, false].flat_map(
+    by_floor => Group.all.flat_map(group => List.filled_by(group.size, place => Guess {
+      group,
+      by_floor,
+      place,
+    }))
+  )
+}
+
+// A tie is shared equally, so this counts in twelfths of a winner.
+fn Guess.twelfths(self, race: Race) -> Int {
+  members = lanes.filter(
+    lane => @group == :all_four or faces_arrows(race.runners[lane]) == (@group == :with_arrows)
+  )
+
+  belts = race.runners.map(runner => (runner.belt - (if @by_floor { 0 } else { race.drift })).abs())
+  named_belt = members.map(lane => belts[lane]).sorted()[@place]
+  named = members.filter(lane => belts[lane] == named_belt)
+  if named.has(race.winner()) { 12 / named.size } else { 0 }
+}
+
+// The guesses that name over 32% of the winners, each with its percentage.
+fn telling_guesses(dates: [Date]) -> List<(Guess, Int)> {
+  races = dates.flat_map(races_on)
+  belt_guesses().filter_map(guess => {
+    (named, all) = (races.sum(race => guess.twelfths(race)), 12 * races.size)
+    if 100 * named > 32 * all { some((guess, (100 * named + all / 2) / all)) } else { none }
+  })
+}
+
+test "a guess that names tied belts gets an equal share of the winner" {
+  var runners = sample_runners()
+  for lane, belt in [1, -1, 3, -5] { runners[lane].belt = belt }
+  runners[0].speed = 9
+  race = Race.of(runners, -2) else never
+  expect belt_guesses().map(guess => guess.twelfths(race))
+    == [6, 6, 0, 0, 12, 0, 0, 0, 0, 6, 6, 0, 6, 6, 0, 0]
+}
+
+test "over the 200 flights from 2027-01-16, no guess by the belts' speeds names over 32% of winners" {
+  set_time_limit(120s)
+  expect telling_guesses(dates_from(day("2027-01-16"), 200)) == []
+}
+
+// Over much fewer than 500 flights, luck alone would now and then take a guess past 32%.
+test "no guess by the belts' speeds names over 32% of winners in any later run of flights" (
+  days_later: u16,
+) {
+  set_time_limit(120s)
+  first = day("2027-01-16").plus_days(days_later) else never
+  expect telling_guesses(dates_from(first, 500)) == []
 }
