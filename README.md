@@ -19,7 +19,8 @@ It's written in Stet, whose web pages are experimental. It has been tried only i
 
 A trip's traps follow you, so its score compares nothing. A **flight** is eight races a day that are the same for everyone. Scoring, the real race and Replay are as in a trip.
 
-- **Its races** depend on the date alone. There's one trap each for eyes at 0, 15, 30, 45, 60, 70, 130 and 150%, in an order that varies by date, and only a race's result names its share. In each, two children face the way of their arrows and two against, and the winner is as likely to be in either pair.
+- **Its races** depend on the date alone. There's one trap each for eyes at 0, 15, 30, 45, 60, 70, 130 and 150%, in an order that varies by date, and only a race's result names its share. In each, two children face the way of their arrows and two against, and the winner is as likely to be in either pair. A date keeps its races in every later version.
+- **From the flight of 2027-01-16, the order of the belts' speeds doesn't give winners away.** Take all four children, or the two who face the way of their arrows, or the two who face against. Order them by how fast their belts go, over the floor or across the view, ignoring direction, and name the child at one fixed place. Over many flights, none of those 16 guesses names more than 32% of the winners, where a tie is shared equally.
 - **Today’s flight** opens the flight of your device's date, and **Back to my trip** leaves it. The page's address with `?flight=2027-01-09` opens that date's, from 28 days ago to tomorrow. For any other, the page shows your trip and says why. A flight on screen carries on past midnight.
 - **Only your first answer to a race counts,** from the moment that you stop the belts. A flight resumes at its first unanswered race. If another tab answered first, the page says so and moves on.
 - **Your trip waits,** and keeps its answers, points and best. As after a reload, the race that you hadn't answered is dealt afresh. A flight's answers count among the meter's last 16 races, in the order given, and a trip's list still has what the meter said after each of its races.
@@ -70,7 +71,8 @@ These hold because the page checks each candidate and drops any that fails. What
 - Taken one at a time, a child's lane, looks, starting place and whether she runs left or right say nothing of her speed. That's tested by statistics, on races as they're dealt and as the setter chooses them, so a very faint hint could get past. Her direction does say something when it's compared with the belts', but a player who goes only by that does no better than chance.
 - The estimate finds the share of simulated players, its likely range usually holds the truth, and it gives a figure to only about one guesser in ten. It has no separate figure for your own drift, so someone who subtracts everything but that reads as about 65%. It hasn't been checked against real people.
 - Those players fall into most of the traps that are set for them.
-- The 200 flights from 2027-01-01 are pinned, so that a later version can't change them unnoticed. Over those, steady eyes at 20, 50, 75 and 100% average at least 80 points apart, whether they judge against the floor or the view. The winner faces against her arrows in 45 to 55% of races, and her lane, looks, starting place and heading say nothing. A player who goes by how each child faces her own arrows and yours names at most 28% of winners, where chance is 25%.
+- The 200 flights up to 2027-01-15 and the 200 after it are pinned, so that a later version can't change them unnoticed. Over each 200, steady eyes at 20, 50, 75 and 100% average at least 80 points apart, whether they judge against the floor or the view. The winner faces against her arrows in 45 to 55% of races, and her lane, looks, starting place and heading say nothing. A player who goes by how each child faces her own arrows and yours names at most 28% of winners, where chance is 25%.
+- None of the 16 guesses by the belts' speeds names over 32% of winners in the 200 flights from 2027-01-16, or in ten runs of 500 that begin a decade apart. In the long run the best of them name about 28%.
 - Playing a flight: links, time zones, midnight, reloads, two tabs, a trip that was saved before flights, the pass and what's copied. The log's rows and the charts' marks are read back, and 60 flights fit a phone.
 - An unclear estimate has no figure on the meter, on the pass, in what's copied or among a replay's presets. Each reading gets its own advice.
 - With less motion asked for, no new race moves until you start it, and nor does the picture behind a pass. That's tried for 18 ways of getting there. At every stage, pressing **Paused** resumes, and picks nobody.
@@ -80,7 +82,8 @@ These hold because the page checks each candidate and drops any that fails. What
 **Limits**
 
 - You ride your own belt, so its markings needn't move across the view. Nor need a child's, in a replay that subtracts all of her belt.
-- The arrows may hint at the winner of a race that's set around a weakness, so long as going by them alone does no better than chance.
+- On a trip, the arrows may hint at the winner of a race that's set around a weakness, so long as going by them alone does no better than chance.
+- Flights up to 2027-01-15 have a hint, which stays because people have flown them: the child on the slowest belt wins about 60% of their races. In later flights only the 16 guesses are ruled out, and a cleverer reading of the arrows may still beat chance.
 - A slow device keeps real time, down to four frames a second, though below six the fastest arrows can seem to go backward.
 - A pass can be missed if its tab closes before showing it and another tab answers a ninth race. The best score is kept.
 - Flights run on trust. Forgetting lets you fly a date again, as does a reload if the browser couldn't save. A browser has no lock on what's saved, so of two tabs that answer within a few milliseconds, both may count.

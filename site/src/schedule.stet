@@ -15,6 +15,8 @@ pub const flight_length = 8
 // A flight's first race is 0.
 pub type RaceIndex = Int where 0 <= it < flight_length
 
+type BeltSpeed = Int where 1 <= it <= 5
+
 const trap_shares: List<Share> = [0, 15, 30, 45, 60, 70, 130, 150]
 const cast: List<Child> = [:ada, :bisi, :cleo, :dita, :emi, :fern, :gita, :hope]
 const speeds: List<Speed> = [3, 4, 5, 6, 7, 8, 9]
@@ -23,6 +25,32 @@ const candidates = 600
 // Of the traps that are found, a flight takes the one that's hardest on an eye that's this good.
 // Otherwise it would score almost as well as an exact one.
 const good_share = 75
+
+// Earlier flights leave the speed of the winner's belt to the search, which favors the slowest.
+const first_with_belt_places = Date.parse("2027-01-16") else never
+
+// How a race's winner stands to the belts. `belt_place` is her belt's place among the four by speed
+// over the floor, where 0 is the slowest. If she `leads_pair`, it's faster than that of the other
+// child who faces her arrows as she does, both over the floor and across the view.
+data Role { is_with_arrows: Bool, belt_place: Lane? = none, leads_pair: Bool = false }
+
+// The two lists have each side at each place once, and a flight has six traps below 100% and two
+// above, so all eight roles are equally likely. An eye that subtracts too little misses a winner
+// who faces her arrows only if her partner's belt is faster. So the winners who lead that pair all
+// have to come from the traps above 100%.
+const roles_below_100: List<Role> = [
+  Role { is_with_arrows: false, belt_place: 0 },
+  Role { is_with_arrows: false, belt_place: 1 },
+  Role { is_with_arrows: false, belt_place: 2 },
+  Role { is_with_arrows: false, belt_place: 3 },
+  Role { is_with_arrows: true, belt_place: 0 },
+  Role { is_with_arrows: true, belt_place: 1 },
+]
+
+const roles_above_100: List<Role> = [
+  Role { is_with_arrows: true, belt_place: 2, leads_pair: true },
+  Role { is_with_arrows: true, belt_place: 3, leads_pair: true },
+]
 
 // What a player can tell of a child at a glance, without judging a speed.
 data Outline { child: Child, start: Int, heading: Heading, is_with_arrows: Bool }
@@ -38,10 +66,18 @@ pub fn scheduled_race(date: Date, index: RaceIndex) -> Setting uses nothing {
   claim has_two_with_arrows(result.race)
 
   var rng = random.stream(date.day_number(), index)
-  (share, wins_with_arrows) = (shares_on(date)[index], rng.below(2) == 0)
+  share = shares_on(date)[index]
+  role = draw_role(date, share, edit rng)
   loop {
-    if find_trap(share, wins_with_arrows, edit rng) is some(setting) { return setting }
+    if find_trap(share, role, edit rng) is some(setting) { return setting }
   }
+}
+
+// Each race draws afresh. If a flight used each role once, its last could be known by counting.
+fn draw_role(date: Date, share: Share, edit rng: Rng) -> Role {
+  if date < first_with_belt_places { return Role { is_with_arrows: rng.below(2) == 0 } }
+  roles = if share < 100 { roles_below_100 } else { roles_above_100 }
+  roles[rng.below(roles.size)]
 }
 
 fn shares_on(date: Date) -> List<Share> {
@@ -53,8 +89,9 @@ fn shares_on(date: Date) -> List<Share> {
 }
 
 // The winner and all that shows at a glance are drawn first, and only the speeds are searched for.
-// So the search can't favor races in which the arrows point to the winner.
-fn find_trap(share: Share, wins_with_arrows: Bool, edit rng: Rng) -> Setting? {
+// So the search can't favor a winner for the way that she faces, or for her belt's place if her
+// role has one.
+fn find_trap(share: Share, role: Role, edit rng: Rng) -> Setting? {
   claim if result is some(trap) { trap.trap_for == share and has_two_with_arrows(trap.race) }
 
   [winner, partner] = rng.sample(lanes, 2) else never
@@ -64,7 +101,7 @@ fn find_trap(share: Share, wins_with_arrows: Bool, edit rng: Rng) -> Setting? {
       child,
       start: 25 + rng.below(51),
       heading: draw_heading(edit rng),
-      is_with_arrows: (lane == winner or lane == partner) == wins_with_arrows,
+      is_with_arrows: (lane == winner or lane == partner) == role.is_with_arrows,
     })
   }
 
@@ -73,7 +110,8 @@ fn find_trap(share: Share, wins_with_arrows: Bool, edit rng: Rng) -> Setting? {
   for _ in 0..candidates {
     invariant every trap in traps { trap.trap_for == share and has_two_with_arrows(trap.race) }
 
-    race = deal_speeds(outlines, winner, drifting, edit rng) else continue
+    race = deal_speeds(outlines, winner, role.belt_place, drifting, edit rng) else continue
+    if role.leads_pair and not has_faster_belt(race, winner, partner) { continue }
     if is_watchable(race) and Setting.trap(race, share) is some(trap) { traps.push(trap) }
   }
 
@@ -84,25 +122,48 @@ fn draw_heading(edit rng: Rng) -> Heading {
   if rng.below(2) == 0 { :forward } else { :backward }
 }
 
-fn deal_speeds(outlines: [Outline], winner: Lane, drifting: Heading, edit rng: Rng) -> Race? {
+fn deal_speeds(
+  outlines: [Outline],
+  winner: Lane,
+  belt_place: Lane?,
+  drifting: Heading,
+  edit rng: Rng,
+) -> Race? {
   claim if result is some(race) {
     race.runners.count(faces_her_arrows) == outlines.count(outline => outline.is_with_arrows)
   }
 
   var own_speeds = rng.sample(speeds, lane_count), runners = List<Runner>()
   own_speeds.swap(winner, lanes.max_by(lane => own_speeds[lane]) else never)
+  belt_speeds = deal_belt_speeds(winner, belt_place, edit rng)
   for lane, outline in outlines {
     belt_sign = if outline.is_with_arrows { outline.heading.sign } else { -outline.heading.sign }
     runners.push(Runner {
       child: outline.child,
       speed: own_speeds[lane],
       heading: outline.heading,
-      belt: belt_sign * (1 + rng.below(5)),
+      belt: belt_sign * belt_speeds[lane],
       start: outline.start,
     })
   }
 
   Race.of(runners, drifting.sign * (1 + rng.below(3)))
+}
+
+fn deal_belt_speeds(winner: Lane, belt_place: Lane?, edit rng: Rng) -> List<BeltSpeed> {
+  var belt_speeds = List<BeltSpeed>()
+  for _ in lanes { belt_speeds.push(1 + rng.below(5)) }
+  place = belt_place else return belt_speeds
+  belt_speeds.sort()
+  winning = belt_speeds.remove(place)
+  rng.shuffle(edit belt_speeds)
+  belt_speeds.insert(winner, winning)
+  belt_speeds
+}
+
+fn has_faster_belt(race: Race, lane: Lane, other: Lane) -> Bool {
+  (belt, other_belt) = (race.runners[lane].belt, race.runners[other].belt)
+  belt.abs() > other_belt.abs() and (belt - race.drift).abs() > (other_belt - race.drift).abs()
 }
 
 fn points_for_good_eye(race: Race) -> Int {

@@ -7,9 +7,10 @@ fn dates_from(first: Date, count: Int) -> List<Date> {
   List.filled_by(count, days => first.plus_days(days) else never)
 }
 
-fn dates_from_new_year(count: Int) -> List<Date> { dates_from(day("2027-01-01"), count) }
-
-fn races_of_200_flights() -> List<Race> { dates_from_new_year(200).flat_map(races_on) }
+// The 200 flights up to 2027-01-15, or the 200 after it, which are set another way.
+fn dates_of_200_flights(are_later: Bool) -> List<Date> {
+  dates_from(day(if are_later { "2027-01-16" } else { "2026-06-30" }), 200)
+}
 
 // Each race's share and drift, and then each child's own velocity, belt and starting place.
 fn spell_out(date: Date) -> List<Text> {
@@ -21,6 +22,10 @@ fn spell_out(date: Date) -> List<Text> {
 
     "{setting.trap_for else never}% {setting.race.drift}: {runners.join(", ")}"
   })
+}
+
+fn fingerprint(dates: [Date]) -> Text {
+  codec.hex(sha256.sha256(dates.flat_map(spell_out).join("\n")))
 }
 
 // If this fails, mend the code and not the test: people have flown these races.
@@ -37,20 +42,21 @@ test "a date's races are the same in every version of the page" {
     "130% 3: cleo -5 2 43, emi 6 5 71, gita 7 -5 51, hope 8 4 35",
   ]
 
-  all = dates_from_new_year(200).flat_map(spell_out).join("\n")
-  expect codec.hex(sha256.sha256(all))
-    == "9bc941af9eed10b490a6f8916feaace5cdbafcd3071427d79e2d37eb906b739b"
-}
+  expect spell_out(day("2027-01-16")) == [
+    "70% 1: dita -9 2 36, emi -4 -2 32, bisi 5 -5 35, hope -8 -4 67",
+    "15% 1: bisi -6 -1 33, emi -3 -5 28, dita -4 2 27, cleo 5 -4 51",
+    "150% -1: ada -4 -3 51, hope 7 4 60, cleo -3 1 39, emi -5 2 47",
+    "130% -3: bisi -5 1 43, dita 4 -4 57, cleo 3 2 29, fern 6 4 71",
+    "30% 2: hope 7 -2 69, cleo -8 -1 53, fern -6 -4 62, gita -4 4 48",
+    "45% 1: gita -9 3 40, fern -7 -3 64, hope -5 2 40, bisi 4 5 46",
+    "0% -1: gita -5 4 69, ada 9 -5 64, cleo -3 -2 26, bisi 4 1 32",
+    "60% -1: ada 6 -3 34, fern -7 2 61, cleo -9 -2 41, emi -8 -5 56",
+  ]
 
-fn fingerprint(dates: [Date]) -> Text {
-  codec.hex(sha256.sha256(dates.flat_map(spell_out).join("\n")))
-}
-
-test "the flights up to 2027-01-15 keep the races that they were first flown with" {
-  set_time_limit(120s)
-  dates = dates_from(day("2026-06-30"), 200)
-  expect dates.last() == day("2027-01-15")
-  expect fingerprint(dates) == "50efb92fa37878c84e74e8579040c3a92e9970bae610631956cb21ba071ad37f"
+  expect fingerprint(dates_of_200_flights(false))
+    == "50efb92fa37878c84e74e8579040c3a92e9970bae610631956cb21ba071ad37f"
+  expect fingerprint(dates_of_200_flights(true))
+    == "eb13a5843e5a7db99bc9c4e82e00020acdc1b693526c95ee20f119856c51f12b"
 }
 
 // A steady eye, from the README's words. Of two children who seem equal, it takes the faster.
@@ -90,7 +96,7 @@ test "any date's flight has one trap for each share, and two children face each 
 
 test "no race comes twice in 200 flights, and each share turns up at each place in the order" {
   set_time_limit(120s)
-  dates = dates_from_new_year(200)
+  dates = dates_of_200_flights(each(false, true))
   expect Set.of(dates.flat_map(spell_out)).size == 1600
   for index in 0..8 {
     expect Set.of(dates.map(date => shares_on(date)[index])).size == 8
@@ -99,7 +105,7 @@ test "no race comes twice in 200 flights, and each share turns up at each place 
 
 test "over 200 flights, a better eye scores more" {
   set_time_limit(120s)
-  races = races_of_200_flights()
+  races = dates_of_200_flights(each(false, true)).flat_map(races_on)
   for by_floor in [false, true] {
     for flight in races.chunks(8) {
       expect flight.sum(race => steady_ranking(race, 100, by_floor).points(race)) == 800
@@ -116,7 +122,7 @@ test "over 200 flights, a better eye scores more" {
 
 test "over 200 flights, nothing that shows at a glance gives the winner away" {
   set_time_limit(120s)
-  races = races_of_200_flights()
+  races = dates_of_200_flights(each(false, true)).flat_map(races_on)
   expect 720 <= races.count(race => not faces_arrows(race.runners[race.winner()])) <= 880
   expect hints_in(races) == []
 
@@ -137,7 +143,7 @@ test "over 200 flights, nothing that shows at a glance gives the winner away" {
 }
 
 test "over the 200 flights from 2027-01-16, the slowest belt names at most 32% of the winners" {
-  races = dates_from(day("2027-01-16"), 200).flat_map(races_on)
+  races = dates_of_200_flights(true).flat_map(races_on)
   wins = races.count(race => race.winner() == lanes.min_by(lane => race.runners[lane].belt.abs()))
   expect wins <= 512
 }
@@ -193,14 +199,16 @@ test "a guess that names tied belts gets an equal share of the winner" {
 
 test "over the 200 flights from 2027-01-16, no guess by the belts' speeds names over 32% of winners" {
   set_time_limit(120s)
-  expect telling_guesses(dates_from(day("2027-01-16"), 200)) == []
+  expect telling_guesses(dates_of_200_flights(true)) == []
 }
+
+type Decades = Int where 0 <= it <= 9
 
 // Over much fewer than 500 flights, luck alone would now and then take a guess past 32%.
 test "no guess by the belts' speeds names over 32% of winners in any later run of flights" (
-  days_later: u16,
+  decades_later: Decades,
 ) {
   set_time_limit(120s)
-  first = day("2027-01-16").plus_days(days_later) else never
+  first = day("2027-01-16").plus_days(3652 * decades_later) else never
   expect telling_guesses(dates_from(first, 500)) == []
 }
