@@ -1,0 +1,58 @@
+// What the player has earned stays as it was, whatever they play next.
+import test_tabs { BrowserTab, css }
+import ./playing { clock_at, open_after, play }
+import ./samples { Player, day, flown, guesser }
+
+with test_tabs
+with Clock = clock_at("2027-01-09T12:00:00Z")
+
+fn fly_perfectly_and_return(tab: BrowserTab) {
+  tab.click("Today’s flight")
+  play(tab, flown(day("2027-01-09"), "★★★★★★★★"))
+  expect tab.texts(css(".pass dd"))[0] == "800 of 800"
+  tab.click("Back to my trip")
+}
+
+// What a trip's pass says that the player subtracts, and then what its list's last row says.
+fn figures(tab: BrowserTab) -> List<Text> {
+  tab.texts(css(".pass dl > :last-child dd, tbody tr:last-child td:nth-child(5)"))
+}
+
+fn copy_result(tab: BrowserTab) -> Text {
+  tab.click("Copy my result")
+  tab.copied() else panic("nothing was copied")
+}
+
+test "a trip's pass keeps its figure after a flight, while the meter moves on" {
+  set_time_limit(120s)
+  tab = open_after(Player { percent: 40, noise: 0.6 }.play_many(8, 284))
+  expect figures(tab) == ["40%", "40%"]
+  fly_perfectly_and_return(tab)
+  for _ in 0..2 {
+    expect figures(tab) == ["40%", "40%"]
+    expect copy_result(tab).ends_with(" 450/800. I subtract about 40% of a belt.")
+    expect tab.texts(css(".meter h2")) == ["You subtract about 85% of a belt"]
+    tab.reload()
+  }
+}
+
+test "a trip's pass that has no figure doesn't get one from a flight" {
+  set_time_limit(120s)
+  tab = open_after(guesser.play_many(8, 1))
+  fly_perfectly_and_return(tab)
+  expect tab.texts(css(".meter h2")) == ["You subtract about 105% of a belt"]
+  expect figures(tab) == ["–", "–"]
+  expect copy_result(tab) == "Who Is Really Running ✗✗✗✗✗✓✗✗ 210/800."
+}
+
+test "a flight before a trip's eighth race counts in its last row and on its pass alike" {
+  set_time_limit(120s)
+  trip = guesser.play_many(8, 1)
+  tab = open_after(trip[..7])
+  fly_perfectly_and_return(tab)
+  play(tab, trip[7..])
+  [on_pass, in_list] = figures(tab) else never
+  expect on_pass == in_list and tab.texts(css("tbody td:nth-child(5)"))[6] == "–"
+  expect tab.texts(css(".meter h2")) == ["You subtract about {on_pass} of a belt"]
+  expect copy_result(tab).ends_with("/800. I subtract about {on_pass} of a belt.")
+}
