@@ -1,6 +1,6 @@
 // What the player has earned stays as it was, whatever they play next.
 import test_tabs { BrowserTab, css }
-import ./playing { clock_at, open_after, play }
+import ./playing { clock_at, open_after, open_with, play }
 import ./samples { Player, day, flown, guesser }
 
 with test_tabs
@@ -55,4 +55,55 @@ test "a flight before a trip's eighth race counts in its last row and on its pas
   expect on_pass == in_list and tab.texts(css("tbody td:nth-child(5)"))[6] == "–"
   expect tab.texts(css(".meter h2")) == ["You subtract about {on_pass} of a belt"]
   expect copy_result(tab).ends_with("/800. I subtract about {on_pass} of a belt.")
+}
+
+// All that's on the pass that's showing, in its list and in what's copied from it.
+fn read_pass(tab: BrowserTab) -> List<Text> {
+  expect tab.count(css(".pass")) == 1
+  tab.texts(css(".pass, tbody tr")) + [copy_result(tab)]
+}
+
+// The trip's pass, and then that of yesterday's flight.
+fn read_passes(tab: BrowserTab) -> List<Text> {
+  of_trip = read_pass(tab)
+  tab.visit("/?flight=2027-01-08")
+  of_flight = read_pass(tab)
+  tab.click("Back to my trip")
+  of_trip + of_flight
+}
+
+type Errand = fly_here | fly_in_other_tab | reload | decline_to_forget
+
+test "whatever the player does short of handing it in or forgetting, a pass stays as it was earned" (
+  first: Errand,
+  second: Errand,
+) {
+  set_time_limit(120s)
+  yesterday = Player { percent: 20 }.fly(day("2027-01-08"))
+  other_tab = open_with([yesterday], "/?flight=2027-01-09")
+  tab = open_after(Player { percent: 20 }.play_many(16, 1))
+  earned = read_passes(tab)
+
+  // These answers are far from the trip's, so that they move the meter.
+  today = Player { percent: 130 }.fly(day("2027-01-09")).rounds
+  var answered = 0
+  for errand in [first, second] {
+    match errand {
+      :fly_here | :fly_in_other_tab => {
+        flier = if errand == :fly_here { tab } else { other_tab }
+        if errand == :fly_here { tab.click("Today’s flight") } else { other_tab.reload() }
+        play(flier, today[answered..answered + 2])
+        answered += 2
+        if errand == :fly_here { tab.click("Back to my trip") }
+      }
+      :reload => tab.reload()
+      :decline_to_forget => for button in [
+        "How to play", "Forget my races", "Cancel", "Back to the race",
+      ] {
+        tab.click(button)
+      }
+    }
+
+    expect read_passes(tab) == earned
+  }
 }
