@@ -23,7 +23,7 @@ A trip's traps follow you, so its score compares nothing. A **flight** is eight 
 - **From the flight of 2027-01-16, the order of the belts' speeds doesn't give winners away.** Take all four children, or the two who face the way of their arrows, or the two who face against. Order them by how fast their belts go, over the floor or across the view, ignoring direction, and name the child at one fixed place. Over many flights, none of those 16 guesses names more than 32% of the winners, where a tie is shared equally.
 - **Today’s flight** opens the flight of your device's date, and **Back to my trip** leaves it. The page's address with `?flight=2027-01-09` opens that date's, from 28 days ago to tomorrow. For any other, the page shows your trip and says why. A flight on screen carries on past midnight.
 - **Only your first answer to a race counts,** from the moment that you stop the belts. A flight resumes at its first unanswered race. If another tab answered first, the page says so and moves on.
-- **Your trip waits,** and keeps its answers, points and best. As after a reload, the race that you hadn't answered is dealt afresh. A flight's answers count among the meter's last 16 races, in the order given, and a trip's list still has what the meter said after each of its races.
+- **Your trip waits,** and keeps its answers, points and best. As after a reload, the race that you hadn't answered is dealt afresh. A flight's answers count among the meter's last 16 races, in the order given, and a trip's list still has what the meter said after each of its races. A trip's pass, and what's copied from it, keep the figure in that list's last row, or have none if that has none.
 - **The eighth answer earns a pass,** whose eye is from those eight races alone. Opening a finished flight shows it again. **Copy my result** gives your marks, points and eye with the flight's link, and no child, lane or speed.
 - **My flights** lists the 60 latest dates that you've finished, latest first, and marks the best of them, which is the earliest in a tie. From two flights on, it charts your points and your eye by date.
 - **Forget my races** erases flights too. So forgetting lets you fly a date again, and so does another browser.
@@ -44,7 +44,7 @@ A trip's traps follow you, so its score compares nothing. A **flight** is eight 
 - **Forget my races** does nothing until you've said yes. Nothing else writes to what's saved, apart from **Stop the belts** and **New trip**. Handing in a boarding pass ends only the trip that's on it. Recording an answer or closing a trip keeps your last 16 races, and never lowers your best score.
 - A flight's races are worked out from the date and nothing else. They're one trap each for the eight shares, and in each, just two children face the way of their arrows.
 - The logbook counts an answer just when it's to its flight's first unanswered race. No answered race ever comes open again, and no counted answer changes, unless its whole flight is dropped from the log. Passing just the counted answers on to the meter is only tested.
-- When the meter takes a flight's answer, that becomes the latest of your last 16 races. The trip's answers, points and best stay as they were, and so do the meter's figures in its list. That a trip leaves flights alone is only tested: they're saved apart.
+- When the meter takes a flight's answer, that becomes the latest of your last 16 races. The trip's answers, points and best stay as they were, and so do the meter's figures in its list and the figure for its pass. That the pass shows that figure is only tested. That a trip leaves flights alone is only tested: they're saved apart.
 - A link's date is let through just from 28 days ago to tomorrow, and otherwise gets the reason that fits. Reading the address and the device's date is only tested.
 - The log has only finished flights, latest first, and its best has the most points, at the earliest date in a tie. That it has all of the latest 60, and no more, is only tested.
 
@@ -74,6 +74,7 @@ These hold because the page checks each candidate and drops any that fails. What
 - The 200 flights up to 2027-01-15 and the 200 after it are pinned, so that a later version can't change them unnoticed. Over each 200, steady eyes at 20, 50, 75 and 100% average at least 80 points apart, whether they judge against the floor or the view. The winner faces against her arrows in 45 to 55% of races, and her lane, looks, starting place and heading say nothing. A player who goes by how each child faces her own arrows and yours names at most 28% of winners, where chance is 25%.
 - None of the 16 guesses by the belts' speeds names over 32% of winners in the 200 flights from 2027-01-16, or in ten runs of 500 that begin a decade apart. In the long run the best of them name about 28%.
 - Playing a flight: links, time zones, midnight, reloads, two tabs, a trip that was saved before flights, the pass and what's copied. The log's rows and the charts' marks are read back, and 60 flights fit a phone.
+- A trip's pass and a flight's, with their lists and what's copied, stay the same after flying in this tab or another, reloading, and declining to forget.
 - An unclear estimate has no figure on the meter, on the pass, in what's copied or among a replay's presets. Each reading gets its own advice.
 - With less motion asked for, no new race moves until you start it, and nor does the picture behind a pass. That's tried for 18 ways of getting there. At every stage, pressing **Paused** resumes, and picks nobody.
 - In 11 windows, each stage opens on the picture and its button, and the sign shows just until the whole meter is in view. A flight's stages are tried in four windows, with a touch screen. The fade has only been looked at, in screenshots.
@@ -88,7 +89,6 @@ These hold because the page checks each candidate and drops any that fails. What
 - A pass can be missed if its tab closes before showing it and another tab answers a ninth race. The best score is kept.
 - Flights run on trust. Forgetting lets you fly a date again, as does a reload if the browser couldn't save. A browser has no lock on what's saved, so of two tabs that answer within a few milliseconds, both may count.
 - A finished flight that has dropped out of the log "has left", even if you set your clock back. Its date is kept until you forget your races, and so is an unfinished flight, which takes up to 3 KB.
-- A trip's pass gives the meter's figure, so a flight that's flown before you hand it in moves that figure.
 
 ## How it reads your eye
 
@@ -109,7 +109,7 @@ You get 40 points for the winner, and 10 for each of the six pairs in the right 
 
 ## The code
 
-It's all in site/src, with each file's tests beside it. flying.tests plays flights on the page.
+It's all in site/src, with each file's tests beside it. flying.tests plays flights on the page, and keeping.tests checks that what's been earned stays.
 
 | Part | Files |
 |-|-|

@@ -54,7 +54,7 @@ view Page() {
           :boarding => if game.flight is some(flight) {
             <Landed flight={flight}/>
           } else {
-            <TripLog journal={game.progress} found={game.found}/>
+            <TripLog journal={game.progress}/>
           }
         }
         <Meter found={game.found}/>

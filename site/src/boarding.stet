@@ -8,7 +8,6 @@ import extra/data_table
 import widgets/toasts
 import ./child { Child }
 import ./commands
-import ./estimate { Estimate }
 import ./eye { Share }
 import ./game
 import ./journal { Journal, trip_length }
@@ -28,14 +27,19 @@ table cabin(points: Int) -> Str {
   else      => "First class"
 }
 
-fn summary(rounds: [Round], found: Estimate) -> Text {
-  eye = if found.is_known() { " I subtract about {found.share}% of a belt." } else { "" }
+fn summary(rounds: [Round], figure: Share?) -> Text {
+  eye = if figure is some(share) { " I subtract about {share}% of a belt." } else { "" }
   "{marks_of(rounds)} {total_points(rounds)}/{most_points}.{eye}"
 }
 
+fn trip_summary(journal: Journal) -> Text {
+  "Who Is Really Running {summary(journal.trip, journal.last_reading())}"
+}
+
 fn flight_summary(flight: Flight) -> Text {
+  score = summary(flight.rounds, flight.eye().figure())
   link = "{window.origin}{window.location.pathname}?flight={flight.date}"
-  "Who Is Really Running, flight of {flight.date}: {summary(flight.rounds, flight.eye())} {link}"
+  "Who Is Really Running, flight of {flight.date}: {score} {link}"
 }
 
 action copy_summary(text: Text) {
@@ -49,7 +53,7 @@ action copy_summary(text: Text) {
 }
 
 // The pass takes the focus. If New trip did, a second Enter would throw the pass away unread.
-pub view BoardingPass(rounds: List<Round>, found: Estimate, best: Int? = none, date: Date? = none) {
+pub view BoardingPass(rounds: List<Round>, figure: Share?, best: Int? = none, date: Date? = none) {
   live points = total_points(rounds)
 
   <article class="pass" aria-label="Boarding pass" tabindex="-1" autofocus>
@@ -72,7 +76,7 @@ pub view BoardingPass(rounds: List<Round>, found: Estimate, best: Int? = none, d
         <dt>"Winners"</dt>
         <dd>"{winners_spotted(rounds)}" <small>" of {trip_length}"</small></dd>
       </div>
-      <div><dt>"You subtract"</dt><dd>{share_in_words(found.figure())}</dd></div>
+      <div><dt>"You subtract"</dt><dd>{share_in_words(figure)}</dd></div>
     </dl>
     <div class="stub"></div>
   </article>
@@ -125,14 +129,12 @@ view Legs(label: Str, rounds: List<Round>, readings: List<Share?>? = none) {
   </data_table.Table>
 }
 
-pub view TripLog(journal: Journal, found: Estimate) {
+pub view TripLog(journal: Journal) {
   <section class="panel" aria-label="Your trip">
     <h2>"You’ve reached the gate"</h2>
     <Legs label="This trip’s races" rounds={journal.trip} readings={journal.readings()}/>
     <div class="actions">
-      <button on.click={copy_summary("Who Is Really Running {summary(journal.trip, found)}")}>
-        "Copy my result"
-      </button>
+      <button on.click={copy_summary(trip_summary(journal))}>"Copy my result"</button>
       <button class="primary" on.click={game.new_trip()}>"New trip"</button>
     </div>
   </section>

@@ -66,9 +66,13 @@ pub view Hall() {
     if game.stage == :boarding {
       <div class="gate">
         if game.flight is some(flight) {
-          <BoardingPass rounds={flight.rounds} found={flight.eye()} date={flight.date}/>
+          <BoardingPass rounds={flight.rounds} figure={flight.eye().figure()} date={flight.date}/>
         } else {
-          <BoardingPass rounds={game.progress.trip} found={game.found} best={game.progress.best}/>
+          <BoardingPass
+            rounds={game.progress.trip}
+            figure={game.progress.last_reading()}
+            best={game.progress.best}
+          />
         }
       </div>
     } else {

@@ -44,6 +44,9 @@ pub fn Journal.readings(self) -> List<Share?> {
   )
 }
 
+// The figure on the trip's pass. Unlike the meter's, it stays put when a flight is flown.
+pub fn Journal.last_reading(self) -> Share? { try @readings().last() }
+
 pub fn Journal.points(self) -> Int { total_points(@trip) }
 
 pub fn Journal.is_trip_over(self) -> Bool {
@@ -78,6 +81,10 @@ pub fn Journal.record_flown(edit self, round: Round) {
   claim @trip == old @trip and @best == old @best
   claim keeps_latest(@remembered(), old @remembered() + [round])
   claim @settled == old @readings()
+
+  // A pass that has been earned keeps its list and its figure.
+  claim if @readings() returns figures { figures == old @readings() }
+  claim if @last_reading() returns figure { figure == (old @readings().last() else none) }
 
   rounds = @rounds() + [round]
   @settled = @readings()

@@ -62,6 +62,7 @@ test "however trips and flights are mixed, the meter and the trip agree with a p
     journal = json.decode<Journal>(json.encode(journal))
     expect estimate(journal.rounds()) == estimate(history)
     expect journal.trip == trip and journal.best == best and journal.readings() == said
+    expect journal.last_reading() == (said.last() else none)
   }
 }
 

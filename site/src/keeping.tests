@@ -74,10 +74,7 @@ fn read_passes(tab: BrowserTab) -> List<Text> {
 
 type Errand = fly_here | fly_in_other_tab | reload | decline_to_forget
 
-test "whatever the player does short of handing it in or forgetting, a pass stays as it was earned" (
-  first: Errand,
-  second: Errand,
-) {
+test "whatever the player does short of handing it in or forgetting, a pass stays as it was earned" {
   set_time_limit(120s)
   yesterday = Player { percent: 20 }.fly(day("2027-01-08"))
   other_tab = open_with([yesterday], "/?flight=2027-01-09")
@@ -87,7 +84,7 @@ test "whatever the player does short of handing it in or forgetting, a pass stay
   // These answers are far from the trip's, so that they move the meter.
   today = Player { percent: 130 }.fly(day("2027-01-09")).rounds
   var answered = 0
-  for errand in [first, second] {
+  for errand in [each(Errand.fly_here, Errand.fly_in_other_tab), Errand.all[each(0..4)]] {
     match errand {
       :fly_here | :fly_in_other_tab => {
         flier = if errand == :fly_here { tab } else { other_tab }
