@@ -1,7 +1,7 @@
 // What the player has earned stays as it was, whatever they play next.
 import test_tabs { BrowserTab, css }
-import ./playing { clock_at, open_after, open_with, play }
-import ./samples { Player, day, flown, guesser }
+import ./playing { clock_at, open_after, open_with, play, whereabouts }
+import ./samples { Player, day, flight_of, flown, guesser, sample_rounds }
 
 with test_tabs
 with Clock = clock_at("2027-01-09T12:00:00Z")
@@ -102,5 +102,33 @@ test "whatever the player does short of handing it in or forgetting, a pass stay
     }
 
     expect read_passes(tab) == earned
+  }
+}
+
+test "a whole trip and the start of the next leave finished and unfinished flights as they were" {
+  set_time_limit(120s)
+  tab = open_with([flight_of("2027-01-08", "★★★★✓✓✗✗"), flight_of("2027-01-09", "★✓★")], "/")
+  saved = tab.stored(:local, "flights")
+  answers = sample_rounds() + sample_rounds()
+  play(tab, answers[..7])
+  other_tab = open_with([], "/")
+  play(tab, answers[7..])
+  expect tab.count(css(".pass")) == 1
+  if each("New trip", "a ninth answer") == "New trip" {
+    tab.click("New trip")
+    expect whereabouts(tab) == "1, 0 points"
+  } else {
+    play(other_tab, answers[..1])
+    expect whereabouts(other_tab).starts_with("2, ")
+  }
+
+  expect tab.stored(:local, "flights") == saved
+  for _ in 0..2 {
+    tab.click("My flights")
+    expect tab.texts(css("dialog tbody tr")) is [row]
+      and row.starts_with("2027-01-08 Best ★★★★✓✓✗✗ 540 ")
+    tab.click(css("dialog button", text: "Today’s flight"))
+    expect whereabouts(tab) == "Flight of 2027-01-09, 4, 270 points"
+    tab.visit("/")
   }
 }
