@@ -44,7 +44,8 @@ A trip's traps follow you, so its score compares nothing. A **flight** is eight 
 - **Forget my races** does nothing until you've said yes. Nothing else writes to what's saved, apart from **Stop the belts** and **New trip**. Handing in a boarding pass ends only the trip that's on it. Recording an answer or closing a trip keeps your last 16 races, and never lowers your best score.
 - A flight's races are worked out from the date and nothing else. They're one trap each for the eight shares, and in each, just two children face the way of their arrows.
 - The logbook counts an answer just when it's to its flight's first unanswered race. No answered race ever comes open again, and no counted answer changes, unless its whole flight is dropped from the log. Passing just the counted answers on to the meter is only tested.
-- When the meter takes a flight's answer, that becomes the latest of your last 16 races. The trip's answers, points and best stay as they were, and so do the meter's figures in its list and the figure for its pass. That the pass shows that figure is only tested. That a trip leaves flights alone is only tested: they're saved apart.
+- When the meter takes a flight's answer, that becomes the latest of your last 16 races. The trip's answers, points and best stay as they were, and so do the meter's figures in its list and the figure for its pass. That the pass shows that figure is only tested.
+- Apart from **Forget my races**, all saving goes through two one-line functions, one for trips and one that gives the logbook an answer, and only **Stop the belts** can reach the second. That each keeps to its own storage, and that a trip's answer never takes the second, is only tested.
 - A link's date is let through just from 28 days ago to tomorrow, and otherwise gets the reason that fits. Reading the address and the device's date is only tested.
 - The log has only finished flights, latest first, and its best has the most points, at the earliest date in a tie. That it has all of the latest 60, and no more, is only tested.
 
@@ -74,7 +75,7 @@ These hold because the page checks each candidate and drops any that fails. What
 - The 200 flights up to 2027-01-15 and the 200 after it are pinned, so that a later version can't change them unnoticed. Over each 200, steady eyes at 20, 50, 75 and 100% average at least 80 points apart, whether they judge against the floor or the view. The winner faces against her arrows in 45 to 55% of races, and her lane, looks, starting place and heading say nothing. A player who goes by how each child faces her own arrows and yours names at most 28% of winners, where chance is 25%.
 - None of the 16 guesses by the belts' speeds names over 32% of winners in the 200 flights from 2027-01-16, or in ten runs of 500 that begin a decade apart. In the long run the best of them name about 28%.
 - Playing a flight: links, time zones, midnight, reloads, two tabs, a trip that was saved before flights, the pass and what's copied. The log's rows and the charts' marks are read back, and 60 flights fit a phone.
-- A trip's pass and a flight's, with their lists and what's copied, stay the same after flying in this tab or another, reloading, and declining to forget.
+- A trip's pass and a flight's, with their lists and what's copied, stay the same after flying in this tab or another, reloading, and declining to forget. Saved flights stay the same through a whole trip and the start of the next, by **New trip** or by a ninth answer.
 - An unclear estimate has no figure on the meter, on the pass, in what's copied or among a replay's presets. Each reading gets its own advice.
 - With less motion asked for, no new race moves until you start it, and nor does the picture behind a pass. That's tried for 18 ways of getting there. At every stage, pressing **Paused** resumes, and picks nobody.
 - In 11 windows, each stage opens on the picture and its button, and the sign shows just until the whole meter is in view. A flight's stages are tried in four windows, with a touch screen. The fade has only been looked at, in screenshots.

@@ -22,6 +22,10 @@ claim before game.forget() { dialog.confirm returned true }
 // Nothing else writes to what's saved, apart from an answer and handing in a boarding pass.
 claim never uses Storage.set except [game.forget, game.stop_belts, game.new_trip]
 
+// Short of forgetting, saved flights change only by taking an answer, as the belts are stopped.
+claim never uses Storage.set except [game.forget, game.change_journal, game.log_answer]
+claim never uses game.log_answer except [game.stop_belts]
+
 view Page() {
   <div class="terminal" on.keydown={commands.hear_key(event)}>
     <header id="top">

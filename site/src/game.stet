@@ -9,13 +9,13 @@ import ./departures { Refusal, check_in }
 import ./estimate
 import ./eye { Share }
 import ./journal { Journal }
-import ./logbook { Flight, Logbook }
+import ./logbook { Flight, Logbook, Receipt }
 import ./motion { Ms, longest_frame_ms }
 import ./race { Lane }
 import ./ranking { Ranking }
 import ./replay { Replay }
 import ./round { Round }
-import ./schedule { flight_length, scheduled_race }
+import ./schedule { RaceIndex, flight_length, scheduled_race }
 import ./setter { Setting, set_race }
 import ./showdown
 
@@ -92,8 +92,7 @@ pub fn stop_belts() {
   if @stage != :watching or not @ranking.is_complete() { return }
   round = Round { race: @race, ranking: @ranking }
   if @flight is some(flight) {
-    (date, index) = (flight.date, flight.rounds.size)
-    match @saved_flights.change(it => it.record(date, index, round)) {
+    match log_answer(flight.date, flight.rounds.size, round) {
       :counted(flown) => @flight_at_finish = flown
       :too_late => return move_on(
         "That race was already answered in another tab, so this answer isn’t counted."
@@ -102,15 +101,23 @@ pub fn stop_belts() {
         return move_on("Your races were forgotten in another tab, so this answer isn’t counted.")
     }
 
-    @saved.change(it => it.record_flown(round))
+    change_journal(it => it.record_flown(round))
   } else {
-    @saved.change(it => it.record(round))
+    change_journal(it => it.record(round))
     @flight_at_finish = none
   }
 
   @progress_at_finish = @saved.value
   @showdown_ms = 0
   enter(:racing)
+}
+
+// Apart from `forget`, only these two may save anything, by the claims in app.stet. So keep each to
+// its own slot, and a trip can't touch a flight.
+fn change_journal(make_change: pure fn(edit Journal)) { @saved.change(it => make_change(edit it)) }
+
+fn log_answer(date: Date, index: RaceIndex, round: Round) -> Receipt {
+  @saved_flights.change(it => it.record(date, index, round))
 }
 
 fn move_on(why: Str) {
@@ -147,7 +154,7 @@ pub fn go_on() {
 pub fn new_trip() {
   if @stage != :boarding { return }
   shown = @progress.trip
-  @saved.change(it => it.hand_in_pass(shown))
+  change_journal(it => it.hand_in_pass(shown))
   next_race()
 }
 
