@@ -20,7 +20,7 @@ It's written in Stet, whose web pages are experimental. It has been tried only i
 A trip's traps follow you, so its score compares nothing. A **flight** is eight races a day that are the same for everyone. Scoring, the real race and Replay are as in a trip.
 
 - **Its races** depend on the date alone. There's one trap each for eyes at 0, 15, 30, 45, 60, 70, 130 and 150%, in an order that varies by date, and only a race's result names its share. In each, two children face the way of their arrows and two against, and the winner is as likely to be in either pair. A date keeps its races in every later version.
-- **From the flight of 2027-01-16, the order of the belts' speeds doesn't give winners away.** Take all four children, or the two who face the way of their arrows, or the two who face against. Order them by how fast their belts go, over the floor or across the view, ignoring direction, and name the child at one fixed place. Over many flights, none of those 16 guesses names more than 32% of the winners, where a tie is shared equally.
+- **From the flight of 2027-01-16, picking the slowest belt, or any other fixed place, does little better than chance.** Take all four children, or the two who face the way of their arrows, or the two who face against. Order them by how fast their belts go, over the floor or across the view, ignoring direction, and name the child at one fixed place. Over many flights, none of those 16 guesses names more than 32% of the winners, where a tie is shared equally.
 - **Today’s flight** opens the flight of your device's date, and **Back to my trip** leaves it. The page's address with `?flight=2027-01-09` opens that date's, from 28 days ago to tomorrow. For any other, the page shows your trip and says why. A flight on screen carries on past midnight.
 - **Only your first answer to a race counts,** from the moment that you stop the belts. A flight resumes at its first unanswered race. If another tab answered first, the page says so and moves on.
 - **Your trip waits,** and keeps its answers, points and best. As after a reload, the race that you hadn't answered is dealt afresh. A flight's answers count among the meter's last 16 races, in the order given, and a trip's list still has what the meter said after each of its races. A trip's pass, and what's copied from it, keep the figure in that list's last row, or have none if that has none.
