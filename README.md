@@ -15,6 +15,12 @@ Each stage opens with the whole picture and its main button in view. While there
 
 It's written in Stet, whose web pages are experimental. It has been tried only in Chromium.
 
+## Strides
+
+One whole stride, left foot and right, takes 3,360 milliseconds divided by the child's own speed. That's 1,120 at a speed of 3, 560 at 6 and 373⅓ at 9, so on solid floor every stride covers the same ground. Her belt, your belt, the way that she faces and a replay's slider have no part in it. Her arms, hair and bob keep time, with two bobs to a stride. That holds from the moment that you stop the belts: while they brake, in the real race, in Replay and behind a boarding pass, on a trip or a flight.
+
+**While you decide, everyone keeps one beat,** a stride in 560 milliseconds, with her legs hidden. SPEC.md says that head bobbing never gives away the answer, and a beat of her own would. So a replay at 0% has the positions that you saw, but not the bobbing.
+
 ## Flights
 
 A trip's traps follow you, so its score compares nothing. A **flight** is eight races a day that are the same for everyone. Scoring, the real race and Replay are as in a trip.
