@@ -92,6 +92,7 @@ These hold because the page checks each candidate and drops any that fails. What
 - You ride your own belt, so its markings needn't move across the view. Nor need a child's, in a replay that subtracts all of her belt.
 - On a trip, the arrows may hint at the winner of a race that's set around a weakness, so long as going by them alone does no better than chance.
 - Flights up to 2027-01-15 have a hint, which stays because people have flown them: the child on the slowest belt wins about 60% of their races. In later flights only the 16 guesses are ruled out, and a cleverer reading of the arrows may still beat chance.
+- From 2027-01-16, the winner of a flight's trap for 130% or 150% always faces the way of her arrows. Those flights stay as they are, so someone who keeps count of the shares could use that late in a flight.
 - A slow device keeps real time, down to four frames a second, though below six the fastest arrows can seem to go backward.
 - A pass can be missed if its tab closes before showing it and another tab answers a ninth race. The best score is kept.
 - Flights run on trust. Forgetting lets you fly a date again, as does a reload if the browser couldn't save. A browser has no lock on what's saved, so of two tabs that answer within a few milliseconds, both may count.

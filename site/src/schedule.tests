@@ -148,6 +148,17 @@ test "over the 200 flights from 2027-01-16, the slowest belt names at most 32% o
   expect wins <= 512
 }
 
+test "from 2027-01-16, the winner of a trap for 130% or 150% faces the way of her arrows" {
+  set_time_limit(120s)
+  for date in dates_of_200_flights(true) {
+    for index, share in shares_on(date) {
+      if share < 100 { continue }
+      race = scheduled_race(date, index).race
+      expect faces_arrows(race.runners[race.winner()])
+    }
+  }
+}
+
 table Group      | size: Int {
   all_four       | 4
   with_arrows    | 2
