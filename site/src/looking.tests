@@ -4,8 +4,8 @@ import test_tabs { BoundingBox, BrowserTab, TestColor, css }
 import ./child { Child }
 import ./race { Heading }
 
-// A whole stride takes 560 ms, so a child is in the same pose before and after. In that time, a
-// speed of 1 covers this many of the picture's units.
+// While the player decides, a whole stride takes 560 ms, so a child is in the same pose before and
+// after. In that time, a speed of 1 covers this many of the picture's units.
 pub const units_per_stride = 560.0 * 960.0 / 44_000.0
 
 pub data Picture { tab: BrowserTab, box: BoundingBox, width: F64 }
@@ -164,6 +164,25 @@ pub fn Picture.find_eye(self, lane: Int, shirt: Int) -> (F64, F64) {
 pub fn Picture.find_middle(self, lane: Int, heading: Heading) -> F64 {
   shirt = @find_shirt(lane) else panic("nobody is in lane {lane}")
   @find_eye(lane, shirt).0 - eye_offset(heading)
+}
+
+// How far her bob has lifted the running child whose middle is here, from 0 to 4.
+pub fn Picture.find_lift(self, lane: Int, middle: F64, heading: Heading) -> F64 {
+  near_eye = (middle + eye_offset(heading)).to_int_clamped()
+  13.5 - @find_eye(lane, near_eye + 27).1
+}
+
+// How far ahead of her middle the front shoe reaches, of a child who's running on solid floor.
+pub fn Picture.find_toe(self, lane: Int, middle: F64) -> Int {
+  for ahead in reverse 0..30 {
+    is_shoe = [73.5, 76.0, 78.5, 81.0, 83.0].any(
+      down => @color_at(lane, middle + F64(ahead), down) == "#ffffff"
+    )
+
+    if is_shoe { return ahead }
+  }
+
+  panic("the child in lane {lane} has no shoes")
 }
 
 pub table eye_offset(heading: Heading) -> F64 {

@@ -20,9 +20,14 @@ pub type Ms = Int where 0 <= it <= longest_ms
 pub const longest_frame_ms = 250
 
 pub const marking_gap = 2_750
-pub const stride_ms = 560
 
-// `phase` is the time since her stride began, in milliseconds.
+// The ground that's covered by one whole stride, left foot and right.
+pub const stride_length = 3_360
+
+// While the player decides, everyone strides as if this were her speed.
+const common_speed = 6
+
+// `phase` is how far she is into her stride, in ticks.
 pub type Pose = running(phase: Int) | standing | cheering
 
 // One lane. `position`, `markings` and `camera` are all measured along the floor. A belt that has
@@ -70,8 +75,11 @@ fn heading_of(velocity: Int) -> Heading {
   if velocity > 0 { :forward } else { :backward }
 }
 
-// Everyone strides to the same beat. The lanes are only out of step so that it looks natural.
-pub fn stride(lane: Lane, ms: Ms) -> Pose { :running((ms + 170 * lane).floor_mod(stride_ms)) }
+// The pose of a child whose legs have run this many ticks. The lanes begin out of step only so that
+// it looks natural.
+pub fn stride(lane: Lane, ticks: Int) -> Pose {
+  :running((ticks + 1_020 * lane).floor_mod(stride_length))
+}
 
 // The children have run for `run_ms`, and the belts have gone as far as they do in `belt_ms`.
 pub fn on_belts(race: Race, run_ms: Ms, belt_ms: Ms) -> Shot {
@@ -83,7 +91,7 @@ pub fn on_belts(race: Race, run_ms: Ms, belt_ms: Ms) -> Shot {
     Track {
       child: runner.child,
       heading: runner.heading,
-      pose: stride(lane, run_ms),
+      pose: stride(lane, common_speed * run_ms),
       position: start + runner.own_velocity() * run_ms + markings,
       markings,
       belt_heading: heading_of(runner.belt),

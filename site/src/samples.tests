@@ -4,6 +4,7 @@ import time { Date }
 import ./deal { deal }
 import ./journal { Journal }
 import ./logbook { Flight, Logbook }
+import ./motion { Pose, stride_length }
 import ./race { Lane, Race, Runner, lanes }
 import ./ranking { Ranking }
 import ./round { Round }
@@ -111,4 +112,15 @@ pub fn Player.fly(self, date: Date) -> Flight {
   var rng = random.new(date.day_number()), rounds = List<Round>()
   for race in races_on(date) { rounds.push(@play(race, edit rng)) }
   Flight { date, rounds }
+}
+
+// How many strides a child takes, given her pose at each millisecond.
+pub fn count_strides(poses: [Pose]) -> F64 {
+  var ticks = 0
+  for ms in 1..poses.size {
+    (:running(before), :running(after)) = (poses[ms - 1], poses[ms]) else panic("she isn't running")
+    ticks += (after - before).floor_mod(stride_length)
+  }
+
+  F64(ticks) / F64(stride_length)
 }

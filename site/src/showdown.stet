@@ -66,7 +66,7 @@ fn track_on_floor(race: Race, lane: Lane, ms: Ms) -> Track {
     } else if is_over and lane == race.winner() {
       :cheering
     } else {
-      stride(lane, run_ms)
+      stride(lane, runner.speed * run_ms)
     },
     position: start_line + runner.speed * run_ms,
     markings: 0,

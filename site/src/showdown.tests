@@ -1,5 +1,7 @@
-import ./motion { watching }
-import ./samples { sample_race }
+import random
+import ./deal { deal }
+import ./motion { Pose, watching }
+import ./samples { count_strides, day, races_on, sample_race }
 
 fn positions(ms: Ms) -> List<Int> {
   shot_at(sample_race(), 5000, ms).tracks.map(track => track.position)
@@ -31,4 +33,41 @@ test "the picture freezes as the winner reaches the line, and shows the places" 
   expect positions(9000) == positions(6165)
   expect shot_at(race, 0, 6164).tracks.all(track => track.place is none)
   expect shot_at(race, 0, 6165).tracks.filter_map(track => track.place) == [2, 0, 1, 3]
+}
+
+// The last pose is from a millisecond before the finish, when the winner is still running.
+fn strides_to_finish(race: Race, lane: Lane) -> F64 {
+  poses =
+    List.filled_by(finish_ms(race) - go_ms, ms => shot_at(race, 5000, go_ms + ms).tracks[lane].pose)
+
+  count_strides(poses) * F64(poses.size) / F64(poses.size - 1)
+}
+
+test "from the start to the finish, a faster child takes more strides" {
+  (index, run_ms, strides) = each(
+    (0, 3080, [3.0 + 2.0 / 3.0, 4.0 + 7.0 / 12.0, 7.0 + 1.0 / 3.0, 8.25]),
+    (1, 4620, [4.125, 8.25, 5.5, 6.875]),
+  )
+
+  race = races_on(day("2027-01-09"))[index]
+  expect finish_ms(race) == 2700 + run_ms
+  for lane in lanes {
+    expect strides_to_finish(race, lane).is_near(strides[lane], 0.000001)
+  }
+}
+
+test "the winner of any race takes eight strides and a quarter" (seed: u16) {
+  var rng = random.new(seed)
+  race = deal(edit rng)
+  expect strides_to_finish(race, race.winner()).is_near(8.25, 0.000001)
+}
+
+fn poses(watched_ms: Ms, ms: Ms) -> List<Pose> {
+  shot_at(sample_race(), watched_ms, ms).tracks.map(track => track.pose)
+}
+
+test "everyone stands until the start, and at the finish the winner cheers and the rest hold still" {
+  for ms in [1200, 1999, 2000, 2699] { expect poses(5000, ms).all(pose => pose == :standing) }
+  expect poses(5000, 6165) == [:running(525), :cheering, :running(2775), :running(15)]
+  expect poses(123, 9000) == poses(5000, 6165)
 }

@@ -2,7 +2,7 @@
 // her looks and her pose alone.
 import math { tau }
 import ../child { Child }
-import ../motion { Pose, stride_ms }
+import ../motion { Pose, stride_length }
 import ./brush { Brush }
 import ./face { paint_head }
 
@@ -14,7 +14,7 @@ const bob_height = 4.0
 // How far her limbs have swung, from -1 to 1.
 fn swing_of(pose: Pose) -> F64 {
   :running(phase) = pose else return 0.0
-  (tau * F64(phase) / F64(stride_ms)).sin()
+  (tau * F64(phase) / F64(stride_length)).sin()
 }
 
 pub fn paint_figure(brush: Brush, child: Child, pose: Pose) {

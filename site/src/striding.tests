@@ -1,0 +1,119 @@
+// The children's strides, as the canvas shows them.
+import math { tau }
+import test_tabs { BrowserTab, wait }
+import ./looking { Picture, picture_in }
+import ./playing { Screen, answered_race, clock_at, open_on, pick, play }
+import ./race { Lane, Race, lanes }
+import ./samples { day, flown, races_on }
+
+with test_tabs
+with Clock = clock_at("2027-01-09T12:00:00Z")
+
+fn strides_in(ms: Int, speed: Int) -> F64 { F64(ms) / (3360.0 / F64(speed)) }
+
+// A head is lifted twice in each stride. Each lane begins 17/56 of a stride ahead of the last.
+fn lift_after(lane: Lane, strides: F64) -> F64 {
+  4.0 * (tau * (strides + F64(lane) * 17.0 / 56.0)).sin().abs()
+}
+
+// Goes to the first moment of one of today's races, where the first is 0.
+fn fly_to(tab: BrowserTab, index: Int) -> Race {
+  tab.click("Today’s flight")
+  play(tab, flown(day("2027-01-09"), "★".repeat(index)))
+  races_on(day("2027-01-09"))[index]
+}
+
+fn stop_belts(tab: BrowserTab) {
+  pick(tab, [0, 1, 2])
+  tab.click("Stop the belts")
+}
+
+fn middle_on_floor(picture: Picture, speed: Int, run_ms: Int) -> F64 {
+  0.25 * picture.width + picture.distance(F64(speed), run_ms)
+}
+
+// How high each child's head is, and how far her front shoe reaches.
+fn poses_on_floor(picture: Picture, race: Race, run_ms: Int) -> List<(F64, Int)> {
+  lanes.map(lane => {
+    middle = middle_on_floor(picture, race.runners[lane].speed, run_ms)
+    (picture.find_lift(lane, middle, :forward), picture.find_toe(lane, middle))
+  })
+}
+
+test "in the real race, each child bobs twice to each stride of her own" {
+  set_time_limit(120s)
+  (screen, is_flight) = each((Screen.desktop, false), (Screen.phone, true))
+  tab = open_on(screen)
+  flight_race = if is_flight { some(fly_to(tab, 0)) } else { none }
+  stop_belts(tab)
+  (race, picture) = (flight_race else answered_race(tab), picture_in(tab))
+
+  // They set off 2,700 ms after the click.
+  wait(2750ms)
+  for run_ms in 50..3080 by 250 {
+    for lane, runner in race.runners {
+      lift = picture.find_lift(lane, middle_on_floor(picture, runner.speed, run_ms), :forward)
+      expect lift.is_near(lift_after(lane, strides_in(run_ms, runner.speed)), 0.5)
+    }
+
+    wait(250ms)
+  }
+}
+
+test "whatever her speed, a child's feet are as they were once she has covered a stride's ground" {
+  set_time_limit(120s)
+  tab = open_on(:desktop)
+  race = fly_to(tab, 1)
+  stop_belts(tab)
+  picture = picture_in(tab)
+  wait(3s)
+
+  // At speeds of 3, 6, 4 and 5, a stride takes 20, 10, 15 and 12 of these steps.
+  tab.set_frame_rate(125)
+  var toes = List<List<Int>>()
+  for step in 0..26 {
+    toes.push(poses_on_floor(picture, race, 300 + 56 * step).map(pose => pose.1))
+    wait(56ms)
+  }
+
+  for lane, steps in [20, 10, 15, 12] {
+    reach = toes.map(all => all[lane])
+    for step in steps..reach.size { expect (reach[step] - reach[step - steps]).abs() <= 1 }
+    expect (reach.max() else never) - (reach.min() else never) >= 8
+  }
+}
+
+test "a pause in the real race holds each pose, and the strides go on from it" {
+  set_time_limit(120s)
+  tab = open_on(:desktop)
+  race = fly_to(tab, 0)
+  stop_belts(tab)
+  picture = picture_in(tab)
+  wait(3500ms)
+  before = poses_on_floor(picture, race, 800)
+  tab.click("Pause")
+  wait(1250ms)
+  expect poses_on_floor(picture, race, 800) == before
+  tab.click("Resume")
+  wait(250ms)
+  for lane, pose in poses_on_floor(picture, race, 1050) {
+    expect pose.0.is_near(lift_after(lane, strides_in(1050, race.runners[lane].speed)), 0.5)
+  }
+}
+
+test "the losers hold the same poses at the finish, whether the race was watched or skipped" {
+  set_time_limit(120s)
+  tab = open_on(:desktop)
+  race = fly_to(tab, 0)
+  wait(each(0ms, 750ms))
+  stop_belts(tab)
+  if each(true, false) { tab.click("Skip") }
+
+  // By now the confetti has gone.
+  wait(9s)
+  picture = picture_in(tab)
+  for lane, strides in [3.0 + 2.0 / 3.0, 4.0 + 7.0 / 12.0, 7.0 + 1.0 / 3.0] {
+    middle = middle_on_floor(picture, race.runners[lane].speed, 3080)
+    expect picture.find_lift(lane, middle, :forward).is_near(lift_after(lane, strides), 0.5)
+  }
+}
