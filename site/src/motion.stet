@@ -1,7 +1,8 @@
 // Where everything is at each moment. Distances are whole numbers of ticks, and a speed of 1 covers
 // one tick in a millisecond, so no speed is ever rounded.
 //
-// The picture is painted from a Shot, in which only a child's position depends on her speed.
+// The picture is painted from a Shot. While the player decides, only a child's position in it
+// depends on her speed.
 import ./child { Child }
 import ./race { Heading, Lane, Race, Runner, lane_count, lanes }
 
@@ -81,8 +82,9 @@ pub fn stride(lane: Lane, ticks: Int) -> Pose {
   :running((ticks + 1_020 * lane).floor_mod(stride_length))
 }
 
-// The children have run for `run_ms`, and the belts have gone as far as they do in `belt_ms`.
-pub fn on_belts(race: Race, run_ms: Ms, belt_ms: Ms) -> Shot {
+// The children have run for `run_ms`, and the belts have gone as far as they do in `belt_ms`. For
+// the first `common_ms` of the run everyone kept one beat, and since then each has had her own.
+pub fn on_belts(race: Race, run_ms: Ms, belt_ms: Ms, common_ms: Ms) -> Shot {
   camera = race.drift * belt_ms
   tracks = lanes.map(lane => {
     runner = race.runners[lane]
@@ -91,7 +93,7 @@ pub fn on_belts(race: Race, run_ms: Ms, belt_ms: Ms) -> Shot {
     Track {
       child: runner.child,
       heading: runner.heading,
-      pose: stride(lane, common_speed * run_ms),
+      pose: stride(lane, common_speed * common_ms + runner.speed * (run_ms - common_ms)),
       position: start + runner.own_velocity() * run_ms + markings,
       markings,
       belt_heading: heading_of(runner.belt),
@@ -106,7 +108,14 @@ pub fn on_belts(race: Race, run_ms: Ms, belt_ms: Ms) -> Shot {
 pub fn watching(race: Race, ms: Ms) -> Shot {
   claim never panics
 
-  on_belts(race, ms, ms)
+  on_belts(race, ms, ms, common_ms: ms)
+}
+
+// The same race once there's nothing to decide, so that strides may show who is working hardest.
+pub fn revealed(race: Race, ms: Ms) -> Shot {
+  claim never panics
+
+  on_belts(race, ms, ms, common_ms: 0)
 }
 
 // Each lane shows its own child, running the way that she faces, behind a raised panel. Each belt's

@@ -1,7 +1,8 @@
 // A second look at a race, with some of each belt's motion taken away. The children and the belts
-// move just as they did, but each lane has a camera of its own that partly follows its belt.
+// move just as they did, but each lane has a camera of its own that partly follows its belt, and
+// each child strides as she did in the real race.
 import ./eye { Eye, Share }
-import ./motion { Ms, Shot, Track, watching }
+import ./motion { Ms, Shot, Track, revealed, watching }
 import ./race { Lane, Race, lane_count, lanes }
 
 // `followed` adds up the share over each millisecond, so that nobody jumps when the share changes.
@@ -28,7 +29,7 @@ pub fn Replay.advance(edit self, ms: Ms, share: Share) {
 pub fn Replay.shot(self, race: Race) -> Shot {
   claim never panics
 
-  shot = watching(race, @ms)
+  shot = revealed(race, @ms)
   tracks = lanes.map(lane => {
     pursuit = (race.runners[lane].belt - race.drift) * @followed / 100
     Track { ..shot.tracks[lane], camera: shot.camera + pursuit }
@@ -69,6 +70,7 @@ proof fn step_keeps_pace(from: Replay, to: Replay, race: Race, lane: Lane, share
 // A replay starts from the race's first picture, and the slider moves nothing but the cameras.
 pub proof fn is_the_same_race(replay: Replay, race: Race, lane: Lane) {
   spec seen = watching(race, replay.ms).tracks[lane]
+  spec pose = revealed(race, replay.ms).tracks[lane].pose
   claim Replay().shot(race).tracks[lane] == watching(race, 0).tracks[lane]
-  claim Track { ..replay.shot(race).tracks[lane], camera: seen.camera } == seen
+  claim Track { ..replay.shot(race).tracks[lane], camera: seen.camera } == Track { ..seen, pose }
 }

@@ -1,5 +1,5 @@
 import test_tabs { css, open_tab, wait }
-import ./looking { picture_in, units_per_stride }
+import ./looking { picture_in }
 import ./playing { answer, answered_race, names, open_after, open_on, rows_by_lane, shown_drift }
 import ./samples { Player, guesser }
 
@@ -34,11 +34,12 @@ test "with all of each belt subtracted, the canvas moves each child at her own s
   tab.click("All of it")
   wait(80ms)
   picture = picture_in(tab)
-  before = List.filled_by(4, lane => picture.find_child(lane).1)
+  runners = answered_race(tab).runners
+  before = List.filled_by(4, lane => picture.find_middle(lane, runners[lane].heading))
   wait(560ms)
   for lane, row in rows {
-    moved = picture.find_child(lane).1 - before[lane]
-    expect F64(moved).is_near(F64(row.own) * units_per_stride, 3.0)
+    moved = picture.find_middle(lane, runners[lane].heading) - before[lane]
+    expect moved.is_near(picture.distance(F64(row.own), 560), 3.0)
   }
 }
 

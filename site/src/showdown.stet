@@ -42,7 +42,8 @@ pub fn shot_at(race: Race, watched_ms: Ms, ms: Ms) -> Shot {
 
 // The belts slow down evenly, and the children keep running on them.
 fn braking(race: Race, watched_ms: Ms, ms: Ms) -> Shot {
-  on_belts(race, watched_ms + ms, watched_ms + ms - ms * ms / (2 * braking_ms))
+  run_ms = watched_ms + ms
+  on_belts(race, run_ms, run_ms - ms * ms / (2 * braking_ms), common_ms: run_ms)
 }
 
 fn on_floor(race: Race, ms: Ms) -> Shot {

@@ -1,9 +1,10 @@
 // The children's strides, as the canvas shows them.
 import math { tau }
 import test_tabs { BrowserTab, wait }
+import ./eye { Share }
 import ./looking { Picture, picture_in }
-import ./playing { Screen, answered_race, clock_at, open_on, pick, play }
-import ./race { Lane, Race, lanes }
+import ./playing { Screen, answer, answered_race, clock_at, open_on, pick, play }
+import ./race { Lane, Race, Runner, lanes }
 import ./samples { day, flown, races_on }
 
 with test_tabs
@@ -116,4 +117,53 @@ test "the losers hold the same poses at the finish, whether the race was watched
     middle = middle_on_floor(picture, race.runners[lane].speed, 3080)
     expect picture.find_lift(lane, middle, :forward).is_near(lift_after(lane, strides), 0.5)
   }
+}
+
+// Checks the bob of each child who is well in view, and returns how many were. `crossed` is how
+// many ticks she has gone across the view, and `strides` is how many she should have taken.
+fn check_bobs(
+  picture: Picture,
+  race: Race,
+  crossed: fn(Runner) -> Int,
+  strides: fn(Runner) -> F64,
+) -> Int {
+  var in_view = 0
+  for lane, runner in race.runners {
+    // A lap is a sixteenth longer than the picture is wide.
+    middle = (
+      picture.width * F64(runner.start) / 100.0 + picture.distance(1.0, crossed(runner))
+    ).floor_mod(picture.width * 17.0 / 16.0)
+    if not (30.0 < middle < picture.width - 30.0) { continue }
+    lift = picture.find_lift(lane, middle, runner.heading)
+    expect lift.is_near(lift_after(lane, strides(runner)), 0.5)
+    in_view += 1
+  }
+
+  in_view
+}
+
+test "in a replay, each head keeps its own beat, wherever the slider is and however it's moved" {
+  set_time_limit(120s)
+  (screen, index) = each((Screen.desktop, 0), (Screen.phone, 1))
+  shares: List<Share> = each([0], [100], [0, 50, 150, 20, 100])
+  tab = open_on(screen)
+  (race, picture) = (fly_to(tab, index), picture_in(tab))
+  answer(tab, [0, 1, 2, 3])
+  tab.click("Replay")
+  var sightings = 0, followed_ms = 0
+  for frame in 0..14 {
+    (ms, share) = (250 * frame, shares[frame % shares.size])
+    tab.type("Share to subtract", "{share}")
+    sightings += check_bobs(
+      picture,
+      race,
+      runner => runner.own_velocity() * ms + (runner.belt - race.drift) * (ms - followed_ms),
+      runner => strides_in(ms, runner.speed),
+    )
+
+    wait(250ms)
+    followed_ms += 250 * share / 100
+  }
+
+  expect sightings >= 40
 }
