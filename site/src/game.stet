@@ -63,9 +63,10 @@ pub live race = @setting.race
 pub live is_paused = @playback != :playing
 
 pub live shot = match @stage {
-  :watching | :boarding => motion.watching(@race, @watched_ms)
+  :watching => motion.watching(@race, @watched_ms)
   :racing | :finished => showdown.shot_at(@race, @watched_ms, @showdown_ms)
   :replaying => @rerun.shot(@race)
+  :boarding => motion.revealed(@race, @watched_ms)
 }
 
 pub live call = if @stage == :racing { some(showdown.call_at(@showdown_ms)) } else { none }

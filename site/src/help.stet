@@ -31,7 +31,7 @@ pub view Help(on.close) {
       "Anyone who leaves one side of the picture comes back at the other."
     </p>
     <p>
-      "Their legs are hidden and their heads all bob alike, so there’s just one clue: "
+      "While you decide, their legs are hidden and their heads all bob alike, so there’s just one clue: "
       <strong>"how fast each child passes the arrows on her own belt."</strong>
     </p>
     <p>

@@ -40,10 +40,11 @@ pub fn shot_at(race: Race, watched_ms: Ms, ms: Ms) -> Shot {
   Shot { ..shot, dimness: max(0, 100 - 100 * (ms - braking_ms).abs() / dimming_ms) }
 }
 
-// The belts slow down evenly, and the children keep running on them.
+// The belts slow down evenly, and the children keep running on them. The answer is in by now, so
+// each goes on from her pose at a beat of her own.
 fn braking(race: Race, watched_ms: Ms, ms: Ms) -> Shot {
   run_ms = watched_ms + ms
-  on_belts(race, run_ms, run_ms - ms * ms / (2 * braking_ms), common_ms: run_ms)
+  on_belts(race, run_ms, run_ms - ms * ms / (2 * braking_ms), common_ms: watched_ms)
 }
 
 fn on_floor(race: Race, ms: Ms) -> Shot {

@@ -18,6 +18,12 @@ test "while a belt brakes, its child keeps her own speed along it" {
   expect after.position - before.position == 8 * 600 - 5 * 450
 }
 
+test "while the belts brake, each child strides at her own beat" {
+  shots = List.filled_by(841, ms => shot_at(sample_race(), 5000, ms))
+  expect lanes.map(lane => count_strides(shots.map(shot => shot.tracks[lane].pose)))
+    == [1.25, 2.0, 1.75, 0.75]
+}
+
 test "nobody leaves before the start" {
   expect [0, 1199, 1200, 2000, 2699, 2700].map(ms => call_at(ms))
     == [:braking, :braking, :ready, :set, :set, :go]

@@ -3,9 +3,9 @@ import math { tau }
 import test_tabs { BrowserTab, wait }
 import ./eye { Share }
 import ./looking { Picture, picture_in }
-import ./playing { Screen, answer, answered_race, clock_at, open_on, pick, play }
+import ./playing { Screen, answer, answered_race, clock_at, open_on, open_with, pick, play }
 import ./race { Lane, Race, Runner, lanes }
-import ./samples { day, flown, races_on }
+import ./samples { day, flight_of, flown, races_on }
 
 with test_tabs
 with Clock = clock_at("2027-01-09T12:00:00Z")
@@ -166,4 +166,36 @@ test "in a replay, each head keeps its own beat, wherever the slider is and howe
   }
 
   expect sightings >= 40
+}
+
+// Watches a race from its first moment, and checks each child's bob against the beat of a speed.
+fn check_beats(tab: BrowserTab, race: Race, speed_for_beat: fn(Runner) -> Int) {
+  picture = picture_in(tab)
+  var sightings = 0
+  for ms in 0..=1250 by 250 {
+    if ms > 0 { wait(250ms) }
+    sightings += check_bobs(
+      picture,
+      race,
+      runner => (runner.floor_velocity() - race.drift) * ms,
+      runner => strides_in(ms, speed_for_beat(runner)),
+    )
+  }
+
+  expect sightings >= 18
+}
+
+test "heads keep their own beats behind a pass, and one beat in each race that's still to answer" {
+  set_time_limit(120s)
+  races = races_on(day("2027-01-09"))
+  tab = open_with([flight_of("2027-01-09", "★★★★★★★★")], "/")
+  tab.resize(1280, 800, pixel_ratio: 2.0)
+  wait(250ms)
+  tab.click("Today’s flight")
+  check_beats(tab, races[7], runner => runner.speed)
+  for button in ["How to play", "Forget my races", "Forget"] { tab.click(button) }
+  check_beats(tab, races[0], _ => 6)
+  answer(tab, [0, 1, 2, 3])
+  for button in ["Replay", "Next race"] { tab.click(button) }
+  check_beats(tab, races[1], _ => 6)
 }
