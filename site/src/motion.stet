@@ -159,6 +159,26 @@ pub proof fn bobbing_tells_nothing(one: Race, other: Race, lane: Lane, ms: Ms) {
   claim watching(one, ms).tracks[lane].pose == watching(other, ms).tracks[lane].pose
 }
 
+// Whether her legs have run this many ticks from one pose to the other, at 3,360 to a stride. So at
+// a speed of 6, a stride takes 560 milliseconds.
+pub spec fn has_run(before: Pose, after: Pose, ticks: Int) -> Bool {
+  before is :running(from) and after is :running(to) and to == (from + ticks).floor_mod(3_360)
+}
+
+pub proof fn common_stride_takes_560_ms(race: Race, lane: Lane, from: Ms, to: Ms) {
+  spec before = watching(race, from).tracks[lane]
+  spec after = watching(race, to).tracks[lane]
+  claim has_run(before.pose, after.pose, 6 * (to - from))
+}
+
+// Her beat goes by her own speed alone, and all else is as it was while the player decided.
+pub proof fn revealed_strides_go_by_speed(race: Race, lane: Lane, from: Ms, to: Ms) {
+  spec before = revealed(race, from).tracks[lane]
+  spec after = revealed(race, to).tracks[lane]
+  claim has_run(before.pose, after.pose, race.runners[lane].speed * (to - from))
+  claim after == Track { ..watching(race, to).tracks[lane], pose: after.pose }
+}
+
 // Give the children other speeds, and the first picture is the same. Later ones differ only in
 // where the children have got to.
 pub proof fn only_motion_tells(one: Race, other: Race, lane: Lane, ms: Ms) {

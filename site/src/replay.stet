@@ -2,8 +2,9 @@
 // move just as they did, but each lane has a camera of its own that partly follows its belt, and
 // each child strides as she did in the real race.
 import ./eye { Eye, Share }
-import ./motion { Ms, Shot, Track, revealed, watching }
+import ./motion { Ms, Shot, Track, has_run, revealed, watching }
 import ./race { Lane, Race, lane_count, lanes }
+import ./showdown { finish_ms, go_ms, shot_at }
 
 // `followed` adds up the share over each millisecond, so that nobody jumps when the share changes.
 pub type Replay { ms: Ms = 0, followed: Int = 0 }
@@ -73,4 +74,21 @@ pub proof fn is_the_same_race(replay: Replay, race: Race, lane: Lane) {
   spec pose = revealed(race, replay.ms).tracks[lane].pose
   claim Replay().shot(race).tracks[lane] == watching(race, 0).tracks[lane]
   claim Track { ..replay.shot(race).tracks[lane], camera: seen.camera } == Track { ..seen, pose }
+}
+
+// Between any two moments of a replay, wherever the slider has been, her beat goes by her own
+// speed.
+pub proof fn strides_go_by_speed(from: Replay, to: Replay, race: Race, lane: Lane) {
+  spec before = from.shot(race).tracks[lane]
+  spec after = to.shot(race).tracks[lane]
+  claim has_run(before.pose, after.pose, race.runners[lane].speed * (to.ms - from.ms))
+}
+
+// For as long as the real race lasted, she's in just the pose that she had that long after the
+// start.
+pub proof fn strides_as_in_the_real_race(replay: Replay, race: Race, lane: Lane, watched_ms: Ms) {
+  require go_ms + replay.ms < finish_ms(race)
+
+  spec real = shot_at(race, watched_ms, go_ms + replay.ms).tracks[lane]
+  claim replay.shot(race).tracks[lane].pose == real.pose
 }

@@ -1,6 +1,6 @@
 // The race for real. The belts brake, the children line up, and they run until the first of them
 // reaches the line. Times are measured from when the player stopped the belts.
-import ./motion { Ms, Shot, Track, longest_ms, on_belts, stride, watching }
+import ./motion { Ms, Shot, Track, has_run, longest_ms, on_belts, stride, watching }
 import ./race { Lane, Race, lanes }
 
 pub const start_line = 11_000
@@ -10,7 +10,7 @@ pub const course_length = 27_720
 
 const braking_ms = 1_200
 const set_ms = 2_000
-const go_ms = 2_700
+pub const go_ms = 2_700
 const dimming_ms = 250
 const cheering_ms = 3_000
 
@@ -78,7 +78,8 @@ fn track_on_floor(race: Race, lane: Lane, ms: Ms) -> Track {
   }
 }
 
-// Only the belt slows down, and each child keeps her own speed along it.
+// Only the belt slows down, and each child keeps her own speed along it. She strides on from the
+// pose that she was in, and her legs stay hidden.
 pub proof fn children_run_on_while_braking(race: Race, lane: Lane, watched_ms: Ms, ms: Ms) {
   require ms < braking_ms and watched_ms + ms <= longest_ms
 
@@ -86,6 +87,7 @@ pub proof fn children_run_on_while_braking(race: Race, lane: Lane, watched_ms: M
   spec after = shot_at(race, watched_ms, ms).tracks[lane]
   spec run = (after.position - after.markings) - (before.position - before.markings)
   claim run == race.runners[lane].own_velocity() * ms
+  claim has_run(before.pose, after.pose, race.runners[lane].speed * ms) and not after.is_stopped()
 }
 
 pub proof fn belts_stay_stopped(race: Race, lane: Lane, watched_ms: Ms, ms: Ms) {
@@ -106,6 +108,36 @@ pub proof fn same_children_race_on_still_belts(race: Race, lane: Lane, watched_m
   claim track.child == race.runners[lane].child
   claim track.markings == 0 and track.camera == 0
   claim track.position == start_line + race.runners[lane].speed * (ms - go_ms)
+}
+
+// Nobody treads air or skates. Whenever the panels are down, a running child's legs have run just
+// the ground that she has covered.
+pub proof fn strides_cover_the_same_ground(
+  race: Race,
+  lane: Lane,
+  watched_ms: Ms,
+  from: Ms,
+  to: Ms,
+) {
+  require watched_ms + from <= longest_ms and watched_ms + to <= longest_ms
+
+  spec before = shot_at(race, watched_ms, from).tracks[lane]
+  spec after = shot_at(race, watched_ms, to).tracks[lane]
+  spec are_legs_seen = before.is_stopped() and after.is_stopped()
+  claim if are_legs_seen and before.pose is :running(_) and after.pose is :running(_) {
+    has_run(before.pose, after.pose, after.position - before.position)
+  }
+}
+
+// Everyone stands until the start, and runs from then to the finish. After that nobody's pose
+// changes, and it makes no difference how long the player watched.
+pub proof fn stands_runs_and_holds(race: Race, lane: Lane, watched_ms: Ms, ms: Ms) {
+  require ms >= braking_ms
+
+  spec pose = shot_at(race, watched_ms, ms).tracks[lane].pose
+  claim (pose == :standing) == (call_at(ms) is :ready | :set)
+  claim if go_ms <= ms < finish_ms(race) { pose is :running(_) }
+  claim if ms >= finish_ms(race) { pose == shot_at(race, 0, finish_ms(race)).tracks[lane].pose }
 }
 
 // What the player sees at the line never disagrees with the score.
