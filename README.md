@@ -43,6 +43,8 @@ A trip's traps follow you, so its score compares nothing. A **flight** is eight 
 - While you decide, the pose that sets a child's bobbing depends only on her lane and the time, and so is the same in any two races. The painter draws her in no other pose, and in painting her lane it draws her panel after her.
 - While you decide, a child's speed changes nothing in the picture but how far she has moved from her starting place.
 - While the belts brake, each child keeps her own speed along her belt. In the real race the belts are still, the same children run at their own speeds, and only the fastest reaches the line. Medals come only at the finish, and go by speed.
+- In the real race, the only stage at which the panels are down, each stride covers the same ground for every child at every speed. Everyone stands on Ready and Set, runs from Go! to the finish, and then keeps one pose, however long you had watched.
+- A stride takes 560 milliseconds while you decide. While the belts brake, in the real race, in a replay and in the picture for a pass, it takes 3,360 divided by her own speed. No pose jumps as the belts begin to brake, or as the slider moves. For as long as the real race lasted, a replay has just the poses that it had. Drawing a pose, and giving each stage its own picture, are only tested.
 - Tapping never ranks anyone twice, and taking a pick back leaves those ahead of it. The score is 40 for the winner and 10 for each pair in the right order. So only the right order scores 100, naming the winner scores at least 70, and missing her at most 50.
 - From any moment of a replay, wherever the slider has been, each child crosses the view at the speed that the panel gives her, to within 1/44,000 of its width in each frame. At 100% that's exactly her own speed. The slider moves only the cameras.
 - An estimate counts as a figure just when it rests on three races or more and its likely range is at most 70 points wide. No trap is set on a trip without one.
@@ -71,10 +73,12 @@ These hold because the page checks each candidate and drops any that fails. What
 
 - The canvas, by reading its pixels over several frames, at a desktop's width and a phone's:
   - The children, arrows, handrails, panels, tiles and windows move at the right speeds while you decide, and so do the lanes' markings and floors in a replay.
-  - At 14 points of a bob, for each child who is well in view, the panels hide the legs, and heads are at the same height in two races with different speeds.
+  - While you decide, at 14 points of a bob, for each child who is well in view, the panels hide the legs, and heads are at the same height in two races with different speeds.
   - On a phone, in a replay, a child who is partly off either side shows her face there, and not her legs.
   - In the real race, the children run at their own speeds toward a line that's in the right place.
+  - In the real race and in a replay, each head bobs twice to a stride of her own, with the slider at 0%, at 100% or on the move.
 - At a desktop's width only, the medals and the children's speeds in a replay agree with the result's table.
+- Also at that width only: in the real race a child's feet keep time with her stride, a pause holds her pose, and the losers end in the same poses with or without **Skip**. Heads have their own beats behind a flight's pass, and one beat again in a race that follows a pass or a replay. Arms and hair have only been looked at, in screenshots.
 - Taken one at a time, a child's lane, looks, starting place and whether she runs left or right say nothing of her speed. That's tested by statistics, on races as they're dealt and as the setter chooses them, so a very faint hint could get past. Her direction does say something when it's compared with the belts', but a player who goes only by that does no better than chance.
 - The estimate finds the share of simulated players, its likely range usually holds the truth, and it gives a figure to only about one guesser in ten. It has no separate figure for your own drift, so someone who subtracts everything but that reads as about 65%. It hasn't been checked against real people.
 - Those players fall into most of the traps that are set for them.
@@ -93,7 +97,7 @@ These hold because the page checks each candidate and drops any that fails. What
 - On a trip, the arrows may hint at the winner of a race that's set around a weakness, so long as going by them alone does no better than chance.
 - Flights up to 2027-01-15 have a hint, which stays because people have flown them: the child on the slowest belt wins about 60% of their races. In later flights only the 16 guesses are ruled out, and a cleverer reading of the arrows may still beat chance.
 - From 2027-01-16, the winner of a flight's trap for 130% or 150% always faces the way of her arrows. Those flights stay as they are, so someone who keeps count of the shares could use that late in a flight.
-- A slow device keeps real time, down to four frames a second, though below six the fastest arrows can seem to go backward.
+- A slow device keeps real time, down to four frames a second, though below six the fastest arrows can seem to go backward. Below eleven, the fastest child's bob can seem slower than it is.
 - A pass can be missed if its tab closes before showing it and another tab answers a ninth race. The best score is kept.
 - Flights run on trust. Forgetting lets you fly a date again, as does a reload if the browser couldn't save. A browser has no lock on what's saved, so of two tabs that answer within a few milliseconds, both may count.
 - A finished flight that has dropped out of the log "has left", even if you set your clock back. Its date is kept until you forget your races, and so is an unfinished flight, which takes up to 3 KB.
@@ -117,7 +121,7 @@ You get 40 points for the winner, and 10 for each of the six pairs in the right 
 
 ## The code
 
-It's all in site/src, with each file's tests beside it. flying.tests plays flights on the page, and keeping.tests checks that what's been earned stays.
+It's all in site/src, with each file's tests beside it. flying.tests plays flights on the page, striding.tests reads strides off the canvas, and keeping.tests checks that what's been earned stays.
 
 | Part | Files |
 |-|-|
