@@ -38,28 +38,53 @@ A trip's traps follow you, so its score compares nothing. A **flight** is eight 
 
 **Proved**
 
-- While you decide, a child's speed over the floor is exactly her own whole-number speed plus her belt's, where a speed is negative going left. She faces the way that she runs.
-- While you decide, the markings on each child's belt point the way that it goes, move with it, and move across your view in every frame. At eight frames a second or more, they move less than half their spacing in a frame, so they can't seem to run backward.
-- While you decide, the pose that sets a child's bobbing depends only on her lane and the time, and so is the same in any two races. The painter draws her in no other pose, and in painting her lane it draws her panel after her.
-- While you decide, a child's speed changes nothing in the picture but how far she has moved from her starting place.
-- While the belts brake, each child keeps her own speed along her belt. In the real race the belts are still, the same children run at their own speeds, and only the fastest reaches the line. Medals come only at the finish, and go by speed.
-- In the real race, the only stage at which the panels are down, each stride covers the same ground for every child at every speed. Everyone stands on Ready and Set, runs from Go! to the finish, and then keeps one pose, however long you had watched.
-- A stride takes 560 milliseconds while you decide. While the belts brake, in the real race, in a replay and in the picture for a pass, it takes 3,360 divided by her own speed. No pose jumps as the belts begin to brake, or as the slider moves. For as long as the real race lasted, a replay has just the poses that it had. Drawing a pose, and giving each stage its own picture, are only tested.
-- Tapping never ranks anyone twice, and taking a pick back leaves those ahead of it. The score is 40 for the winner and 10 for each pair in the right order. So only the right order scores 100, naming the winner scores at least 70, and missing her at most 50.
-- From any moment of a replay, wherever the slider has been, each child crosses the view at the speed that the panel gives her, to within 1/44,000 of its width in each frame. At 100% that's exactly her own speed. The slider moves only the cameras.
-- An estimate counts as a figure just when it rests on three races or more and its likely range is at most 70 points wide. No trap is set on a trip without one.
-- A figure's verdict is the one that's given under "How it reads your eye". So it's never that you're fooled, or that you overcorrect, while 100% is in your likely range, ends included. Putting a verdict into words is only tested.
-- **Forget my races** does nothing until you've said yes. Nothing else writes to what's saved, apart from **Stop the belts** and **New trip**. Handing in a boarding pass ends only the trip that's on it. Recording an answer or closing a trip keeps your last 16 races, and never lowers your best score.
-- A flight's races are worked out from the date and nothing else. They're one trap each for the eight shares, and in each, just two children face the way of their arrows.
-- The logbook counts an answer just when it's to its flight's first unanswered race. No answered race ever comes open again, and no counted answer changes, unless its whole flight is dropped from the log. Passing just the counted answers on to the meter is only tested.
-- When the meter takes a flight's answer, that becomes the latest of your last 16 races. The trip's answers, points and best stay as they were, and so do the meter's figures in its list and the figure for its pass. That the pass shows that figure is only tested.
-- Apart from **Forget my races**, all saving goes through two one-line functions, one for trips and one that gives the logbook an answer, and only **Stop the belts** can reach the second. That each keeps to its own storage, and that a trip's answer never takes the second, is only tested.
-- A link's date is let through just from 28 days ago to tomorrow, and otherwise gets the reason that fits. Reading the address and the device's date is only tested.
-- The log has only finished flights, latest first, and its best has the most points, at the earliest date in a tie. That it has all of the latest 60, and no more, is only tested.
+While you decide:
+
+- A child's speed over the floor is exactly her own whole-number speed plus her belt's, counting left as negative. She faces the way that she runs.
+- The markings on her belt point the way that it goes, move with it, and cross your view in every frame. At eight frames a second or more, they move too little in a frame to seem to run backward.
+- Her bobbing depends only on her lane and the time, at 560 milliseconds to a stride. She's drawn in no other pose, and her panel is drawn after her.
+- Her speed changes nothing in the picture but how far she has moved.
+- Tapping never ranks anyone twice, and taking a pick back leaves those ahead of it.
+
+Once you've stopped the belts:
+
+- While they brake, each child keeps her own speed along her belt, and her pose doesn't jump as they begin to.
+- In the real race the belts are still, the same children run at their own speeds, and only the fastest reaches the line. Medals come only at the finish, and go by speed.
+- Everyone stands on Ready and Set, runs from Go! to the finish, and then holds a pose that doesn't depend on how long you watched.
+- A stride takes 3,360 milliseconds divided by her own speed, while the belts brake, in the real race, in a replay and behind a pass. The panels are down only in the real race, where every stride covers the same ground.
+- A race scores 40 for the winner and 10 for each pair in the right order. So only the right order scores 100, naming the winner scores at least 70, and missing her at most 50.
+- In a replay, each child crosses the view at the speed that's listed for her, to within 1/44,000 of its width in a frame. At 100% that's exactly her own speed.
+- A replay's slider moves only the viewpoint. Wherever it is, each child has the poses that she had in the real race, for as long as that lasted.
+
+The meter:
+
+- An estimate gets a figure just when it rests on three races or more and its likely range is at most 70 points wide. A trip has no traps without one.
+- A figure's verdict follows the table under "How it reads your eye". So it's never that you're fooled, or that you overcorrect, while 100% is in your likely range, ends included.
+
+Flights:
+
+- A flight's races depend on the date alone. There's one trap for each of the eight shares, and in each, just two children face the way of their arrows.
+- A link is accepted just for dates from 28 days ago to tomorrow. Any other gets the reason that fits.
+- An answer counts just when it's to the flight's first unanswered race. Recording one never reopens a race or changes an earlier answer, though it may drop a finished flight from **My flights**.
+- **My flights** has only finished flights, latest first. Its best has the most points, and the earliest date in a tie. That it keeps your latest 60, and drops only older ones, is only tested.
+
+What's saved:
+
+- **Forget my races** does nothing until you've said yes. Only it, **Stop the belts** and **New trip** can save anything.
+- Recording an answer or ending a trip keeps your last 16 races, and never lowers your best score. Handing in a pass ends only the trip that's on it.
+- Recording a flight's answer makes it the latest of those 16. It leaves your trip's answers, points and best as they were, and the figures for its list and its pass.
+- Only **Stop the belts** can record a flight's answer. That playing a trip leaves your saved flights alone is only tested.
 
 **Where the proofs stop**
 
-They're about the positions and poses that the picture is painted from, and about calls that return. Apart from the two facts about the painter above, turning those into pixels is only tested. So is game.stet, which keeps the time, chooses what to show, and hands the rules their race, share and journal. So are adding up a trip's or a flight's points, and working out the estimate. The claims about the painter, the yes and what's saved also trust Stet's experimental page runtime.
+The proofs cover each rule by itself, whenever its code runs to the end. These are only tested:
+
+- **That the page uses the right rule at the right time,** with the right race, date and saved answers. That's game.stet's job. A slip there could show each child's own stride while you decide, give the meter an answer that didn't count, or make **New trip** erase your best score, and every proof would still pass.
+- **What you see:** the pixels on the canvas, and the words and figures in the panels. Of the drawing, all that's proved is which pose a child is given, and that her panel comes after her. That it hides her legs is only tested.
+- **The estimate and the totals:** working out your share and its likely range, and adding up a trip's or a flight's points.
+- **Reading** the page's address and your device's date.
+
+What's proved of drawing, of saying yes and of which buttons can save also trusts Stet's experimental page runtime.
 
 **Checked as the page runs**
 
