@@ -34,6 +34,17 @@ pub fn open_with(flights: [Flight], address: Str, browser: Str = "tab") -> Brows
   tab
 }
 
+// Opens this address with less motion asked for, so that nobody moves until a race is resumed.
+pub fn open_still(address: Str, width: Int, height: Int, has_touch: Bool) -> BrowserTab {
+  tab = open_blank_tab()
+  if has_touch { tab.add_touch_screen() }
+  tab.set_reduced_motion(true)
+  tab.resize(width, height)
+  tab.visit(address)
+  tab.set_frame_rate(4)
+  tab
+}
+
 // Gives these rounds' answers by the keys, and goes on after each.
 pub fn play(tab: BrowserTab, rounds: [Round]) {
   for round in rounds {
