@@ -1,6 +1,8 @@
 // Whether a finger gets what it lands on. Places are in pixels from the window's top left corner.
-import test_tabs { BrowserTab, css }
-import ./playing { answer, clock_at, open_still, whereabouts }
+import json
+import test_tabs { BoundingBox, BrowserTab, css, wait }
+import ./playing { answer, clock_at, listed_picks, open_still, pick, whereabouts }
+import ./samples { Player, journal_of }
 
 with test_tabs
 with Clock = clock_at("2027-01-09T12:00:00Z")
@@ -22,6 +24,12 @@ fn tap_at(tab: BrowserTab, x: F64, y: F64) {
   tab.finger_up()
 }
 
+// The knob's middle stops 8 pixels short of each end of the track.
+fn knob_at(tab: BrowserTab, share: Int) -> F64 {
+  track = tab.bounding_box(slider)
+  track.x + 8.0 + (track.width - 16.0) * F64(share) / 150.0
+}
+
 test "on a phone, the top, middle and bottom of a replay's slider answer without scrolling" {
   set_time_limit(120s)
   (width, height) = each((375, 667), (360, 640), (390, 664), (375, 553), (320, 553), (844, 390))
@@ -31,17 +39,120 @@ test "on a phone, the top, middle and bottom of a replay's slider answer without
     tab.click("Replay")
     track = tab.bounding_box(slider)
     y = track.y + track.height / 2.0 + off_middle
-
-    // The knob's middle stops 8 pixels short of each end.
-    (start, length) = (track.x + 8.0, track.width - 16.0)
-    press_at(tab, start, y)
-    slide_to(tab, start + length * 2.0 / 3.0, y)
+    press_at(tab, knob_at(tab, 0), y)
+    slide_to(tab, knob_at(tab, 100), y)
     tab.finger_up()
     expect tab.texts(css(".dial strong")) == ["100%"]
     expect tab.texts(css(".panel li")) == ["Gita 4.00", "Ada 5.00", "Cleo 8.00", "Bisi 9.00"]
-    tap_at(tab, start + length / 3.0, y)
+    tap_at(tab, knob_at(tab, 50), y)
     expect tab.texts(css(".dial strong")) == ["50%"]
     expect whereabouts(tab) == "Flight of 2027-01-09, 0 points"
     tab.click("Result")
   }
+}
+
+fn bottom_of(box: BoundingBox) -> F64 { box.y + box.height }
+
+// A player who has a figure gets a third preset, and one on her eighth race a longer button.
+fn open_on_eighth_race(width: Int, height: Int) -> BrowserTab {
+  tab = open_still("/", width, height, has_touch: true)
+  tab.store(:local, "journal", json.encode(journal_of(Player { percent: 40 }.play_many(7, 1))))
+  tab.reload()
+  tab
+}
+
+// These are on both sides of each size at which the layout changes, and then phones on their sides,
+// with and without a browser's bars.
+fn replay_windows() -> List<(Int, Int)> {
+  upright =
+    [320, 390, 599, 600, 899, 900].flat_map(width => [553, 667, 844].map(height => (width, height)))
+  sideways =
+    [568, 600, 667, 844, 932].flat_map(width => [280, 320, 390, 500].map(height => (width, height)))
+  upright + sideways
+}
+
+test "in any window, a replay opens on the picture, the slider and its buttons, clear of each other" {
+  set_time_limit(240s)
+  tab = if each(true, false) {
+    open_still(link, 375, 667, has_touch: true)
+  } else {
+    open_on_eighth_race(375, 667)
+  }
+
+  answer(tab, [0, 1, 2, 3])
+  var faults = List<Text>()
+  for (width, height) in replay_windows() {
+    tab.resize(width, height)
+    tab.press("r")
+    boxes = tab.bounding_boxes(css("#hall, .dial, .presets, .actions, .more.shown"))
+    for index, box in boxes {
+      is_cut = box.y < 0.0 or bottom_of(box) > F64(height) or box.x + box.width > F64(width)
+      if is_cut or boxes[..index].any(other => other.overlaps(box)) {
+        faults.push("{width}x{height}")
+        break
+      }
+    }
+
+    tab.press("r")
+  }
+
+  expect faults.join(", ") == ""
+}
+
+// The highest and the lowest of a control's rows that show, if there's enough of it to aim at.
+fn edges_that_show(tab: BrowserTab, control: Str) -> List<F64> {
+  box = tab.bounding_box(control)
+  lowest = tab.bounding_boxes(css(".actions button"))[0].y - 2.0
+  (top, bottom) = (max(box.y, 0.0), min(bottom_of(box), lowest))
+  if bottom - top < 10.0 { [] } else { [top + 1.5, bottom - 1.5] }
+}
+
+fn middle_of(box: BoundingBox) -> F64 { box.x + box.width / 2.0 }
+
+test "however far a replay has been scrolled, each part of its slider and presets that shows answers" {
+  set_time_limit(240s)
+  (width, height) = each((375, 667), (320, 400), (667, 240))
+  tab = open_on_eighth_race(width, height)
+  answer(tab, [0, 1, 2, 3])
+  tab.press("r")
+  for _ in 0..8 {
+    for y in edges_that_show(tab, slider) {
+      from = tab.value(slider).to_int() else never
+      to = if from == 75 { 25 } else { 75 }
+      press_at(tab, knob_at(tab, from), y)
+      slide_to(tab, knob_at(tab, to), y)
+      tab.finger_up()
+      expect tab.value(slider) == "{to}"
+    }
+
+    for y in edges_that_show(tab, "None") {
+      (preset, to) = if tab.value(slider) == "0" { ("All of it", "100") } else { ("None", "0") }
+      tap_at(tab, middle_of(tab.bounding_box(preset)), y)
+      expect tab.value(slider) == to
+    }
+
+    tab.scroll_by(css("html"), 0.0, 23.0)
+  }
+}
+
+test "however far a ranking has been scrolled, the lowest part of it that shows can be dragged" {
+  set_time_limit(240s)
+  tab = open_still(link, 375, 667, has_touch: true)
+  pick(tab, [0, 1, 2])
+  var drags = 0
+  for _ in 0..12 {
+    tab.scroll_by(css("html"), 0.0, 23.0)
+    second = css(".picks li:nth-child(2)")
+    y = edges_that_show(tab, second).last() else continue
+    (before, x) = (listed_picks(tab), middle_of(tab.bounding_box(second)))
+    press_at(tab, x, y)
+    wait(1s)
+    slide_to(tab, x, tab.bounding_box(css(".picks")).y)
+    tab.finger_up()
+    wait(1s)
+    expect listed_picks(tab)[0] == before[1]
+    drags += 1
+  }
+
+  expect drags >= 4
 }
