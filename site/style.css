@@ -6,6 +6,7 @@
 :root {
   --radius: 10px;
   --more-height: 1.25rem;
+  --fade-height: 1.125rem;
   --sign: #ffcf3f;
   --night: #0e1222;
   --panel: #181e36;
@@ -104,6 +105,23 @@ body {
   bottom: var(--more-height);
   z-index: 2;
   margin-block: -0.625rem -0.25rem;
-  padding-block: 1.25rem 0.25rem;
-  background: linear-gradient(#0000, var(--panel) 1.125rem);
+  padding-block: calc(var(--fade-height) + 0.125rem) 0.25rem;
+  background: linear-gradient(#0000, var(--panel) var(--fade-height));
+
+  /* A control that shows through the fade still gets its touches. */
+  pointer-events: none;
+}
+
+.panel .actions button {
+  pointer-events: auto;
+}
+
+/* One that's hidden, beside or between the buttons, doesn't. */
+.panel .actions::before {
+  content: "";
+  position: absolute;
+  inset: var(--fade-height) 0 0;
+  z-index: -1;
+  background: var(--panel);
+  pointer-events: auto;
 }

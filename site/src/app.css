@@ -68,11 +68,17 @@ main {
     /* The panel is under the picture, which leaves room for its buttons unless it would get tiny. */
     --hall-height: max(100svh - 11.5rem, min(100svh - 6rem, 14rem));
   }
+
+  /* A replay needs room for its slider and presets too. */
+  .replaying {
+    --hall-height: max(100svh - 19rem, 10rem);
+  }
 }
 
 /* On a phone that's on its side, the picture stays in view while the panels scroll beside it. */
 @media (min-width: 600px) and (max-width: 899px) and (max-height: 500px) {
-  main {
+  main,
+  .replaying {
     --hall-height: inherit;
     grid-template-columns: minmax(0, 1fr) 21rem;
   }
@@ -80,6 +86,14 @@ main {
   main > :global(.hall) {
     position: sticky;
     top: 0.5rem;
+  }
+}
+
+/* On the smallest phones, only a replay gives up that much of the picture's width. */
+@media (max-width: 599px) and (max-height: 500px) and (orientation: landscape) {
+  .replaying {
+    --hall-height: inherit;
+    grid-template-columns: minmax(0, 1fr) 18.5rem;
   }
 }
 

@@ -43,7 +43,7 @@ view Page() {
       />
       <Toolbar/>
     </header>
-    <main>
+    <main class.replaying={game.stage == :replaying}>
       <Hall/>
       <div class="side">
         match game.stage {

@@ -57,6 +57,13 @@ canvas {
   line-height: 1;
 }
 
+/* In a picture this small, a full-size tag would cover the head of the child below. */
+@container (max-width: 16rem) {
+  .tag {
+    font-size: 0.625rem;
+  }
+}
+
 .swatch {
   width: 0.75em;
   height: 0.75em;

@@ -42,6 +42,11 @@
   background: var(--raised);
 }
 
+/* This also tells a phone that a row takes touches. Else it gives one that's near a button to that. */
+.picks:not(.locked) :global(li):active {
+  background: var(--accent);
+}
+
 .locked li {
   display: flex;
   padding-inline: 0.75rem;
