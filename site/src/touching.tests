@@ -156,3 +156,31 @@ test "however far a ranking has been scrolled, the lowest part of it that shows 
 
   expect drags >= 4
 }
+
+fn click_at(tab: BrowserTab, x: F64, y: F64) {
+  tab.point_at(css("html"), x, y)
+  tab.pointer_down()
+  tab.pointer_up()
+}
+
+test "a click on the top of a child's head, or on her name tag, picks her" {
+  tab = open_still(link, 1366, 768, has_touch: false)
+  heads: List<(Text, F64, F64)> = [
+    ("Gita", 499.0, 192.0), ("Ada", 488.0, 297.0), ("Cleo", 677.0, 400.0), ("Bisi", 397.0, 502.0),
+  ]
+  for lane, (name, x, y) in heads {
+    tag = tab.bounding_boxes(css(".tag"))[lane]
+    for spot in [(x, y), (middle_of(tag), tag.y + 1.0), (middle_of(tag), bottom_of(tag) - 1.0)] {
+      click_at(tab, spot.0, spot.1)
+      expect listed_picks(tab) == [name]
+      tab.press("c")
+    }
+  }
+}
+
+test "a tap on a child's hair keeps the pick of the child above her" {
+  tab = open_still(link, 375, 667, has_touch: true)
+  for name in ["Cleo", "Ada"] { tab.tap(name) }
+  tap_at(tab, 151.0, 388.0)
+  expect listed_picks(tab) == ["Cleo", "Ada", "Bisi", "Gita"]
+}
