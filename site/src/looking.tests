@@ -172,6 +172,29 @@ pub fn Picture.find_lift(self, lane: Int, middle: F64, heading: Heading) -> F64 
   13.5 - @find_eye(lane, near_eye + 27).1
 }
 
+// The highest spot of a child who's well in view, found by climbing her hair and her hat.
+pub fn Picture.find_crown(self, lane: Int, child: Child, middle: Int) -> (Int, Int) {
+  colors: List<Text> = [child.hair, child.shirt, "#e6dbff"]
+  var crown = (middle, 0)
+  for down in reverse -40..0 {
+    // One row may have none of her colors, where two of them blend.
+    if down < crown.1 - 2 { break }
+    nearest_first =
+      List.filled_by(61, step => crown.0 + (if step % 2 == 0 { step } else { -step }) / 2)
+    if nearest_first.first_where(x => colors.has(@color(lane, x, down))) is some(x) {
+      crown = (x, down)
+    }
+  }
+
+  crown
+}
+
+// Where a spot is in the window.
+pub fn Picture.in_window(self, lane: Int, x: Int, down: Int) -> (F64, F64) {
+  scale = @box.height / 640.0
+  (@box.x + scale * F64(x), @box.y + scale * F64(140 + 106 * lane + down))
+}
+
 // How far ahead of her middle the front shoe reaches, of a child who's running on solid floor.
 pub fn Picture.find_toe(self, lane: Int, middle: F64) -> Int {
   for ahead in reverse 0..30 {

@@ -1,8 +1,10 @@
 // Whether a finger gets what it lands on. Places are in pixels from the window's top left corner.
 import json
 import test_tabs { BoundingBox, BrowserTab, css, wait }
-import ./playing { answer, clock_at, listed_picks, open_still, pick, whereabouts }
-import ./samples { Player, journal_of }
+import ./child { Child }
+import ./looking { picture_in }
+import ./playing { answer, clock_at, listed_picks, names, open_still, pick, whereabouts }
+import ./samples { Player, day, journal_of, races_on }
 
 with test_tabs
 with Clock = clock_at("2027-01-09T12:00:00Z")
@@ -183,4 +185,65 @@ test "a tap on a child's hair keeps the pick of the child above her" {
   for name in ["Cleo", "Ada"] { tab.tap(name) }
   tap_at(tab, 151.0, 388.0)
   expect listed_picks(tab) == ["Cleo", "Ada", "Bisi", "Gita"]
+}
+
+// Taps with nobody picked, and gives whoever is then.
+fn picked_by_tap(tab: BrowserTab, spot: (F64, F64)) -> List<Text> {
+  tab.press("c")
+  tap_at(tab, spot.0, spot.1)
+  listed_picks(tab)
+}
+
+const dates_with_everyone: List<Text> = ["2027-01-09", "2027-01-07", "2027-01-04"]
+
+test "those flights open with all eight children" {
+  runners = dates_with_everyone.flat_map(date => races_on(day(date))[0].runners)
+  expect Child.all.all(child => runners.any(runner => runner.child == child))
+}
+
+test "a tap on the highest spot of any child picks her, wherever she is in her bob" {
+  set_time_limit(240s)
+  date = dates_with_everyone[each(0..dates_with_everyone.size)]
+  (width, height) = each((375, 667), (1366, 768))
+  tab = open_still("/?flight={date}", width, height, has_touch: true)
+  tab.set_frame_rate(25)
+  tab.press("p")
+  (race, picture) = (races_on(day(date))[0], picture_in(tab))
+  var highest = 0
+  for ms in 80..=320 by 80 {
+    wait(80ms)
+    for lane, runner in race.runners {
+      start = picture.width * F64(runner.start) / 100.0
+      middle = start + picture.distance(F64(race.seen_velocity(lane)), ms)
+      (x, down) = picture.find_crown(lane, runner.child, middle.to_int_clamped())
+      expect picked_by_tap(tab, picture.in_window(lane, x, down)) == [runner.child.title]
+      highest = min(highest, down)
+      expect down <= -5
+    }
+  }
+
+  expect highest <= -15
+}
+
+test "in a picture of any size, a tap on the edge of a child's belt or name tag is for her" {
+  set_time_limit(240s)
+  (width, height) = each((320, 320), (375, 667), (600, 320), (667, 375), (1366, 768))
+  tab = open_still(link, width, height, has_touch: true)
+  tab.press("p")
+  picture = picture_in(tab)
+  for lane, name in names(tab) {
+    for down in [7, 47] {
+      expect picked_by_tap(tab, picture.in_window(lane, 530, down)) == [name]
+    }
+
+    for is_picked in [false, true] {
+      tab.press("c")
+      if is_picked { tab.press("{lane + 1}") }
+
+      // A tag that's been picked has a ring, which is two pixels thick.
+      tag = tab.bounding_boxes(css(".tag"))[lane]
+      tap_at(tab, middle_of(tag), bottom_of(tag) + (if is_picked { 1.0 } else { -1.0 }))
+      expect listed_picks(tab) == (if is_picked { [] } else { [name] })
+    }
+  }
 }
