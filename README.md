@@ -2,7 +2,7 @@
 
 Four children run forward and backward on airport walkways, with their legs hidden, and you watch from a fifth walkway. Rank them by how fast they'd run on solid floor. Then the belts stop, and they race for real.
 
-Tap the lanes from fastest to slowest, or press 1 to 4, and then **Stop the belts**. Afterward, **Replay** has a slider that takes the belts' motion away. After three races the page can start to say how much of a belt's motion you subtract, and it sets traps to match. Eight races earn a boarding pass. Your races are kept in your browser.
+Tap the children from fastest to slowest, or press 1 to 4, and then **Stop the belts**. Any part of a child picks her, and so do her belt and her name tag. Afterward, **Replay** has a slider that takes the belts' motion away. After three races the page can start to say how much of a belt's motion you subtract, and it sets traps to match. Eight races earn a boarding pass. Your races are kept in your browser.
 
 If you've asked your device for less motion, every new race starts paused, and the picture behind a boarding pass is still, with no notice over it. The real race and a replay play at once. Whenever the page says **Paused**, press that to resume.
 
@@ -117,6 +117,7 @@ These hold because the page checks each candidate and drops any that fails. What
 - With less motion asked for, no new race moves until you start it, and nor does the picture behind a pass. That's tried for 18 ways of getting there. At every stage, pressing **Paused** resumes, and picks nobody.
 - In 11 windows, each stage opens on the picture and its button, and the sign shows just until the whole meter is in view. A flight's stages are tried in four windows, with a touch screen. The fade has only been looked at, in screenshots.
 - Replay opens with nothing cut off or overlapping in 38 windows, down to 320 by 553 and 568 by 280. A finger works the top, middle and bottom of its slider on six phones. However far the page has been scrolled, it also works whatever shows of the slider, the presets and a row of the ranking.
+- A tap on the highest spot of each of the eight children picks her, through a whole bob, on a phone and a desktop. So does one on the edge of her belt or her name tag, in five windows.
 - The figures in the panels, the keys, dragging, saving, two tabs at once, and the fit in windows from 320 pixels each way.
 
 **Limits**

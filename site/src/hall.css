@@ -16,12 +16,15 @@ canvas {
   height: auto;
 }
 
-/* These cover the four lanes, which run from 140 to 564 of the picture's 640 units. */
+/* The four lanes run from 140 to 564 of the picture's 640 units. A child's head rises up to 18 above
+   hers, so each button begins 20 above its lane, at the foot of the name tag that's there. */
 .lanes {
+  --unit: calc(100cqw / var(--aspect) / 640);
   position: absolute;
-  inset: calc(100% * 140 / 640) 0 calc(100% * 76 / 640);
+  inset: calc(120 * var(--unit)) 0 calc(76 * var(--unit));
   display: grid;
-  grid-template-rows: repeat(4, minmax(0, 1fr));
+  grid-template-rows: repeat(3, calc(106 * var(--unit))) minmax(0, 1fr);
+  isolation: isolate;
 }
 
 .lane {
@@ -42,9 +45,12 @@ canvas {
 /* A name tag sits on the side panel, so that it never covers a child or a belt. */
 .tag {
   position: absolute;
-  top: calc(100% * 58 / 106);
+  top: calc(78 * var(--unit));
   left: 0.5rem;
-  height: max(100% * 28 / 106, 1em);
+
+  /* Where it overhangs the next lane's button, a tap is still for the child whom it names. */
+  z-index: 1;
+  height: max(28 * var(--unit), 1em);
   display: flex;
   align-items: center;
   gap: 0.45em;
@@ -74,8 +80,13 @@ canvas {
   color: var(--sign);
 }
 
-.lane[aria-pressed="true"] .tag {
-  box-shadow: 0 0 0 2px var(--sign);
+/* Unlike a shadow, this ring can be tapped. */
+.lane[aria-pressed="true"] .tag::after {
+  content: "";
+  position: absolute;
+  inset: -2px;
+  border: 2px solid var(--sign);
+  border-radius: 8px;
 }
 
 .lane:disabled {
