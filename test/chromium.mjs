@@ -42,10 +42,11 @@ export async function withTab(moment, use) {
   const server = await serve(process.env.SITE);
   const profile = await mkdtemp(join(tmpdir(), "chromium-"));
 
-  // Its sandbox doesn't start for root, and it's shown only this project's page.
+  // As for Stet's own tabs, the browser keeps its sandbox unless this setting says otherwise.
+  const sandbox = process.env.STET_NO_BROWSER_SANDBOX === "1" ? ["--no-sandbox"] : [];
   const browser = spawn(
     process.env.CHROME ?? process.env.CHROME_PATH ?? "chromium",
-    ["--headless", "--no-sandbox", "--hide-scrollbars", "--remote-debugging-pipe", `--user-data-dir=${profile}`],
+    ["--headless", ...sandbox, "--hide-scrollbars", "--remote-debugging-pipe", `--user-data-dir=${profile}`],
     { stdio: ["ignore", "ignore", "ignore", "pipe", "pipe"], timeout: 240_000 },
   );
   const sendToBrowser = connect(browser);

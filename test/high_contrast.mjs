@@ -14,6 +14,8 @@ async function press(tab, ...keys) {
 
 // Keeps the window's pixels in the page, as `shots[name]`.
 async function shoot(tab, name) {
+  // A dialog that's still fading in would look faint.
+  await tab.run(() => document.getAnimations().forEach((animation) => animation.finish()));
   const { data } = await tab.send("Page.captureScreenshot", { optimizeForSpeed: true });
   await tab.run(async (name, png) => {
     const image = await createImageBitmap(new Blob([Uint8Array.from(atob(png), (it) => it.charCodeAt(0))]));
@@ -61,9 +63,11 @@ async function faultsInMarks(tab, selector, rule = `${selector} { visibility: hi
     const linear = (level) => level <= 10 ? level / 3294 : ((level / 255 + 0.055) / 1.055) ** 2.4;
     const light = (shot, at) =>
       0.05 + 0.2126 * linear(shot[at]) + 0.7152 * linear(shot[at + 1]) + 0.0722 * linear(shot[at + 2]);
+
+    // A line's box has no thickness, so this looks a pixel beyond each side.
     const standsOut = (box) => {
-      for (let y = Math.floor(box.top) - 1; y <= box.bottom; y++) {
-        for (let x = Math.floor(box.left) - 1; x <= box.right; x++) {
+      for (let y = Math.floor(box.top) - 1; y <= box.bottom + 1; y++) {
+        for (let x = Math.floor(box.left) - 1; x <= box.right + 1; x++) {
           const ratio = light(shots.with, 4 * (y * innerWidth + x)) / light(shots.without, 4 * (y * innerWidth + x));
           if (ratio >= 3 || ratio <= 1 / 3) return true;
         }
