@@ -6,12 +6,14 @@ Tap the children from fastest to slowest, or press 1 to 4, and then **Stop the b
 
 If you've asked your device for less motion, every new race starts paused, and the picture behind a boarding pass is still, with no notice over it. The real race and a replay play at once. Whenever the page says **Paused**, press that to resume.
 
+With high contrast on, the picture and its name tags keep their own colors, and the bars, marks and charts take the theme's.
+
 Each stage opens with the whole picture and its main button in view. While there's more to scroll to, a sign says **More below**, and text fades out at the pinned buttons. A control that shows through the fade still answers a finger. In a window that's under 600 pixels wide and about 400 high or less, there's room only for the picture and the sign, except in Replay.
 
 From 320 by 553 up, and on a phone that's on its side, Replay opens with the whole picture, the slider, its presets and the buttons in view. The picture shrinks to make room.
 
     stet run --watch    # serves it at http://127.0.0.1:8080
-    stet test           # needs Node 22.15 or later, and Chromium
+    stet test --scripts # needs Node 22.15 or later, and Chromium
     stet prove
     stet release        # writes the site to site/dist
 
@@ -118,6 +120,7 @@ These hold because the page checks each candidate and drops any that fails. What
 - In 11 windows, each stage opens on the picture and its button, and the sign shows just until the whole meter is in view. A flight's stages are tried in four windows, with a touch screen. The fade has only been looked at, in screenshots.
 - Replay opens with nothing cut off or overlapping in 38 windows, down to 320 by 553 and 568 by 280. A finger works the top, middle and bottom of its slider on six phones. However far the page has been scrolled, it also works whatever shows of the slider, the presets and a row of the ranking.
 - A tap on the highest spot of each of the eight children picks her, through a whole bob, on a phone and a desktop. So does one on the edge of her belt or her name tag, in five windows.
+- With forced colors, dark and light, screenshots of every stage have nothing but the tags over the lanes. The tags' dots keep their colors, and each bar, notch and line, the charts and the mark on the current race stand out by 3 to 1. That's Chromium's emulation, and not a real Windows theme.
 - The figures in the panels, the keys, dragging, saving, two tabs at once, and the fit in windows from 320 pixels each way.
 
 **Limits**
@@ -150,7 +153,7 @@ You get 40 points for the winner, and 10 for each of the six pairs in the right 
 
 ## The code
 
-It's all in site/src, with each file's tests beside it. flying.tests plays flights on the page, striding.tests reads strides off the canvas, touching.tests puts a finger on the controls, and keeping.tests checks that what's been earned stays.
+It's all in site/src, with each file's tests beside it. flying.tests plays flights on the page, striding.tests reads strides off the canvas, touching.tests puts a finger on the controls, and keeping.tests checks that what's been earned stays. Stet's tabs can't force colors, so test/high_contrast.mjs drives Chromium itself.
 
 | Part | Files |
 |-|-|

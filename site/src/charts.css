@@ -41,3 +41,24 @@ polyline,
 .exact {
   stroke: var(--right);
 }
+
+@media (forced-colors: active) {
+  text,
+  circle {
+    fill: CanvasText;
+  }
+
+  polyline,
+  .range {
+    stroke: CanvasText;
+  }
+
+  .grid {
+    stroke: GrayText;
+  }
+
+  .exact {
+    stroke: Highlight;
+    stroke-width: 2;
+  }
+}

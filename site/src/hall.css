@@ -133,3 +133,12 @@ canvas {
   place-items: center;
   background: #0e122299;
 }
+
+/* The lanes lie over the picture, whose colors are never forced. The look would frame and fill them. */
+@media (forced-colors: active) {
+  .lane {
+    forced-color-adjust: none;
+    border: none;
+    background: none;
+  }
+}

@@ -72,3 +72,22 @@
     transition: height 0.7s, background 0.7s;
   }
 }
+
+@media (forced-colors: active) {
+  .bar {
+    forced-color-adjust: none;
+  }
+
+  .bar::before {
+    background: GrayText;
+  }
+
+  .likely::before {
+    background: Highlight;
+  }
+
+  .exact::after {
+    background: CanvasText;
+    box-shadow: 0 0 0 1px Canvas;
+  }
+}

@@ -28,7 +28,8 @@ li {
 }
 
 li[aria-current] {
-  box-shadow: inset 0 0 0 2px var(--sign);
+  outline: 2px solid var(--sign);
+  outline-offset: -2px;
   color: var(--sign);
 }
 

@@ -87,3 +87,21 @@ li {
     padding-top: 0.375rem;
   }
 }
+
+@media (forced-colors: active) {
+  .gauge {
+    forced-color-adjust: none;
+    background: none;
+    box-shadow: inset 0 0 0 1px GrayText;
+  }
+
+  /* Her shirt's color, which is set on the element, may be the theme's own background. */
+  .fill {
+    background: Highlight !important;
+  }
+
+  .notch {
+    background: CanvasText;
+    box-shadow: 0 0 0 1px Canvas;
+  }
+}
