@@ -3,7 +3,7 @@ import random
 import ./estimate { estimate }
 import ./race { Lane, Race, Runner, lanes }
 import ./round { Round, total_points }
-import ./samples { ranked }
+import ./samples { Player, ranked }
 import ./setter { set_race }
 
 // `by_places` ranks the four places of `from_most_hindered` in a fixed order, counting from 1.
@@ -62,7 +62,33 @@ fn points_per_trip(way: Way) -> F64 {
   F64(points) / 400.0
 }
 
-test "new players who keep to one way of reading the arrows average at most 350 points a trip" {
+fn all_ways() -> List<Way> {
+  var orders: List<List<Int>> = [[]]
+  for _ in lanes {
+    orders = orders.flat_map(
+      order => [1, 2, 3, 4].filter(place => not order.has(place)).map(place => order + [place])
+    )
+  }
+
+  [Way.against_first] + orders.map(order => Way.by_places(order))
+}
+
+test "new players who keep to any of the 25 ways average at most 350 points a trip" {
   set_time_limit(120s)
-  expect points_per_trip(each(Way.against_first, Way.by_places([1, 4, 3, 2]))) <= 350.0
+  expect Set.of(all_ways()).size == 25
+  expect points_per_trip(all_ways()[each(0..25)]) <= 350.0
+}
+
+test "whatever the meter says, each place by the belts' help has about a quarter of the winners" {
+  set_time_limit(120s)
+  (percent, count) =
+    each((50, 1), (50, 2), (0, 16), (40, 4), (40, 16), (75, 16), (95, 16), (115, 16), (150, 16))
+  found = estimate(Player { percent }.play_many(count, 1))
+  var rng = random.new(1), wins = [0; 4]
+  for _ in 0..1000 {
+    race = set_race(found, edit rng).race
+    wins[from_most_hindered(race).find(race.winner()) else never] += 1
+  }
+
+  expect wins.filter(won => not (200 <= won <= 300)) == []
 }
