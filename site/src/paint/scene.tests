@@ -113,14 +113,16 @@ test "a child who is partly off the picture shows her face there, and not her le
   expect early_sides.size == 2
 }
 
-test "each lane's button lies over that lane, and its name tag covers only the panel" {
+test "each lane's button lies over its child and her belt, and its name tag covers only the panel" {
   tab = open_on(each(Screen.desktop, Screen.phone))
   canvas = tab.bounding_box(css("#hall"))
   unit = canvas.height / 640.0
   tags = tab.bounding_boxes(css(".lane .tag"))
   for lane, button in tab.bounding_boxes(css(".lane")) {
     top = canvas.y + F64(140 + 106 * lane) * unit
-    expect button.y.is_near(top, 1.0) and button.height.is_near(106.0 * unit, 1.0)
+    units_high: F64 = if lane == 3 { 126.0 } else { 106.0 }
+    expect button.y.is_near(top - 20.0 * unit, 1.0)
+    expect button.height.is_near(units_high * unit, 1.0)
     expect button.x.is_near(canvas.x, 1.0) and button.width.is_near(canvas.width, 1.0)
     expect tags[lane].y >= top + 56.0 * unit
     expect tags[lane].y + tags[lane].height <= top + 90.0 * unit
