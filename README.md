@@ -96,7 +96,7 @@ These hold because the page checks each candidate and drops any that fails. What
 
 - No two children in a race have the same speed of their own, even if they run opposite ways. All five belts move, and no two at the same speed in the same direction. This is checked whenever a race is dealt or read from storage.
 - A ranking that's dragged, or read from storage, has nobody in it twice.
-- A race that's called a trap fools the page's model of an eye at the share that it was set for, and not at one that's 25 points better. The setter checks 600 races each time, and if none passes, it sets an ordinary one. That it finds any is only tested. For a flight, the search goes on until it finds one.
+- A race that's called a trap fools the page's model of an eye at the share that it was set for, and not at one that's 25 points better. The setter checks up to 2,000 races each time, and if none passes, it sets an ordinary one. That it finds any is only tested. For a flight, the search goes on until it finds one.
 
 **Only tested**
 
@@ -108,8 +108,9 @@ These hold because the page checks each candidate and drops any that fails. What
   - In the real race and in a replay, each head bobs twice to a stride of her own, with the slider at 0%, at 100% or on the move.
 - At a desktop's width only, the medals and the children's speeds in a replay agree with the result's table.
 - Also at that width only: in the real race a child's feet keep time with her stride, a pause holds her pose, and the losers end in the same poses with or without **Skip**. Heads have their own beats behind a flight's pass, and one beat again in a race that follows a pass or a replay. Arms and hair have only been looked at, in screenshots.
-- Taken one at a time, a child's lane, looks, starting place and whether she runs left or right say nothing of her speed. That's tested by statistics, on races as they're dealt and as the setter chooses them, so a very faint hint could get past. Her direction does say something when it's compared with the belts', but a player who goes only by that does no better than chance.
-- The estimate finds the share of simulated players, its likely range usually holds the truth, and it gives a figure to only about one guesser in ten. It has no separate figure for your own drift, so someone who subtracts everything but that reads as about 65%. It hasn't been checked against real people.
+- Taken one at a time, a child's lane, looks, starting place and whether she runs left or right say nothing of her speed. That's tested by statistics, on races as they're dealt and as the setter chooses them, so a very faint hint could get past. Her direction does say something when it's compared with the belts'.
+- For each of the 25 ways of reading the arrows, 100 new players average at most 350 points a trip. The best come to about 335. Whatever the meter says, each of the four places has about a quarter of the winners, after a player's very first race.
+- The estimate finds the share of simulated players, its likely range usually holds the truth, and it gives a figure to only about one guesser in ten. It has no separate figure for your own drift, so someone who subtracts everything but that reads as about 60%. It hasn't been checked against real people.
 - Those players fall into most of the traps that are set for them.
 - The 200 flights up to 2027-01-15 and the 200 after it are pinned, so that a later version can't change them unnoticed. Over each 200, steady eyes at 20, 50, 75 and 100% average at least 80 points apart, whether they judge against the floor or the view. The winner faces against her arrows in 45 to 55% of races, and her lane, looks, starting place and heading say nothing. A player who goes by how each child faces her own arrows and yours names at most 28% of winners, where chance is 25%.
 - None of the 16 guesses by the belts' speeds names over 32% of winners in the 200 flights from 2027-01-16, or in ten runs of 500 that begin a decade apart. In the long run the best of them name about 28%.
@@ -126,7 +127,7 @@ These hold because the page checks each candidate and drops any that fails. What
 **Limits**
 
 - You ride your own belt, so its markings needn't move across the view. Nor need a child's, in a replay that subtracts all of her belt.
-- On a trip, the arrows may hint at the winner of a race that's set around a weakness, so long as going by them alone does no better than chance.
+- On a trip, only the 25 ways of reading the arrows are held to 350 points. A cleverer reading may still do better.
 - Flights up to 2027-01-15 have a hint, which stays because people have flown them: the child on the slowest belt wins about 60% of their races. In later flights only the 16 guesses are ruled out, and a cleverer reading of the arrows may still beat chance.
 - From 2027-01-16, the winner of a flight's trap for 130% or 150% always faces the way of her arrows. Those flights stay as they are, so someone who keeps count of the shares could use that late in a flight.
 - A slow device keeps real time, down to four frames a second, though below six the fastest arrows can seem to go backward. Below eleven, the fastest child's bob can seem slower than it is.
@@ -149,11 +150,15 @@ A figure comes with the first of these verdicts that applies:
 
 Once there's a figure, whatever its verdict, about two of a trip's races in three are traps, in which the wrong child seems fastest at your share but not at one that's 25 points better. If you're within 20 points of exact, traps are set for 80% or 120%. The other races are chosen to tell the plausible shares apart. Where two children seem equally fast, the setter takes it that you'd pick the faster, so that their lanes have no say in its choice.
 
+**New players who keep to any one of 25 ways of reading the arrows average at most 350 points a trip,** over their first four, where guessing gets 320. Order the children by how much their belts help them over the floor, from most hindered to most helped, with the upper lane first in a tie. There are 24 fixed ways to rank those four places. The 25th goes from the top lane down, and picks the first child who faces against her arrows, if any does, then all who face their way, and then the rest. A cleverer reading may still do better.
+
+To that end, after a player's very first race, the setter draws the order in which those places will finish before it searches, and no two children are helped alike. If that order has no trap, it draws the losers' places again, but never the winner's. No trap below 100% can have the most helped child win, and none above it the most hindered, so those races are ordinary ones.
+
 You get 40 points for the winner, and 10 for each of the six pairs in the right order. An answer counts as soon as you stop the belts, even if you reload. Tabs share one trip, and the one that answers its eighth race gets the pass. A ninth answer, from a tab that was still in a race, begins the next trip.
 
 ## The code
 
-It's all in site/src, with each file's tests beside it. flying.tests plays flights on the page, striding.tests reads strides off the canvas, touching.tests puts a finger on the controls, and keeping.tests checks that what's been earned stays. Stet's tabs can't force colors, so test/high_contrast.mjs drives Chromium itself.
+It's all in site/src, with each file's tests beside it. flying.tests plays flights on the page, ways.tests plays trips by the arrows alone, striding.tests reads strides off the canvas, touching.tests puts a finger on the controls, and keeping.tests checks that what's been earned stays. Stet's tabs can't force colors, so test/high_contrast.mjs drives Chromium itself.
 
 | Part | Files |
 |-|-|

@@ -25,3 +25,16 @@ test "a child's lane, looks, direction and starting place say nothing of her spe
   for _ in 0..4000 { races.push(deal(edit rng)) }
   expect hints_in(races) == []
 }
+
+test "a race that's dealt for an order finishes in it, by how much each belt helps" (seed: u32) {
+  var rng = random.new(seed), order: List<HelpPlace> = [0, 1, 2, 3]
+  rng.shuffle(edit order)
+  race = deal_finishing(order, edit rng)
+  helps = race.finishing_order().map(lane => {
+    runner = race.runners[lane]
+    runner.floor_velocity() * runner.heading.sign - runner.speed
+  })
+
+  expect helps.map(help => helps.count(other => other < help)) == order.map(place => Int(place))
+  expect is_watchable(race)
+}

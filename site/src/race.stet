@@ -36,6 +36,9 @@ pub fn Runner.own_velocity(self) -> Int {
 
 pub fn Runner.floor_velocity(self) -> Int { @own_velocity() + @belt }
 
+// How much her belt adds to her speed over the floor. It's negative if the belt hinders her.
+pub fn Runner.help(self) -> Int { @heading.sign * @belt }
+
 // `drift` is the velocity of the player's own belt.
 pub type Race { pub readonly runners: List<Runner>, pub readonly drift: Belt }
   claim @runners.size == lane_count

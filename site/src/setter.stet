@@ -1,17 +1,19 @@
 // Chooses the next race from what's known about the player.
 import random { Rng }
-import ./deal { deal }
+import ./deal { HelpPlace, deal, deal_finishing }
 import ./estimate { Estimate, shares }
 import ./eye { Anchor, Eye, Share }
-import ./race { Lane, Race }
+import ./race { Lane, Race, lane_count, lanes }
 
-// If every race were a trap, the player could win by distrusting whoever looks fastest.
-const trap_chance = 0.65
+// If every race were a trap, the player could win by distrusting whoever looks fastest. Three
+// winners in four allow a trap, so this makes 65% of all races.
+const trap_chance = 0.87
 
 // Subtracting this much more, or less, is enough to get out of a trap.
 const way_out = 25
 
-const trap_candidates = 600
+const trap_tries = 20
+const trap_candidates = 100
 const measuring_candidates = 40
 
 // A trap is set for an eye that subtracts a certain share.
@@ -36,14 +38,42 @@ pub fn set_race(found: Estimate, edit rng: Rng) -> Setting {
   claim if result.trap_for is some(share) { found.is_known() and share == weak_share(found) }
 
   if found.round_count == 0 { return Setting { race: opening_race(edit rng) } }
-  if found.is_known() and rng.chance(trap_chance) {
-    share = weak_share(found)
-    traps = deal_many(trap_candidates, edit rng).filter(race => is_trap(race, share))
-    if most_telling(traps, found) is some(race) { return Setting { race, trap_for: share } }
+
+  // The order is drawn first, or a search would favor a winner whose belt hinders her.
+  var order: List<HelpPlace> = lanes
+  rng.shuffle(edit order)
+  share = weak_share(found)
+  if found.is_known() and can_be_missed(order[0], share) and rng.chance(trap_chance) {
+    if search_for_trap(order, share, found, edit rng) is some(trap) { return trap }
   }
 
-  race = most_telling(deal_many(measuring_candidates, edit rng), found) else panic("none was dealt")
-  Setting { race }
+  races = deal_many(measuring_candidates, order, edit rng)
+  Setting { race: most_telling(races, found) else panic("none was dealt") }
+}
+
+// An eye that subtracts too little can't miss the most helped winner, nor one that subtracts too
+// much the most hindered.
+fn can_be_missed(winner: HelpPlace, share: Share) -> Bool {
+  winner != if share < 100 { lane_count - 1 } else { 0 }
+}
+
+// Some orders have no trap for a share. Then the losers' places are drawn again, but never the
+// winner's.
+fn search_for_trap(
+  take order: List<HelpPlace>,
+  share: Share,
+  found: Estimate,
+  edit rng: Rng,
+) -> Setting? {
+  claim if result is some(trap) { trap.trap_for == share }
+
+  for _ in 0..trap_tries {
+    traps = deal_many(trap_candidates, order, edit rng).filter(race => is_trap(race, share))
+    if most_telling(traps, found) is some(race) { return Setting { race, trap_for: share } }
+    rng.shuffle(edit order[1..])
+  }
+
+  none
 }
 
 // Speeds are whole numbers, so hardly any race fools an eye that's within 20 points of perfect. A
@@ -79,9 +109,9 @@ fn opening_race(edit rng: Rng) -> Race {
   }
 }
 
-fn deal_many(count: Size, edit rng: Rng) -> List<Race> {
+fn deal_many(count: Size, order: [HelpPlace], edit rng: Rng) -> List<Race> {
   var races = List<Race>()
-  for _ in 0..count { races.push(deal(edit rng)) }
+  for _ in 0..count { races.push(deal_finishing(order, edit rng)) }
   races
 }
 

@@ -47,6 +47,17 @@ test "about two races in three are traps, and the player falls into most of them
   expect 4 * traps.count(((round, _)) => round.has_winner()) <= traps.size
 }
 
+test "about two races in three are traps at any figure, even where few orders allow one" {
+  set_time_limit(120s)
+  found = estimate(Player { percent: each(0, 40, 75, 95, 115, 150) }.play_many(16, 1))
+  var rng = random.new(1), traps = 0
+  for _ in 0..500 {
+    if set_race(found, edit rng).trap_for is not none { traps += 1 }
+  }
+
+  expect 295 <= traps <= 355
+}
+
 test "a player who subtracts 25 points more escapes the trap" {
   found = estimate(Player { percent: 40 }.play_many(16, 1))
   var rng = random.new(each(0..10))
@@ -73,8 +84,8 @@ test "a perfect player still meets traps, and falls into none" {
   expect played.all(((round, _)) => round.points() == 100)
 }
 
-// Races that are set for someone who subtracts too little mostly have a winner who runs against her
-// belt, and the same way as the player. The setter has to turn on a player who relies on that.
+// Traps for someone who subtracts too little tend to have a winner who runs against her belt, and
+// the same way as the player. The setter has to turn on a player who relies on that.
 test "a player who goes only by which way things point does no better than chance" {
   set_time_limit(120s)
   var rng = random.new(1), wins = 0
@@ -119,7 +130,8 @@ test "the setter weighs a race the same with other children, in other lanes and 
 ) {
   var rng = random.new(seed)
   found = estimate(Player { percent: rng.between(0, 150) }.play_many(8, seed))
-  for race in deal_many(20, edit rng) {
+  for _ in 0..20 {
+    race = deal(edit rng)
     var runners = copy race.runners
     rng.shuffle(edit runners)
     for lane, child in rng.sample(Child.all, 4) {
