@@ -1,0 +1,43 @@
+// Coming back to the page, or to a race, by the browser's own buttons.
+import test_tabs { BrowserTab, css, wait }
+import ./playing { answer, clock_at, open_still }
+
+with test_tabs
+with Clock = clock_at("2027-01-09T12:00:00Z")
+
+const link = "/?flight=2027-01-09"
+
+fn scroll_to_foot(tab: BrowserTab) {
+  tab.scroll_by(css("html"), 0.0, 3000.0)
+  wait(500ms)
+  expect tab.bounding_box(css("#hall")).y < 0.0
+}
+
+fn opens_in_view(tab: BrowserTab, button: Str, height: Int) -> Bool {
+  // A browser goes on trying to restore the scroll for a moment after the page has loaded.
+  wait(1s)
+  [css("#hall"), button].all(target => {
+    box = tab.bounding_box(target)
+    box.y >= 0.0 and box.y + box.height <= F64(height)
+  })
+}
+
+test "after a reload at the foot of the page, the next race opens on the picture and its button" {
+  (address, height) = (each("/", link), each(667, 553))
+  tab = open_still(address, 375, height, has_touch: true)
+  answer(tab, [0, 1, 2, 3])
+  scroll_to_foot(tab)
+  tab.reload()
+  expect opens_in_view(tab, "Stop the belts", height)
+}
+
+test "so does a trip that was left scrolled, after the browser's Back and Forward" {
+  height = each(667, 553)
+  tab = open_still(link, 375, height, has_touch: true)
+  tab.click("Back to my trip")
+  scroll_to_foot(tab)
+  tab.back()
+  expect opens_in_view(tab, "Stop the belts", height)
+  tab.forward()
+  expect opens_in_view(tab, "Stop the belts", height)
+}
