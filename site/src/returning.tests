@@ -1,6 +1,8 @@
 // Coming back to the page, or to a race, by the browser's own buttons.
+import json
 import test_tabs { BrowserTab, css, wait }
 import ./playing { answer, clock_at, open_still }
+import ./samples { flight_of, logbook_of }
 
 with test_tabs
 with Clock = clock_at("2027-01-09T12:00:00Z")
@@ -10,13 +12,13 @@ const link = "/?flight=2027-01-09"
 fn scroll_to_foot(tab: BrowserTab) {
   tab.scroll_by(css("html"), 0.0, 3000.0)
   wait(500ms)
-  expect tab.bounding_box(css("#hall")).y < 0.0
+  expect tab.bounding_box(css("#top")).y < -50.0
 }
 
 fn opens_in_view(tab: BrowserTab, button: Str, height: Int) -> Bool {
-  // A browser goes on trying to restore the scroll for a moment after the page has loaded.
+  // The old scroll may be put back a moment after the page is drawn.
   wait(1s)
-  [css("#hall"), button].all(target => {
+  [css("#top"), css("#hall"), button].all(target => {
     box = tab.bounding_box(target)
     box.y >= 0.0 and box.y + box.height <= F64(height)
   })
@@ -40,4 +42,34 @@ test "so does a trip that was left scrolled, after the browser's Back and Forwar
   expect opens_in_view(tab, "Stop the belts", height)
   tab.forward()
   expect opens_in_view(tab, "Stop the belts", height)
+}
+
+test "every entry in the history opens in view, from either side and on a reload" {
+  set_time_limit(240s)
+  ((width, height), reloads) = (each((375, 667), (667, 375)), each(false, true))
+  tab = open_still("/", width, height, has_touch: true)
+  tab.store(:local, "flights", json.encode(logbook_of([flight_of("2027-01-08", "★★★★★★★★")])))
+
+  // Some of these entries share a page, and the browser loads one afresh for the others.
+  tab.click("Today’s flight")
+  tab.click("Back to my trip")
+  tab.visit("/?flight=2027-01-08")
+  tab.click("Back to my trip")
+  tab.visit("/?flight=soon")
+  for step in 0..10 {
+    scroll_to_foot(tab)
+    if step < 5 { tab.back() } else { tab.forward() }
+    button = if tab.address() == "/?flight=2027-01-08" {
+      "Copy my result"
+    } else {
+      "Stop the belts"
+    }
+
+    expect opens_in_view(tab, button, height)
+    if reloads {
+      scroll_to_foot(tab)
+      tab.reload()
+      expect opens_in_view(tab, button, height)
+    }
+  }
 }
