@@ -8,7 +8,7 @@ If you've asked your device for less motion, every new race starts paused, and t
 
 With high contrast on, the picture and its name tags keep their own colors, and the bars, marks and charts take the theme's.
 
-Each stage opens with the whole picture and its main button in view. While there's more to scroll to, a sign says **More below**, and text fades out at the pinned buttons. A control that shows through the fade still answers a finger. In a window that's under 600 pixels wide and about 400 high or less, there's room only for the picture and the sign, except in Replay.
+Each stage opens with the whole picture and its main button in view, even after a reload or the browser's Back or Forward. While there's more to scroll to, a sign says **More below**, and text fades out at the pinned buttons. A control that shows through the fade still answers a finger. In a window that's under 600 pixels wide and about 400 high or less, there's room only for the picture and the sign, except in Replay.
 
 From 320 by 553 up, and on a phone that's on its side, Replay opens with the whole picture, the slider, its presets and the buttons in view. The picture shrinks to make room.
 
@@ -122,6 +122,7 @@ These hold because the page checks each candidate and drops any that fails. What
 - Replay opens with nothing cut off or overlapping in 38 windows, down to 320 by 553 and 568 by 280. A finger works the top, middle and bottom of its slider on six phones. However far the page has been scrolled, it also works whatever shows of the slider, the presets and a row of the ranking.
 - A tap on the highest spot of each of the eight children picks her, through a whole bob, on a phone and a desktop. So does one on the edge of her belt or her name tag, in five windows.
 - With forced colors, dark and light, screenshots of every stage have nothing but the tags over the lanes. The tags' dots keep their colors, and each bar, notch and line, the charts and the mark on the current race stand out by 3 to 1. That's Chromium's emulation, and not a real Windows theme.
+- A trip, a flight and a pass open in view after a reload, Back or Forward from the foot of the page. That works around the way that Stet's router restores a scroll, so returning.tests would be the first to show a change in it.
 - The figures in the panels, the keys, dragging, saving, two tabs at once, and the fit in windows from 320 pixels each way.
 
 **Limits**
@@ -168,7 +169,7 @@ It's all in site/src, with each file's tests beside it. flying.tests plays fligh
 | Flights: their races, their links and what's saved | schedule, departures, logbook |
 | The state of play | game, commands |
 | The canvas | hall, and paint/ |
-| The panels | app, picking, result, second_look, meter, progress, boarding, my_flights, charts, help, toolbar, more_below, portrait, wording |
+| The panels | app, picking, result, second_look, meter, progress, boarding, my_flights, charts, help, toolbar, more_below, open_at_top, portrait, wording |
 | Helpers for tests | samples, playing, looking, hints |
 
 It uses Stet's look, sortable, data_table, dialog, shortcuts, toasts, tooltips and icons. It leaves out the shortcuts' command palette, which would be slower than the nine keys that it lists. Stet has no part for charts, so those are plain SVG.

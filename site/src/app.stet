@@ -10,6 +10,7 @@ import ./help { Help }
 import ./meter { Meter }
 import ./more_below { MoreBelow }
 import ./my_flights { MyFlights }
+import ./open_at_top { OpenAtTop }
 import ./picking { Picking, Racing }
 import ./progress { Progress }
 import ./result { Result }
@@ -65,6 +66,7 @@ view Page() {
         <MoreBelow/>
       </div>
     </main>
+    <OpenAtTop/>
     if commands.shows_help { <Help on.close={commands.show_help(false)}/> }
     if commands.shows_log { <MyFlights on.close={commands.show_log(false)}/> }
     <dialog.ConfirmDialog/>

@@ -46,7 +46,8 @@ test "so does a trip that was left scrolled, after the browser's Back and Forwar
 
 test "every entry in the history opens in view, from either side and on a reload" {
   set_time_limit(240s)
-  ((width, height), reloads) = (each((375, 667), (667, 375)), each(false, true))
+  (width, height) = each((375, 667), (667, 375))
+  (answers, reloads) = each((false, false), (false, true), (true, false))
   tab = open_still("/", width, height, has_touch: true)
   tab.store(:local, "flights", json.encode(logbook_of([flight_of("2027-01-08", "★★★★★★★★")])))
 
@@ -57,6 +58,8 @@ test "every entry in the history opens in view, from either side and on a reload
   tab.click("Back to my trip")
   tab.visit("/?flight=soon")
   for step in 0..10 {
+    // A result is longer than the race that follows it, so its scroll can't be put back in full.
+    if answers and tab.is_visible("Stop the belts") { answer(tab, [0, 1, 2, 3]) }
     scroll_to_foot(tab)
     if step < 5 { tab.back() } else { tab.forward() }
     button = if tab.address() == "/?flight=2027-01-08" {
