@@ -110,7 +110,7 @@ These hold because the page checks each candidate and drops any that fails. What
 - Also at that width only: in the real race a child's feet keep time with her stride, a pause holds her pose, and the losers end in the same poses with or without **Skip**. Heads have their own beats behind a flight's pass, and one beat again in a race that follows a pass or a replay. Arms and hair have only been looked at, in screenshots.
 - Taken one at a time, a child's lane, looks, starting place and whether she runs left or right say nothing of her speed. That's tested by statistics, on races as they're dealt and as the setter chooses them, so a very faint hint could get past. Her direction does say something when it's compared with the belts'.
 - For each of the 25 ways of reading the arrows, 100 new players average at most 350 points a trip. The best come to about 335. Whatever the meter says, each of the four places has about a quarter of the winners, after a player's very first race.
-- The estimate finds the share of simulated players, its likely range usually holds the truth, and it gives a figure to only about one guesser in ten. It has no separate figure for your own drift, so someone who subtracts everything but that reads as about 60%. It hasn't been checked against real people.
+- The estimate finds the share of simulated players, its likely range usually holds the truth, and after eight races it gives a figure to only about one guesser in ten. It has no separate figure for your own drift, so someone who subtracts everything but that reads as about 60%. It hasn't been checked against real people.
 - Those players fall into most of the traps that are set for them.
 - The 200 flights up to 2027-01-15 and the 200 after it are pinned, so that a later version can't change them unnoticed. Over each 200, steady eyes at 20, 50, 75 and 100% average at least 80 points apart, whether they judge against the floor or the view. The winner faces against her arrows in 45 to 55% of races, and her lane, looks, starting place and heading say nothing. A player who goes by how each child faces her own arrows and yours names at most 28% of winners, where chance is 25%.
 - None of the 16 guesses by the belts' speeds names over 32% of winners in the 200 flights from 2027-01-16, or in ten runs of 500 that begin a decade apart. In the long run the best of them name about 28%.
@@ -132,7 +132,10 @@ These hold because the page checks each candidate and drops any that fails. What
 - Flights up to 2027-01-15 have a hint, which stays because people have flown them: the child on the slowest belt wins about 60% of their races. In later flights only the 16 guesses are ruled out, and a cleverer reading of the arrows may still beat chance.
 - From 2027-01-16, the winner of a flight's trap for 130% or 150% always faces the way of her arrows. Those flights stay as they are, so someone who keeps count of the shares could use that late in a flight.
 - A slow device keeps real time, down to four frames a second, though below six the fastest arrows can seem to go backward. Below eleven, the fastest child's bob can seem slower than it is.
-- A pass can be missed if its tab closes before showing it and another tab answers a ninth race. The best score is kept.
+- Up to about one guesser in four gets a figure during her first trip. Of 400 simulated ones, 58 did.
+- Someone who misses only her own drift is usually told that the belts fool her.
+- Large text can squeeze the picture in a short window.
+- A pass that hasn't been seen is lost to another tab's ninth answer if you close its tab, reload or leave the trip. The best score is kept.
 - Flights run on trust. Forgetting lets you fly a date again, as does a reload if the browser couldn't save. A browser has no lock on what's saved, so of two tabs that answer within a few milliseconds, both may count.
 - A finished flight that has dropped out of the log "has left", even if you set your clock back. Its date is kept until you forget your races, and so is an unfinished flight, which takes up to 3 KB.
 
