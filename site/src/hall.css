@@ -65,7 +65,8 @@ canvas {
 
 /* In a picture this small, a full-size tag would cover the head of the child below. */
 @container (max-width: 16rem) {
-  .tag {
+  .tag,
+  .tag small {
     font-size: 0.625rem;
   }
 }
