@@ -173,6 +173,6 @@ It's all in site/src, with each file's tests beside it. flying.tests plays fligh
 | The state of play | game, commands |
 | The canvas | hall, and paint/ |
 | The panels | app, picking, result, second_look, meter, progress, boarding, my_flights, charts, help, toolbar, more_below, open_at_top, portrait, wording |
-| Helpers for tests | samples, playing, looking, hints |
+| Helpers for tests | helpers/ |
 
 It uses Stet's look, sortable, data_table, dialog, shortcuts, toasts, tooltips and icons. It leaves out the shortcuts' command palette, which would be slower than the nine keys that it lists. Stet has no part for charts, so those are plain SVG.

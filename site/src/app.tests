@@ -1,7 +1,7 @@
 import json
 import test_tabs { BoundingBox, BrowserTab, becomes_true, css, open_blank_tab, open_tab, wait }
-import ./playing { answer, listed_picks, names, open_after, open_with, pick }
-import ./samples { Player, flight_of, logbook_of, sample_rounds }
+import ./helpers/page { answer, listed_picks, names, open_after, open_with, pick }
+import ./helpers/samples { Player, flight_of, logbook_of, sample_rounds }
 
 with test_tabs
 

@@ -1,8 +1,8 @@
 import json
 import test_tabs { css, open_tab }
 import ./estimate { estimate }
-import ./playing { answer, open_after, pick }
-import ./samples { Player, guesser, journal_of, sample_rounds }
+import ./helpers/page { answer, open_after, pick }
+import ./helpers/samples { Player, guesser, journal_of, sample_rounds }
 
 with test_tabs
 

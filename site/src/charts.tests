@@ -1,7 +1,7 @@
 import json
 import test_tabs { BrowserTab, css }
-import ./playing { open_with }
-import ./samples { Player, day, flight_of }
+import ./helpers/page { open_with }
+import ./helpers/samples { Player, day, flight_of }
 
 with test_tabs
 

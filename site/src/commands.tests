@@ -1,7 +1,7 @@
 import test_tabs { css, open_blank_tab, open_tab, wait }
-import ./looking { picture_in }
-import ./playing { listed_picks, names, open_after, pick }
-import ./samples { sample_rounds }
+import ./helpers/canvas { picture_in }
+import ./helpers/page { listed_picks, names, open_after, pick }
+import ./helpers/samples { sample_rounds }
 
 with test_tabs
 

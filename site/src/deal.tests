@@ -1,5 +1,5 @@
 import random
-import ./hints { hints_in }
+import ./helpers/hints { hints_in }
 
 test "children run both ways, at a pace that can be followed" (seed: u32) {
   var rng = random.new(seed)

@@ -1,4 +1,4 @@
-import ./samples { day }
+import ./helpers/samples { day }
 
 test "a link opens a flight from 28 days ago to tomorrow" {
   today = day("2027-01-09")

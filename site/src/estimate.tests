@@ -1,4 +1,4 @@
-import ./samples { Player, guesser, ranked, sample_race }
+import ./helpers/samples { Player, guesser, ranked, sample_race }
 
 test "with no rounds, every share is as likely as another" {
   found = estimate([])

@@ -1,4 +1,4 @@
-import ./samples { sample_race, sample_runners }
+import ./helpers/samples { sample_race, sample_runners }
 
 test "an eye that subtracts half of each belt is left with the other half" {
   by_floor = Eye { share: 50, anchor: :floor }

@@ -2,14 +2,16 @@
 import json
 import test_tabs { BrowserTab, css, open_blank_tab, wait }
 import ./estimate { estimate }
-import ./journal { Journal }
-import ./playing {
+import ./helpers/page {
   answer, clock_at, names, open_after, open_with, pick, play, rows_by_lane, shown_drift,
   whereabouts,
 }
-import ./race { Race, lanes }
+import ./helpers/samples {
+  Player, day, flight_of, flown, guesser, journal_of, races_on, sample_rounds,
+}
+import ./journal { Journal }
+import ./race { lanes }
 import ./round { Round }
-import ./samples { Player, guesser, day, flight_of, flown, journal_of, races_on, sample_rounds }
 
 with test_tabs
 with Clock = clock_at("2027-01-09T12:00:00Z")

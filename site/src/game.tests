@@ -1,8 +1,8 @@
 import json
 import test_tabs { BrowserTab, css, open_blank_tab, wait }
-import ./looking { picture_in }
-import ./playing { answer, listed_picks, open_after }
-import ./samples { flight_of, journal_of, logbook_of, sample_rounds }
+import ./helpers/canvas { picture_in }
+import ./helpers/page { answer, listed_picks, open_after }
+import ./helpers/samples { flight_of, journal_of, logbook_of, sample_rounds }
 
 with test_tabs
 
@@ -87,7 +87,7 @@ test "the real race and a replay play at once, even for someone who has asked fo
   tab.set_reduced_motion(true)
   tab.reload()
   if each(true, false) { tab.click("Resume") }
-  playing.pick(tab, [0, 1, 2])
+  page.pick(tab, [0, 1, 2])
   tab.click("Stop the belts")
   expect is_moving(tab) and not tab.is_visible("Paused")
   tab.click("Skip")
@@ -118,7 +118,7 @@ test "at every stage, pressing the notice ends a pause and picks nobody, even wh
     tab.pointer_up()
     expect not tab.is_visible("Paused") and tab.is_visible("Pause")
     expect tab.count(css(".place")) == picks
-    if step == "Stop the belts" { playing.pick(tab, [0, 1, 2]) }
+    if step == "Stop the belts" { page.pick(tab, [0, 1, 2]) }
     tab.click(step)
   }
 }

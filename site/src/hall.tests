@@ -1,6 +1,6 @@
 import test_tabs { open_tab, wait }
-import ./looking { picture_in, units_per_stride }
-import ./playing { answer, names, open_on, pick, result_rows, rows_by_lane, shown_drift }
+import ./helpers/canvas { picture_in, units_per_stride }
+import ./helpers/page { answer, names, open_on, pick, result_rows, rows_by_lane, shown_drift }
 
 with test_tabs
 

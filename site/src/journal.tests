@@ -1,6 +1,6 @@
 import json
+import ./helpers/samples { Player, journal_of, sample_rounds }
 import ./round { winners_spotted }
-import ./samples { Player, journal_of, sample_rounds }
 
 test "a trip adds up its points and its winners" {
   journal = journal_of(sample_rounds())

@@ -1,7 +1,7 @@
 // What the player has earned stays as it was, whatever they play next.
 import test_tabs { BrowserTab, css }
-import ./playing { clock_at, open_after, open_with, play, whereabouts }
-import ./samples { Player, day, flight_of, flown, guesser, sample_rounds }
+import ./helpers/page { clock_at, open_after, open_with, play, whereabouts }
+import ./helpers/samples { Player, day, flight_of, flown, guesser, sample_rounds }
 
 with test_tabs
 with Clock = clock_at("2027-01-09T12:00:00Z")

@@ -1,5 +1,5 @@
 import json
-import ./samples { day, flight_of, logbook_of, sample_rounds }
+import ./helpers/samples { day, flight_of, logbook_of, sample_rounds }
 
 fn dates_in(log: [Flight]) -> List<Text> { log.map(flight => "{flight.date}") }
 

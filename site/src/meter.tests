@@ -1,8 +1,8 @@
 import test_tabs { css }
 import ./estimate { estimate }
 import ./eye { Share }
-import ./playing { answer, open_after, result_rows, shown_drift }
-import ./samples { Player, guesser }
+import ./helpers/page { answer, open_after, result_rows, shown_drift }
+import ./helpers/samples { Player, guesser }
 
 with test_tabs
 

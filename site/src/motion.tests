@@ -1,4 +1,4 @@
-import ./samples { sample_race }
+import ./helpers/samples { sample_race }
 
 test "after a second, each child has moved by her own speed plus her belt's" {
   shot = watching(sample_race(), 1000)

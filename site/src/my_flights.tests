@@ -1,6 +1,6 @@
 import test_tabs { BrowserTab, css }
-import ./playing { clock_at, open_with, pick, play, whereabouts }
-import ./samples { Player, day, flight_of, flown }
+import ./helpers/page { clock_at, open_with, pick, play, whereabouts }
+import ./helpers/samples { Player, day, flight_of, flown }
 
 with test_tabs
 with Clock = clock_at("2027-01-09T12:00:00Z")

@@ -1,5 +1,5 @@
 import test_tabs { css, open_tab }
-import ./playing { listed_picks, names, pick }
+import ./helpers/page { listed_picks, names, pick }
 
 with test_tabs
 

@@ -1,6 +1,6 @@
 import test_tabs { css, open_tab, wait }
-import ./playing { answer, open_after, pick }
-import ./samples { sample_rounds }
+import ./helpers/page { answer, open_after, pick }
+import ./helpers/samples { sample_rounds }
 
 with test_tabs
 

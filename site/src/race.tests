@@ -1,5 +1,5 @@
 import json
-import ./samples { sample_race, sample_runners }
+import ./helpers/samples { sample_race, sample_runners }
 
 test "a child's velocity over the floor is her own plus the belt's" {
   race = sample_race()

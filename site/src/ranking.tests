@@ -1,4 +1,4 @@
-import ./samples { ranked, sample_race }
+import ./helpers/samples { ranked, sample_race }
 
 test "three picks settle the fourth" {
   var ranking = Ranking()

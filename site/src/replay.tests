@@ -1,4 +1,4 @@
-import ./samples { count_strides, day, races_on, sample_race }
+import ./helpers/samples { count_strides, day, races_on, sample_race }
 
 // How far each child has moved across the view.
 fn distances(replay: Replay) -> List<Int> {

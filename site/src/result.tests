@@ -1,5 +1,5 @@
 import test_tabs { css, open_tab }
-import ./playing { answer, names, result_rows, shown_drift }
+import ./helpers/page { answer, names, result_rows, shown_drift }
 
 with test_tabs
 

@@ -1,8 +1,8 @@
 // Coming back to the page, or to a race, by the browser's own buttons.
 import json
 import test_tabs { BrowserTab, css, wait }
-import ./playing { answer, clock_at, open_still }
-import ./samples { flight_of, logbook_of }
+import ./helpers/page { answer, clock_at, open_still }
+import ./helpers/samples { flight_of, logbook_of }
 
 with test_tabs
 with Clock = clock_at("2027-01-09T12:00:00Z")

@@ -1,7 +1,7 @@
 import codec
 import sha256
-import ./hints { hints_in }
-import ./samples { day, races_on, ranked, sample_runners }
+import ./helpers/hints { hints_in }
+import ./helpers/samples { day, races_on, ranked, sample_runners }
 
 fn dates_from(first: Date, count: Int) -> List<Date> {
   List.filled_by(count, days => first.plus_days(days) else never)

@@ -1,7 +1,9 @@
 import test_tabs { css, open_tab, wait }
-import ./looking { picture_in }
-import ./playing { answer, answered_race, names, open_after, open_on, rows_by_lane, shown_drift }
-import ./samples { Player, guesser }
+import ./helpers/canvas { picture_in }
+import ./helpers/page {
+  answer, answered_race, names, open_after, open_on, rows_by_lane, shown_drift,
+}
+import ./helpers/samples { Player, guesser }
 
 with test_tabs
 

@@ -1,10 +1,10 @@
 import random
 import ./child { Child }
 import ./estimate { estimate }
-import ./hints { hints_in }
+import ./helpers/hints { hints_in }
+import ./helpers/samples { Player, ranked }
 import ./race { lanes }
 import ./round { Round }
-import ./samples { Player, ranked }
 
 // Plays the races that the setter chooses, and gives each round with the share that it was a trap
 // for.

@@ -1,7 +1,7 @@
 import random
 import ./deal { deal }
+import ./helpers/samples { count_strides, day, races_on, sample_race }
 import ./motion { Pose, watching }
-import ./samples { count_strides, day, races_on, sample_race }
 
 fn positions(ms: Ms) -> List<Int> {
   shot_at(sample_race(), 5000, ms).tracks.map(track => track.position)

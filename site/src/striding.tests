@@ -2,10 +2,10 @@
 import math { tau }
 import test_tabs { BrowserTab, wait }
 import ./eye { Share }
-import ./looking { Picture, picture_in }
-import ./playing { Screen, answer, answered_race, clock_at, open_on, open_with, pick, play }
+import ./helpers/canvas { Picture, picture_in }
+import ./helpers/page { Screen, answer, answered_race, clock_at, open_on, open_with, pick, play }
+import ./helpers/samples { day, flight_of, flown, races_on }
 import ./race { Lane, Race, Runner, lanes }
-import ./samples { day, flight_of, flown, races_on }
 
 with test_tabs
 with Clock = clock_at("2027-01-09T12:00:00Z")

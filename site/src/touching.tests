@@ -2,9 +2,9 @@
 import json
 import test_tabs { BoundingBox, BrowserTab, css, wait }
 import ./child { Child }
-import ./looking { picture_in }
-import ./playing { answer, clock_at, listed_picks, names, open_still, pick, whereabouts }
-import ./samples { Player, day, journal_of, races_on }
+import ./helpers/canvas { picture_in }
+import ./helpers/page { answer, clock_at, listed_picks, names, open_still, pick, whereabouts }
+import ./helpers/samples { Player, day, journal_of, races_on }
 
 with test_tabs
 with Clock = clock_at("2027-01-09T12:00:00Z")

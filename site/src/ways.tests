@@ -1,9 +1,9 @@
 // Players who never watch anyone move, and rank the children by the arrows alone.
 import random
 import ./estimate { estimate }
+import ./helpers/samples { Player, ranked }
 import ./race { Lane, Race, Runner, lanes }
 import ./round { Round, total_points }
-import ./samples { Player, ranked }
 import ./setter { set_race }
 
 // `by_places` ranks the four places of `from_most_hindered` in a fixed order, counting from 1.

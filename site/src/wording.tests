@@ -1,4 +1,4 @@
-import ./samples { ranked, sample_race }
+import ./helpers/samples { ranked, sample_race }
 
 expect [3, 0, -12].map(velocity => with_arrow(velocity)) == ["3→", "0", "←12"]
 

@@ -1,6 +1,6 @@
 import test_tabs { wait }
-import ../looking { picture_in }
-import ../playing { Screen, answered_race, open_on, pick }
+import ../helpers/canvas { picture_in }
+import ../helpers/page { Screen, answered_race, open_on, pick }
 
 with test_tabs
 

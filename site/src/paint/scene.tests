@@ -1,6 +1,6 @@
 import test_tabs { BrowserTab, css, wait }
-import ../looking { eye_offset, picture_in }
-import ../playing { Screen, answer, answered_race, open_on }
+import ../helpers/canvas { eye_offset, picture_in }
+import ../helpers/page { Screen, answer, answered_race, open_on }
 import ../race { Lane, Race, lanes }
 
 with test_tabs

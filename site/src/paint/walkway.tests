@@ -1,6 +1,6 @@
 import test_tabs { wait }
-import ../looking { Mark, Picture, picture_in }
-import ../playing { Screen, answer, answered_race, open_on }
+import ../helpers/canvas { Mark, Picture, picture_in }
+import ../helpers/page { Screen, answer, answered_race, open_on }
 import ../race { lanes }
 
 with test_tabs

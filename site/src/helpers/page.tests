@@ -3,10 +3,10 @@ import clock { FakeClock }
 import json
 import test_tabs { BrowserTab, css, open_blank_tab, open_tab, wait }
 import time
-import ./journal { Journal }
-import ./logbook { Flight }
-import ./race { Race }
-import ./round { Round }
+import ../journal { Journal }
+import ../logbook { Flight }
+import ../race { Race }
+import ../round { Round }
 import ./samples { journal_of, logbook_of }
 
 // Opens the page as someone who has already played these rounds.

@@ -1,8 +1,8 @@
 // Looks through many races for something that the player can see at a glance, and that goes with
 // how fast a child runs.
 import random
-import ./deal { deal }
-import ./race { Lane, Race, lanes }
+import ../deal { deal }
+import ../race { Lane, Race, lanes }
 
 pub type Cue = lane | looks | heading | start | head_start | order_in_view
 

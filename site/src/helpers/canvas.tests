@@ -1,8 +1,8 @@
 // Reads the canvas as a player would, by its colors. Places are in the picture's own units, in
 // which it's 640 high, and 960 wide or 540 on a phone.
 import test_tabs { BoundingBox, BrowserTab, TestColor, css }
-import ./child { Child }
-import ./race { Heading }
+import ../child { Child }
+import ../race { Heading }
 
 // While the player decides, a whole stride takes 560 ms, so a child is in the same pose before and
 // after. In that time, a speed of 1 covers this many of the picture's units.

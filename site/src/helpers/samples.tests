@@ -1,14 +1,14 @@
 // Races and players that several tests share.
 import random { Rng }
 import time { Date }
-import ./deal { deal }
-import ./journal { Journal }
-import ./logbook { Flight, Logbook }
-import ./motion { Pose, stride_length }
-import ./race { Lane, Race, Runner, lanes }
-import ./ranking { Ranking }
-import ./round { Round }
-import ./schedule { scheduled_race }
+import ../deal { deal }
+import ../journal { Journal }
+import ../logbook { Flight, Logbook }
+import ../motion { Pose, stride_length }
+import ../race { Lane, Race, Runner, lanes }
+import ../ranking { Ranking }
+import ../round { Round }
+import ../schedule { scheduled_race }
 
 // The player drifts at +2.
 //
