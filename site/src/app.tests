@@ -1,12 +1,11 @@
-import json
-import test_tabs { BoundingBox, BrowserTab, becomes_true, css, open_blank_tab, open_tab, wait }
-import ./helpers/page { answer, listed_picks, names, open_after, open_with, pick }
-import ./helpers/samples { Player, flight_of, logbook_of, sample_rounds }
+import test_tabs { BoundingBox, BrowserTab, becomes_true, css, wait }
+import ./helpers/page { Screen, answer, listed_picks, mouse_screen, names, open_page, pick }
+import ./helpers/samples { Player, flight_of, sample_rounds }
 
 with test_tabs
 
 test "the belts can't be stopped until everyone is ranked" {
-  tab = open_tab("/")
+  tab = open_page()
   pick(tab, [0, 1])
   expect tab.is_disabled("Stop the belts")
   pick(tab, [2])
@@ -14,8 +13,7 @@ test "the belts can't be stopped until everyone is ranked" {
 }
 
 test "the belts stop, the same children race, and the next race starts afresh" {
-  tab = open_tab("/")
-  tab.set_frame_rate(10)
+  tab = open_page(frame_rate: 10)
   children = names(tab)
   pick(tab, [0, 1, 2])
   tab.click("Stop the belts")
@@ -29,14 +27,14 @@ test "the belts stop, the same children race, and the next race starts afresh" {
 }
 
 test "each visit is dealt a race of its own, so answers can't be learned" {
-  tab = open_tab("/")
+  tab = open_page()
   children = names(tab)
   tab.reload()
   expect names(tab) != children
 }
 
 test "a double click on the button doesn't skip the race" {
-  tab = open_tab("/")
+  tab = open_page()
   pick(tab, [0, 1, 2])
   tab.double_click("Stop the belts")
   expect tab.is_visible("Belts stopping…")
@@ -45,7 +43,7 @@ test "a double click on the button doesn't skip the race" {
 }
 
 test "the race waits while the tab is hidden" {
-  tab = open_tab("/")
+  tab = open_page(frame_rate: 60)
   pick(tab, [0, 1, 2])
   tab.click("Stop the belts")
   tab.hide()
@@ -56,8 +54,7 @@ test "the race waits while the tab is hidden" {
 }
 
 test "every stage fits a phone, and the picture is in view for each race" {
-  tab = open_after(Player { percent: 40 }.play_many(6, 1))
-  tab.resize(360, 640)
+  tab = open_page(rounds: Player { percent: 40 }.play_many(6, 1), screen: mouse_screen(360, 640))
   for step in ["Next race", "Get your boarding pass"] {
     pick(tab, [0, 1, 2])
     for button in ["Stop the belts", "Skip", "Replay", step] {
@@ -72,8 +69,7 @@ test "every stage fits a phone, and the picture is in view for each race" {
 }
 
 test "a small phone on its side shows the bottom lane along with the top one" {
-  tab = open_tab("/")
-  tab.resize(568, 320)
+  tab = open_page(screen: mouse_screen(568, 320))
   bottom_lane = tab.bounding_boxes(css(".lane"))[3]
   expect bottom_lane.y + bottom_lane.height <= 320.0
 }
@@ -85,7 +81,7 @@ fn is_within(inner: BoundingBox, outer: BoundingBox) -> Bool {
 
 test "in a window of any shape, the whole picture, the score and the pass are in view" {
   set_time_limit(240s)
-  tab = open_after(List.filled(15, sample_rounds()[0]))
+  tab = open_page(rounds: List.filled(15, sample_rounds()[0]))
   var faults = List<Text>()
   for has_pass in [false, true] {
     if has_pass {
@@ -123,8 +119,7 @@ fn comes_to_say_more(tab: BrowserTab, has_more: Bool) -> Bool {
 
 test "on a phone, a trap's result says that there's more below until the meter is in view" {
   set_time_limit(120s)
-  tab = open_after(Player { percent: 40 }.play_many(3, 1))
-  tab.resize(375, 667)
+  tab = open_page(rounds: Player { percent: 40 }.play_many(3, 1), screen: mouse_screen(375, 667))
   answer(tab, [0, 1, 2, 3])
   while tab.count(css(".trap")) == 0 {
     tab.click("Next race")
@@ -160,8 +155,10 @@ const windows: List<(Int, Int)> = [
 test "each stage opens on the picture and its button, and says so just while there's more below" {
   set_time_limit(120s)
   (width, height) = windows[each(0..windows.size)]
-  tab = open_after(Player { percent: 40 }.play_many(7, 1))
-  tab.resize(width, height)
+  tab = open_page(
+    rounds: Player { percent: 40 }.play_many(7, 1),
+    screen: mouse_screen(width, height),
+  )
   for button in ["Stop the belts", "Skip", "Replay", "Get your boarding pass", "New trip"] {
     expect is_in_window(tab, css("#hall"), width, height)
 
@@ -195,13 +192,11 @@ test "each stage of a flight opens on its date, the way back, the picture and it
     ((667, 375), true),
     ((960, 560), true),
   )
-  tab = open_blank_tab()
-  if has_touch { tab.add_touch_screen() }
-  tab.set_reduced_motion(true)
-  tab.store(:local, "flights", json.encode(logbook_of([flight_of("2027-03-01", "★★★★★★★")])))
-  tab.visit("/")
-  tab.set_frame_rate(4)
-  tab.resize(width, height)
+  tab = open_page(
+    flights: [flight_of("2027-03-01", "★★★★★★★")],
+    screen: Screen { width, height, has_touch },
+    wants_less_motion: true,
+  )
   expect is_in_window(tab, "Today’s flight", width, height)
   tab.click("Today’s flight")
   for button in ["Stop the belts", "Skip", "Replay", "Get your boarding pass", "Copy my result"] {
@@ -219,16 +214,14 @@ test "each stage of a flight opens on its date, the way back, the picture and it
 }
 
 test "a notice leaves a phone's picture and main button uncovered" {
-  tab = open_tab("/?flight=soon")
-  tab.resize(375, 667)
+  tab = open_page(address: "/?flight=soon", screen: mouse_screen(375, 667))
   for target in [css("#hall"), "Stop the belts"] {
     expect not tab.bounding_box(css(".toast")).overlaps(tab.bounding_box(target))
   }
 }
 
 test "a replay's slider shows between the picture and the buttons at 375 by 667" {
-  tab = open_after([])
-  tab.resize(375, 667)
+  tab = open_page(screen: mouse_screen(375, 667))
   answer(tab, [0, 1, 2, 3])
   tab.click("Replay")
   slider = tab.bounding_box("Share to subtract")
@@ -238,12 +231,12 @@ test "a replay's slider shows between the picture and the buttons at 375 by 667"
 
 test "random clicks and reloads break nothing" {
   set_time_limit(120s)
-  tab = open_after(Player { percent: 40 }.play_many(7, 1))
+  tab = open_page(rounds: Player { percent: 40 }.play_many(7, 1))
   tab.run_random_steps(80)
 }
 
 test "random clicks and reloads break nothing on a flight" {
   set_time_limit(120s)
   flights = [flight_of("2027-02-28", "★★★★✓✓✗✗"), flight_of("2027-03-01", "★★★★★★★")]
-  open_with(flights, "/?flight=2027-03-01").run_random_steps(80)
+  open_page(address: "/?flight=2027-03-01", flights: flights).run_random_steps(80)
 }

@@ -1,8 +1,7 @@
-import json
-import test_tabs { css, open_tab }
+import test_tabs { css }
 import ./estimate { estimate }
-import ./helpers/page { answer, open_after, pick }
-import ./helpers/samples { Player, guesser, journal_of, sample_rounds }
+import ./helpers/page { answer, open_page, pick, store_rounds }
+import ./helpers/samples { Player, guesser, sample_rounds }
 
 with test_tabs
 
@@ -10,7 +9,7 @@ expect [0, 390, 400, 550, 560, 710, 720, 800].map(points => cabin(points)[0])
   == ['S', 'S', 'E', 'E', 'B', 'B', 'F', 'F']
 
 test "the eighth race leads to a boarding pass, and then to a new trip" {
-  tab = open_after(Player { percent: 40 }.play_many(7, 1))
+  tab = open_page(rounds: Player { percent: 40 }.play_many(7, 1))
   answer(tab, [0, 1, 2, 3])
   tab.click("Get your boarding pass")
   expect tab.texts(css(".pass dd"))[0] == "{tab.texts(css(".score strong"))[0]} of 800"
@@ -26,7 +25,7 @@ test "the eighth race leads to a boarding pass, and then to a new trip" {
 }
 
 test "the pass is still there after a reload, with every race of the trip" {
-  tab = open_after(sample_rounds() + sample_rounds())
+  tab = open_page(rounds: sample_rounds() + sample_rounds())
   expect tab.texts(css(".pass h2")) == ["Economy"]
   expect tab.texts(css(".pass dd"))[..2] == ["440 of 800", "4 of 8"]
   expect tab.count(css(".best")) == 0
@@ -37,13 +36,13 @@ test "the pass is still there after a reload, with every race of the trip" {
 
 test "only a higher score is a new best" {
   (mixed, perfect) = (sample_rounds() + sample_rounds(), List.filled(8, sample_rounds()[0]))
-  expect open_after(mixed + perfect).texts(css(".best")) == ["New best"]
-  expect open_after(perfect + mixed).texts(css(".best")) == ["Your best is 800"]
-  expect open_after(mixed + mixed).texts(css(".best")) == ["Your best is 440"]
+  expect open_page(rounds: mixed + perfect).texts(css(".best")) == ["New best"]
+  expect open_page(rounds: perfect + mixed).texts(css(".best")) == ["Your best is 800"]
+  expect open_page(rounds: mixed + mixed).texts(css(".best")) == ["Your best is 440"]
 }
 
 test "the result can be copied" {
-  tab = open_after(Player { percent: 100, noise: 0.0 }.play_many(8, 1))
+  tab = open_page(rounds: Player { percent: 100, noise: 0.0 }.play_many(8, 1))
   share = tab.texts(css(".pass dd"))[2]
   tab.click("Copy my result")
   expect tab.copied()
@@ -52,7 +51,7 @@ test "the result can be copied" {
 }
 
 test "an unclear estimate has no figure on the pass, in its list or in what's copied" {
-  tab = open_after(guesser.play_many(8, 1))
+  tab = open_page(rounds: guesser.play_many(8, 1))
   expect tab.texts(css(".pass dd"))[2] == "–"
   expect tab.texts(css("tbody td:nth-child(5)")) == List.filled(8, Text("–"))
   tab.click("Copy my result")
@@ -60,14 +59,14 @@ test "an unclear estimate has no figure on the pass, in its list or in what's co
 }
 
 test "a double click on the way to the pass doesn't throw it away" {
-  tab = open_after(Player { percent: 40 }.play_many(7, 1))
+  tab = open_page(rounds: Player { percent: 40 }.play_many(7, 1))
   answer(tab, [0, 1, 2, 3])
   tab.double_click("Get your boarding pass")
   expect tab.count(css(".pass")) == 1
 }
 
 test "a second Enter on the way to the pass doesn't throw it away" {
-  tab = open_after(Player { percent: 40 }.play_many(7, 1))
+  tab = open_page(rounds: Player { percent: 40 }.play_many(7, 1))
   answer(tab, [0, 1, 2, 3])
   for _ in 0..2 { tab.press("enter") }
   expect tab.count(css(".pass")) == 1
@@ -75,7 +74,7 @@ test "a second Enter on the way to the pass doesn't throw it away" {
 
 test "however the pass is reached, no key hands it in until the player has moved to New trip" {
   set_time_limit(120s)
-  tab = open_after(Player { percent: 40 }.play_many(7, 1))
+  tab = open_page(rounds: Player { percent: 40 }.play_many(7, 1))
   answer(tab, [0, 1, 2, 3])
   match each("result", "replay", "reload") {
     "reload" => tab.reload()
@@ -103,15 +102,15 @@ test "however the pass is reached, no key hands it in until the player has moved
 
 test "the list shows the estimate moving as the player improves" {
   rounds = Player { percent: 0 }.play_many(8, 1) + Player { percent: 100 }.play_many(16, 2)
-  shown = open_after(rounds).texts(css("tbody td:nth-child(5)"))
+  shown = open_page(rounds: rounds).texts(css("tbody td:nth-child(5)"))
   expect shown == List.filled_by(8, race => share_in_words(estimate(rounds[..17 + race]).figure()))
   expect shown[7] == "100%" and shown[0] != shown[7]
 }
 
 test "going on in an old tab doesn't take away the pass that's being earned in another" {
-  old_tab = open_after(Player { percent: 40 }.play_many(6, 1))
+  old_tab = open_page(rounds: Player { percent: 40 }.play_many(6, 1))
   answer(old_tab, [0, 1, 2, 3])
-  tab = open_tab("/")
+  tab = open_page()
   pick(tab, [0, 1, 2])
   tab.click("Stop the belts")
   old_tab.click("Next race")
@@ -132,8 +131,7 @@ fn interleavings() -> List<List<Int>> {
 test "however two tabs take turns, the one that answers the eighth race gets that trip's pass" {
   set_time_limit(120s)
   played = (sample_rounds() + sample_rounds())[..each(6, 7)]
-  tabs = [open_after(played), open_tab("/")]
-  tabs[1].set_frame_rate(4)
+  tabs = [open_page(rounds: played), open_page()]
   var steps = [0, 0], won = [0, 0]
   for turn in interleavings()[each(0..10)] {
     tab = tabs[turn]
@@ -156,8 +154,8 @@ test "however two tabs take turns, the one that answers the eighth race gets tha
 
 test "handing in an old pass doesn't end a later trip, whose own pass is shown instead" {
   (mixed, perfect) = (sample_rounds() + sample_rounds(), List.filled(8, sample_rounds()[0]))
-  tab = open_after(mixed)
-  tab.store(:local, "journal", json.encode(journal_of(mixed + perfect)))
+  tab = open_page(rounds: mixed)
+  store_rounds(tab, mixed + perfect)
   tab.click("New trip")
   expect tab.texts(css(".pass dd")).first() == "800 of 800"
 }

@@ -1,6 +1,5 @@
-import json
 import test_tabs { BrowserTab, css }
-import ./helpers/page { open_with }
+import ./helpers/page { open_page, store_flights }
 import ./helpers/samples { Player, day, flight_of }
 
 with test_tabs
@@ -22,7 +21,7 @@ fn read_off(tab: BrowserTab, chart: Str, mark: Str, days: Int, most: Int) -> Lis
 fn nearest(number: F64) -> Int { number.round().to_int() else never }
 
 test "one flight has no chart" {
-  tab = open_with([flight_of("2027-01-09", "★★★★★★★★"), flight_of("2027-01-08", "★")], "/")
+  tab = open_page(flights: [flight_of("2027-01-09", "★★★★★★★★"), flight_of("2027-01-08", "★")])
   tab.click("My flights")
   expect tab.count(css("tbody tr")) == 1 and tab.count(css("figure")) == 0
 }
@@ -32,14 +31,10 @@ test "the charts place points and eye by date, and an unclear eye has only its p
     Player { percent: 20 }.fly(day("2026-12-30")),
     Player { percent: 135, noise: 0.8 }.fly(day("2027-01-09")),
   )
-  tab = open_with([last, first], "/")
+  tab = open_page(flights: [last, first])
   tab.click("My flights")
   expect tab.count(css("figure")) == 2
-  tab.store(:local, "flights", json.encode(samples.logbook_of([
-    last,
-    first,
-    flight_of("2027-01-07", "★★★✗✗✗✗✗"),
-  ])))
+  store_flights(tab, [last, first, flight_of("2027-01-07", "★★★✗✗✗✗✗")])
   expect tab.texts(css("#points-chart text")) == ["0", "400", "800", "2026-12-30", "2027-01-09"]
   expect read_off(tab, "#points-chart", "circle", 10, 800)
     == [(10, last.points(), last.points()), (8, 300, 300), (0, first.points(), first.points())]

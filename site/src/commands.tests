@@ -1,12 +1,12 @@
-import test_tabs { css, open_blank_tab, open_tab, wait }
+import test_tabs { css, wait }
 import ./helpers/canvas { picture_in }
-import ./helpers/page { listed_picks, names, open_after, pick }
+import ./helpers/page { listed_picks, names, open_page, pick }
 import ./helpers/samples { sample_rounds }
 
 with test_tabs
 
 test "a whole race can be played from the keyboard" {
-  tab = open_tab("/")
+  tab = open_page()
   [a, b, c, d] = names(tab) else never
   for key in ["2", "c", "4", "1", "3"] { tab.press(key) }
   expect listed_picks(tab) == [d, a, c, b]
@@ -17,7 +17,7 @@ test "a whole race can be played from the keyboard" {
 }
 
 test "keys can't reveal a race early, or change an answer once it's given" {
-  tab = open_tab("/")
+  tab = open_page()
   for key in ["s", "r"] { tab.press(key) }
   expect tab.is_visible("Who would win on solid floor?")
   pick(tab, [0, 1, 2])
@@ -27,14 +27,14 @@ test "keys can't reveal a race early, or change an answer once it's given" {
 }
 
 test "a held key picks once" {
-  tab = open_tab("/")
+  tab = open_page()
   tab.key_down("2")
   tab.key_repeat("2")
   expect listed_picks(tab) == [names(tab)[1]]
 }
 
 test "a pause holds the picture still, and stopping the belts ends it" {
-  tab = open_tab("/")
+  tab = open_page(frame_rate: 60)
   tab.click("Pause")
   before = picture_in(tab).find_child(0)
   wait(1s)
@@ -46,16 +46,14 @@ test "a pause holds the picture still, and stopping the belts ends it" {
 }
 
 test "someone who has asked for less motion starts with the picture paused" {
-  tab = open_blank_tab()
-  tab.set_reduced_motion(true)
-  tab.visit("/")
+  tab = open_page(wants_less_motion: true)
   expect tab.is_visible("Paused")
   tab.click("Resume")
   expect not tab.is_visible("Paused")
 }
 
 test "races are forgotten only after a yes" {
-  tab = open_after(sample_rounds())
+  tab = open_page(rounds: sample_rounds())
   tab.press("?")
   tab.click("Forget my races")
   tab.click("Cancel")

@@ -1,22 +1,18 @@
 // Flights, as they're played on the page.
 import json
-import test_tabs { BrowserTab, css, open_blank_tab, wait }
+import test_tabs { BrowserTab, css, wait }
 import ./estimate { estimate }
 import ./helpers/page {
-  answer, clock_at, names, open_after, open_with, pick, play, rows_by_lane, shown_drift,
-  whereabouts,
+  answer, clock_at, link, mouse_screen, names, noon, open_page, pick, play, rows_by_lane,
+  shown_drift, store_flights, store_rounds, whereabouts,
 }
-import ./helpers/samples {
-  Player, day, flight_of, flown, guesser, journal_of, races_on, sample_rounds,
-}
+import ./helpers/samples { Player, day, flight_of, flown, guesser, races_on, sample_rounds }
 import ./journal { Journal }
 import ./race { lanes }
 import ./round { Round }
 
 with test_tabs
-with Clock = clock_at("2027-01-09T12:00:00Z")
-
-const link = "/?flight=2027-01-09"
+with Clock = clock_at(noon)
 
 fn rounds_for_meter(tab: BrowserTab) -> List<Round> {
   json.decode<Journal>(tab.stored(:local, "journal") else never).rounds()
@@ -24,9 +20,8 @@ fn rounds_for_meter(tab: BrowserTab) -> List<Round> {
 
 test "a newcomer on a phone and a regular on a desktop get the same races, however they answer" {
   set_time_limit(120s)
-  (regular, newcomer) =
-    (open_after(Player { percent: 40 }.play_many(16, 1)), open_with([], "/", browser: "phone"))
-  newcomer.resize(375, 667)
+  regular = open_page(rounds: Player { percent: 40 }.play_many(16, 1))
+  newcomer = open_page(screen: mouse_screen(375, 667), browser: "phone")
   races = races_on(day("2027-01-09"))
   for (tab, order) in [(regular, [0, 1, 2, 3]), (newcomer, [3, 1, 0, 2])] {
     tab.click("Today’s flight")
@@ -49,7 +44,7 @@ test "a newcomer on a phone and a regular on a desktop get the same races, howev
 
 test "a link opens its flight, or else the trip with the reason, and saves nothing" {
   set_time_limit(120s)
-  tab = open_with([], "/")
+  tab = open_page()
   for date in ["2026-12-12", "2027-01-10"] {
     tab.visit("/?flight={date}")
     expect whereabouts(tab) == "Flight of {date}, 1, 0 points" and tab.count(css(".toast")) == 0
@@ -75,14 +70,9 @@ test "a link opens its flight, or else the trip with the reason, and saves nothi
 
 test "today is the device's own date, and a link from farther east works"
     with Clock = clock_at("2027-01-09T23:30:00Z") {
-  (tokyo, los_angeles) = (open_blank_tab(browser: "tokyo"), open_blank_tab(browser: "la"))
-  tokyo.set_time_zone("Asia/Tokyo")
-  los_angeles.set_time_zone("America/Los_Angeles")
-  for tab in [tokyo, los_angeles] {
-    tab.visit("/")
-    tab.click("Today’s flight")
-  }
-
+  tokyo = open_page(browser: "tokyo", time_zone: "Asia/Tokyo")
+  los_angeles = open_page(browser: "la", time_zone: "America/Los_Angeles")
+  for tab in [tokyo, los_angeles] { tab.click("Today’s flight") }
   expect whereabouts(tokyo) == "Flight of 2027-01-10, 1, 0 points"
   expect whereabouts(los_angeles) == "Flight of 2027-01-09, 1, 0 points"
   los_angeles.visit(tokyo.address())
@@ -92,7 +82,7 @@ test "today is the device's own date, and a link from farther east works"
 test "a flight carries on past midnight, even if it's then too old for a link" {
   set_time_limit(120s)
   date = each("2027-01-09", "2026-12-12")
-  tab = open_with([flight_of(date, "★★★★")], "/?flight={date}")
+  tab = open_page(address: "/?flight={date}", flights: [flight_of(date, "★★★★")])
   tab.hide()
   wait(13h)
   tab.show()
@@ -103,7 +93,7 @@ test "a flight carries on past midnight, even if it's then too old for a link" {
 }
 
 test "a link that was opened too soon doesn't keep Today’s flight from opening on the day" {
-  tab = open_with([], "/?flight=2027-01-11")
+  tab = open_page(address: "/?flight=2027-01-11")
   tab.hide()
   wait(48h)
   tab.show()
@@ -115,7 +105,7 @@ test "a link that was opened too soon doesn't keep Today’s flight from opening
 
 test "a flight resumes after leaving at any stage, by the buttons or by the browser's own" {
   set_time_limit(120s)
-  tab = open_with([flight_of("2027-01-09", "★✓")], "/")
+  tab = open_page(flights: [flight_of("2027-01-09", "★✓")])
   expect whereabouts(tab) == "1, 0 points"
   tab.click("Today’s flight")
   pick(tab, races_on(day("2027-01-09"))[2].finishing_order()[..3])
@@ -135,9 +125,9 @@ test "a flight resumes after leaving at any stage, by the buttons or by the brow
 test "of two tabs, only the first answer counts, and a reload doesn't take one back" {
   set_time_limit(120s)
   rounds = flown(day("2027-01-09"), "✓✗★✓")
-  first = open_with([], link)
+  first = open_page(address: link)
   play(first, rounds[..2])
-  second = open_with([], link)
+  second = open_page(address: link)
   pick(first, rounds[2].ranking.picks[..3])
   pick(second, rounds[2].ranking.picks.reversed()[..3])
   for tab in [first, second] { tab.click("Stop the belts") }
@@ -158,17 +148,16 @@ test "of two tabs, only the first answer counts, and a reload doesn't take one b
 }
 
 test "a tab that slept through the end of its flight is shown the pass that was earned" {
-  tab = open_with([flight_of("2027-01-09", "★★")], link)
-  elsewhere = samples.logbook_of([flight_of("2027-01-09", "★★★★✓✓✗✗")])
-  tab.store(:local, "flights", json.encode(elsewhere), is_heard: false)
+  tab = open_page(address: link, flights: [flight_of("2027-01-09", "★★")])
+  store_flights(tab, [flight_of("2027-01-09", "★★★★✓✓✗✗")], is_heard: false)
   pick(tab, [0, 1, 2])
   tab.click("Stop the belts")
   expect tab.texts(css(".pass dd"))[0] == "540 of 800" and tab.stored(:local, "journal") is none
 }
 
 test "a flight that was forgotten in another tab starts over, without the answer to a later race" {
-  tab = open_with([flight_of("2027-01-09", "★★")], link)
-  other = open_with([], "/")
+  tab = open_page(address: link, flights: [flight_of("2027-01-09", "★★")])
+  other = open_page()
   for button in ["How to play", "Forget my races", "Forget"] { other.click(button) }
   pick(tab, [0, 1, 2])
   tab.click("Stop the belts")
@@ -179,14 +168,8 @@ test "a flight that was forgotten in another tab starts over, without the answer
 test "a trip from before flights waits, and neither it nor the flight changes the other" {
   set_time_limit(180s)
   (earlier, trip) = (Player { percent: 20 }.play_many(8, 1), sample_rounds()[..3])
-  tab = open_blank_tab()
-  tab.store(
-    :local,
-    "journal",
-    "\{\"trip\":{json.encode(trip)},\"earlier\":{json.encode(earlier)},\"best\":600}",
-  )
-  tab.visit("/")
-  tab.set_frame_rate(4)
+  journal = "\{\"trip\":{json.encode(trip)},\"earlier\":{json.encode(earlier)},\"best\":600}"
+  tab = open_page(saved_texts: [("journal", journal)])
   tab.click("Today’s flight")
   flight = flown(day("2027-01-09"), "★★★★★★★★")
   play(tab, flight)
@@ -205,7 +188,7 @@ test "a trip from before flights waits, and neither it nor the flight changes th
 }
 
 test "a flight goes on when nothing can be saved" {
-  tab = open_with([], link)
+  tab = open_page(address: link)
   tab.set_storage_full(true)
   play(tab, flown(day("2027-01-09"), "★✓"))
   expect whereabouts(tab) == "Flight of 2027-01-09, 3, 170 points"
@@ -213,8 +196,7 @@ test "a flight goes on when nothing can be saved" {
 
 test "the eighth answer earns a pass, whose copied link opens race 1 for a friend" {
   set_time_limit(120s)
-  tab = open_after(Player { percent: 10 }.play_many(16, 1))
-  tab.visit("{link}&from=chat#top")
+  tab = open_page(address: "{link}&from=chat#top", rounds: Player { percent: 10 }.play_many(16, 1))
   rounds = flown(day("2027-01-09"), "★★★★✓✓✗✗")
   play(tab, rounds)
   tab.press("enter")
@@ -229,14 +211,15 @@ test "the eighth answer earns a pass, whose copied link opens race 1 for a frien
   expect words == "Who Is Really Running, flight of 2027-01-09: ★★★★✓✓✗✗ 540/800."
   expect address.split('/').list() is ["http:" | "https:", "", host, "?flight=2027-01-09"]
     and host != ""
-  expect whereabouts(open_with([], link, browser: "friend")) == "Flight of 2027-01-09, 1, 0 points"
-  expect open_with([], link).texts(css(".pass dd")) == tab.texts(css(".pass dd"))
+  expect whereabouts(open_page(address: link, browser: "friend"))
+    == "Flight of 2027-01-09, 1, 0 points"
+  expect open_page(address: link).texts(css(".pass dd")) == tab.texts(css(".pass dd"))
 }
 
 test "a pass and its copy have the flight's own eye, or none, whatever the meter says" {
   (player, eye) = each((guesser, Text("–")), (Player { percent: 60 }, Text("55%")))
-  tab = open_with([player.fly(day("2027-01-09"))], "/")
-  tab.store(:local, "journal", json.encode(journal_of(Player { percent: 140 }.play_many(16, 1))))
+  tab = open_page(flights: [player.fly(day("2027-01-09"))])
+  store_rounds(tab, Player { percent: 140 }.play_many(16, 1))
   tab.click("Today’s flight")
   expect tab.texts(css(".pass dd"))[2] == eye
   expect tab.texts(css(".meter h2")) == ["You subtract about 140% of a belt"]
@@ -247,7 +230,7 @@ test "a pass and its copy have the flight's own eye, or none, whatever the meter
 
 test "a flight from before 2027-01-16 gives the same pass as ever for going by the slowest belt" {
   set_time_limit(120s)
-  tab = open_with([], link)
+  tab = open_page(address: link)
   for race in races_on(day("2027-01-09")) {
     answer(tab, lanes.sorted_by(lane => race.runners[lane].belt.abs()))
     tab.press("enter")

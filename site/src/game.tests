@@ -1,16 +1,12 @@
-import json
-import test_tabs { BrowserTab, css, open_blank_tab, wait }
+import test_tabs { BrowserTab, css, wait }
 import ./helpers/canvas { picture_in }
-import ./helpers/page { answer, listed_picks, open_after }
-import ./helpers/samples { flight_of, journal_of, logbook_of, sample_rounds }
+import ./helpers/page { answer, listed_picks, mouse_screen, open_page, store_flights, store_rounds }
+import ./helpers/samples { flight_of, sample_rounds }
 
 with test_tabs
 
 test "someone who has asked for less motion finds the second race paused too" {
-  tab = open_blank_tab()
-  tab.set_reduced_motion(true)
-  tab.visit("/")
-  tab.set_frame_rate(4)
+  tab = open_page(wants_less_motion: true)
   tab.click("Resume")
   answer(tab, [0, 1, 2, 3])
   tab.click("Next race")
@@ -23,7 +19,6 @@ test "someone who has asked for less motion finds the second race paused too" {
 
 // Whether the picture moves in the next second.
 fn is_moving(tab: BrowserTab) -> Bool {
-  tab.set_frame_rate(4)
   picture = picture_in(tab)
   before = picture.arrow_colors()
   wait(1s)
@@ -58,11 +53,9 @@ fn take_step(tab: BrowserTab, step: Str) {
   match step {
     "reload" => tab.reload()
     "answer" => answer(tab, [0, 1, 2, 3])
-    "elsewhere" =>
-      tab.store(:local, "journal", json.encode(journal_of(List.filled(8, sample_rounds()[1]))))
+    "elsewhere" => store_rounds(tab, List.filled(8, sample_rounds()[1]))
     "link" => tab.visit("/?flight=2027-03-01")
-    "landed" =>
-      tab.store(:local, "flights", json.encode(logbook_of([flight_of("2027-03-01", "★★★★★★★★")])))
+    "landed" => store_flights(tab, [flight_of("2027-03-01", "★★★★★★★★")])
     "forget" => for button in ["How to play", "Forget my races", "Forget"] { tab.click(button) }
     button => tab.click(button)
   }
@@ -71,7 +64,7 @@ fn take_step(tab: BrowserTab, step: Str) {
 test "whatever led to a race or a pass, it moves by itself just if less motion isn't asked for" {
   set_time_limit(120s)
   ((played, steps), wants_less) = (ways[each(0..ways.size)], each(true, false))
-  tab = open_after(List.filled(played, sample_rounds()[0]))
+  tab = open_page(rounds: List.filled(played, sample_rounds()[0]))
 
   // The device's setting can change while the page is open.
   tab.set_reduced_motion(wants_less)
@@ -83,9 +76,7 @@ test "whatever led to a race or a pass, it moves by itself just if less motion i
 }
 
 test "the real race and a replay play at once, even for someone who has asked for less motion" {
-  tab = open_after([])
-  tab.set_reduced_motion(true)
-  tab.reload()
+  tab = open_page(wants_less_motion: true)
   if each(true, false) { tab.click("Resume") }
   page.pick(tab, [0, 1, 2])
   tab.click("Stop the belts")
@@ -96,7 +87,7 @@ test "the real race and a replay play at once, even for someone who has asked fo
 }
 
 test "pressing the notice starts a race that began paused, with nobody ranked" {
-  tab = open_after([])
+  tab = open_page()
   tab.set_reduced_motion(true)
   answer(tab, [0, 1, 2, 3])
   tab.click("Next race")
@@ -106,8 +97,7 @@ test "pressing the notice starts a race that began paused, with nobody ranked" {
 
 test "at every stage, pressing the notice ends a pause and picks nobody, even where it's over a lane" {
   set_time_limit(120s)
-  tab = open_after(List.filled(7, sample_rounds()[0]))
-  tab.resize(667, 375)
+  tab = open_page(rounds: List.filled(7, sample_rounds()[0]), screen: mouse_screen(667, 375))
   notice = css(".call > *", text: "Paused")
   for step in ["Stop the belts", "Skip", "Replay", "Get your boarding pass", "New trip"] {
     tab.press("p")

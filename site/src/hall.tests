@@ -1,11 +1,13 @@
-import test_tabs { open_tab, wait }
+import test_tabs { wait }
 import ./helpers/canvas { picture_in, units_per_stride }
-import ./helpers/page { answer, names, open_on, pick, result_rows, rows_by_lane, shown_drift }
+import ./helpers/page {
+  answer, desktop, names, open_page, pick, result_rows, rows_by_lane, shown_drift,
+}
 
 with test_tabs
 
 test "each lane shows a different child, and the panel hides her legs" {
-  tab = open_tab("/")
+  tab = open_page()
   picture = picture_in(tab)
   var seen = Set<Text>()
   for lane in 0..4 {
@@ -19,8 +21,7 @@ test "each lane shows a different child, and the panel hides her legs" {
 
 test "the children and the arrows on the canvas move as the result's table says" {
   set_time_limit(120s)
-  tab = open_tab("/")
-  tab.set_frame_rate(25)
+  tab = open_page(frame_rate: 25)
   wait(80ms)
   picture = picture_in(tab)
   children = List.filled_by(4, lane => picture.find_child(lane))
@@ -48,7 +49,7 @@ test "the children and the arrows on the canvas move as the result's table says"
 }
 
 test "at the finish, each child has covered the course in proportion to her speed, and has her medal" {
-  tab = open_tab("/")
+  tab = open_page()
   answer(tab, [0, 1, 2, 3])
   picture = picture_in(tab)
   rows = result_rows(tab)
@@ -67,8 +68,7 @@ test "at the finish, each child has covered the course in proportion to her spee
 
 test "heads bob just the same in one race as in another" {
   set_time_limit(120s)
-  tab = open_tab("/")
-  tab.set_frame_rate(25)
+  tab = open_page(frame_rate: 25)
   var levels = List<List<Int>>()
   for _ in 0..2 {
     answer(tab, [0, 1, 2, 3])
@@ -84,7 +84,7 @@ test "heads bob just the same in one race as in another" {
 }
 
 test "nobody jumps when the belts begin to stop" {
-  tab = open_on(:desktop)
+  tab = open_page(screen: desktop)
   pick(tab, [0, 1, 2])
   wait(500ms)
   picture = picture_in(tab)

@@ -1,10 +1,10 @@
 // What the player has earned stays as it was, whatever they play next.
 import test_tabs { BrowserTab, css }
-import ./helpers/page { clock_at, open_after, open_with, play, whereabouts }
+import ./helpers/page { clock_at, noon, open_page, play, whereabouts }
 import ./helpers/samples { Player, day, flight_of, flown, guesser, sample_rounds }
 
 with test_tabs
-with Clock = clock_at("2027-01-09T12:00:00Z")
+with Clock = clock_at(noon)
 
 fn fly_perfectly_and_return(tab: BrowserTab) {
   tab.click("Today’s flight")
@@ -25,7 +25,7 @@ fn copy_result(tab: BrowserTab) -> Text {
 
 test "a trip's pass keeps its figure after a flight, while the meter moves on" {
   set_time_limit(120s)
-  tab = open_after(Player { percent: 40, noise: 0.6 }.play_many(8, 284))
+  tab = open_page(rounds: Player { percent: 40, noise: 0.6 }.play_many(8, 284))
   expect figures(tab) == ["40%", "40%"]
   fly_perfectly_and_return(tab)
   for _ in 0..2 {
@@ -38,7 +38,7 @@ test "a trip's pass keeps its figure after a flight, while the meter moves on" {
 
 test "a trip's pass that has no figure doesn't get one from a flight" {
   set_time_limit(120s)
-  tab = open_after(guesser.play_many(8, 1))
+  tab = open_page(rounds: guesser.play_many(8, 1))
   fly_perfectly_and_return(tab)
   expect tab.texts(css(".meter h2")) == ["You subtract about 105% of a belt"]
   expect figures(tab) == ["–", "–"]
@@ -48,7 +48,7 @@ test "a trip's pass that has no figure doesn't get one from a flight" {
 test "a flight before a trip's eighth race counts in its last row and on its pass alike" {
   set_time_limit(120s)
   trip = guesser.play_many(8, 1)
-  tab = open_after(trip[..7])
+  tab = open_page(rounds: trip[..7])
   fly_perfectly_and_return(tab)
   play(tab, trip[7..])
   [on_pass, in_list] = figures(tab) else never
@@ -77,8 +77,8 @@ type Errand = fly_here | fly_in_other_tab | reload | decline_to_forget
 test "whatever the player does short of handing it in or forgetting, a pass stays as it was earned" {
   set_time_limit(120s)
   yesterday = Player { percent: 20 }.fly(day("2027-01-08"))
-  other_tab = open_with([yesterday], "/?flight=2027-01-09")
-  tab = open_after(Player { percent: 20 }.play_many(16, 1))
+  other_tab = open_page(address: "/?flight=2027-01-09", flights: [yesterday])
+  tab = open_page(rounds: Player { percent: 20 }.play_many(16, 1))
   earned = read_passes(tab)
 
   // These answers are far from the trip's, so that they move the meter.
@@ -107,11 +107,11 @@ test "whatever the player does short of handing it in or forgetting, a pass stay
 
 test "a whole trip and the start of the next leave finished and unfinished flights as they were" {
   set_time_limit(120s)
-  tab = open_with([flight_of("2027-01-08", "★★★★✓✓✗✗"), flight_of("2027-01-09", "★✓★")], "/")
+  tab = open_page(flights: [flight_of("2027-01-08", "★★★★✓✓✗✗"), flight_of("2027-01-09", "★✓★")])
   saved = tab.stored(:local, "flights")
   answers = sample_rounds() + sample_rounds()
   play(tab, answers[..7])
-  other_tab = open_with([], "/")
+  other_tab = open_page()
   play(tab, answers[7..])
   expect tab.count(css(".pass")) == 1
   if each("New trip", "a ninth answer") == "New trip" {

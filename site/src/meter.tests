@@ -1,7 +1,7 @@
 import test_tabs { css }
 import ./estimate { estimate }
 import ./eye { Share }
-import ./helpers/page { answer, open_after, result_rows, shown_drift }
+import ./helpers/page { answer, open_page, result_rows, shown_drift }
 import ./helpers/samples { Player, guesser }
 
 with test_tabs
@@ -33,7 +33,7 @@ test "no range that has 100% in it gets the words for being fooled or overcorrec
 }
 
 test "there's no figure until three races have been run" {
-  tab = open_after(Player { percent: 40 }.play_many(1, 1))
+  tab = open_page(rounds: Player { percent: 40 }.play_many(1, 1))
   expect tab.texts(css(".meter h2")) == ["2 more races to measure your eye"]
   answer(tab, [0, 1, 2, 3])
   expect tab.texts(css(".meter h2")) == ["1 more race to measure your eye"]
@@ -44,7 +44,7 @@ test "there's no figure until three races have been run" {
 
 test "the meter gives the share and its range, and draws its tallest bar there" {
   rounds = Player { percent: 40 }.play_many(16, 1)
-  (tab, found) = (open_after(rounds), estimate(rounds))
+  (tab, found) = (open_page(rounds: rounds), estimate(rounds))
   expect 35 <= found.share <= 45
   expect tab.texts(css(".meter h2")) == ["You subtract about {found.share}% of a belt"]
   expect tab.texts(css(".range")) == ["likely {found.low}–{found.high}%"]
@@ -55,13 +55,13 @@ test "the meter gives the share and its range, and draws its tallest bar there" 
 }
 
 test "someone who overcorrects is told so" {
-  tab = open_after(Player { percent: 140 }.play_many(16, 1))
+  tab = open_page(rounds: Player { percent: 140 }.play_many(16, 1))
   expect tab.has_text(css(".meter"), "You overcorrect")
 }
 
 test "each steady player gets the advice that fits" {
   (percent, words) = each((40, fooled), (100, hardly_fooled), (140, overcorrects))
-  tab = open_after(Player { percent }.play_many(16, 1))
+  tab = open_page(rounds: Player { percent }.play_many(16, 1))
   expect tab.texts(css(".meter p")) == [words]
   if percent == 100 {
     expect tab.texts(css(".meter h2")) == ["You subtract about 100% of a belt"]
@@ -71,7 +71,7 @@ test "each steady player gets the advice that fits" {
 
 test "someone who guesses gets no figure and no range, and is told what to watch" {
   rounds = guesser.play_many(8, 1)
-  (tab, found) = (open_after(rounds), estimate(rounds))
+  (tab, found) = (open_page(rounds: rounds), estimate(rounds))
   expect (found.low, found.high) == (20, 140)
   expect tab.texts(css(".meter h2")) == ["No clear pattern yet"]
   expect tab.count(css(".likely")) == 0 and tab.count(css(".range")) == 0
@@ -81,7 +81,7 @@ test "someone who guesses gets no figure and no range, and is told what to watch
 
 test "an exact but shaky player gets a figure after three races, and no verdict" {
   (seed, share, range) = each((0, 80, "65–100"), (17, 125, "95–145"), (7, 105, "70–140"))
-  tab = open_after(Player { percent: 100, noise: 1.0 }.play_many(3, seed))
+  tab = open_page(rounds: Player { percent: 100, noise: 1.0 }.play_many(3, seed))
   expect tab.texts(css(".meter h2")) == ["You subtract about {share}% of a belt"]
   expect tab.texts(css(".range")) == ["likely {range}%"]
   expect tab.texts(css(".meter p")) == [not_shown_yet]
@@ -89,7 +89,7 @@ test "an exact but shaky player gets a figure after three races, and no verdict"
 
 test "a trap is owned up to afterward, and its decoy does seem fastest at that share" {
   rounds = Player { percent: 40 }.play_many(16, 1)
-  tab = open_after(rounds)
+  tab = open_page(rounds: rounds)
   tab.click("New trip")
   var traps = 0
   for _ in 0..4 {

@@ -1,31 +1,28 @@
 import test_tabs { BrowserTab, css }
-import ./helpers/page { clock_at, open_with, pick, play, whereabouts }
+import ./helpers/page { clock_at, noon, open_page, pick, play, whereabouts }
 import ./helpers/samples { Player, day, flight_of, flown }
 
 with test_tabs
-with Clock = clock_at("2027-01-09T12:00:00Z")
+with Clock = clock_at(noon)
 
 fn open_log(tab: BrowserTab) { tab.click(css(".toolbar [aria-label='My flights']")) }
 
 fn rows(tab: BrowserTab) -> List<Text> { tab.texts(css("dialog tbody tr")) }
 
 test "the log lists finished flights, latest first, and marks the earliest of the best" {
-  tab = open_with(
-    [
-      flight_of("2027-01-09", "★★★★✓✓✗✗"),
-      flight_of("2027-01-07", "★★★★✓✓✗✗"),
-      flight_of("2027-01-08", "★★★✗✗✗✗✗"),
-      flight_of("2027-01-06", "★★★★★★★"),
-    ],
-    "/",
-  )
+  tab = open_page(flights: [
+    flight_of("2027-01-09", "★★★★✓✓✗✗"),
+    flight_of("2027-01-07", "★★★★✓✓✗✗"),
+    flight_of("2027-01-08", "★★★✗✗✗✗✗"),
+    flight_of("2027-01-06", "★★★★★★★"),
+  ])
   open_log(tab)
   expect rows(tab)
     == ["2027-01-09 ★★★★✓✓✗✗ 540 –", "2027-01-08 ★★★✗✗✗✗✗ 300 –", "2027-01-07 Best ★★★★✓✓✗✗ 540 –"]
 }
 
 test "with no flight finished, the log offers today's" {
-  tab = open_with([flight_of("2027-01-09", "★")], "/")
+  tab = open_page(flights: [flight_of("2027-01-09", "★")])
   open_log(tab)
   expect rows(tab) == []
   tab.click(css("dialog button", text: "Today’s flight"))
@@ -33,7 +30,7 @@ test "with no flight finished, the log offers today's" {
 }
 
 test "the log doesn't give the last race away before the finish" {
-  tab = open_with([flight_of("2027-01-09", "★★★★★★★")], "/?flight=2027-01-09")
+  tab = open_page(address: "/?flight=2027-01-09", flights: [flight_of("2027-01-09", "★★★★★★★")])
   pick(tab, flown(day("2027-01-09"), "★★★★★★★★")[7].ranking.picks[..3])
   tab.click("Stop the belts")
   open_log(tab)
@@ -49,7 +46,10 @@ test "the 61st flight pushes out the earliest, and the log fits a phone" {
     60,
     days => Player { percent: 40 + days }.fly(day("2026-11-10").plus_days(days) else never),
   )
-  tab = open_with(past + [flight_of("2027-01-09", "★★★★★★★")], "/?flight=2027-01-09")
+  tab = open_page(
+    address: "/?flight=2027-01-09",
+    flights: past + [flight_of("2027-01-09", "★★★★★★★")],
+  )
   play(tab, flown(day("2027-01-09"), "★★★★★★★★")[7..])
   open_log(tab)
   for (width, height) in [(375, 667), (320, 480)] {
@@ -70,14 +70,14 @@ test "a flight that the log has dropped can't be flown again by setting the cloc
     61,
     days => Player { percent: 50 }.fly(day("2027-01-09").plus_days(days) else never),
   )
-  tab = open_with(later, each("/", "/?flight=2027-01-09"))
+  tab = open_page(address: each("/", "/?flight=2027-01-09"), flights: later)
   if tab.address() == "/" { tab.click("Today’s flight") }
   expect tab.is_visible("That flight has left.") and whereabouts(tab) == "1, 0 points"
 }
 
 test "forgetting says that it erases flights, and does so only after a yes" {
   flights = [flight_of("2027-01-09", "★★★★✓✓✗✗"), flight_of("2027-01-08", "★")]
-  tab = open_with(flights, each("/", "/?flight=2027-01-09"))
+  tab = open_page(address: each("/", "/?flight=2027-01-09"), flights: flights)
   saved = tab.stored(:local, "flights")
   for button in ["How to play", "Forget my races"] { tab.click(button) }
   expect tab.has_text(css("dialog.confirm"), "Your flights will be erased.")

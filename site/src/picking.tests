@@ -1,10 +1,10 @@
-import test_tabs { css, open_tab }
-import ./helpers/page { listed_picks, names, pick }
+import test_tabs { css }
+import ./helpers/page { listed_picks, names, open_page, pick }
 
 with test_tabs
 
 test "tapping lanes ranks their children, and the last needs no tap" {
-  tab = open_tab("/")
+  tab = open_page()
   [a, b, c, d] = names(tab) else never
   expect tab.is_visible("Tap the child who is really the fastest.")
   pick(tab, [2])
@@ -15,13 +15,13 @@ test "tapping lanes ranks their children, and the last needs no tap" {
 }
 
 test "tapping all four in order leaves all four ranked" {
-  tab = open_tab("/")
+  tab = open_page()
   pick(tab, [0, 1, 2, 3])
   expect listed_picks(tab) == names(tab) and tab.is_enabled("Stop the belts")
 }
 
 test "a second tap takes a pick back, and Clear takes them all" {
-  tab = open_tab("/")
+  tab = open_page()
   expect tab.is_disabled("Clear")
   pick(tab, [2, 0, 3, 0])
   expect listed_picks(tab) == [names(tab)[2]]
@@ -30,7 +30,7 @@ test "a second tap takes a pick back, and Clear takes them all" {
 }
 
 test "dragging a child changes the order" {
-  tab = open_tab("/")
+  tab = open_page()
   [a, b, c, d] = names(tab) else never
   pick(tab, [0, 1, 2])
   tab.drag(css(".picks li:nth-child(4)"), css(".picks li:nth-child(1)"))

@@ -1,18 +1,18 @@
-import test_tabs { css, open_tab, wait }
-import ./helpers/page { answer, open_after, pick }
+import test_tabs { css, wait }
+import ./helpers/page { answer, open_page, pick }
 import ./helpers/samples { sample_rounds }
 
 with test_tabs
 
 test "the strip marks each race, and adds up the points" {
-  tab = open_after(sample_rounds())
+  tab = open_page(rounds: sample_rounds())
   expect tab.texts(css(".progress li")) == ["★", "✓", "✗", "✗", "5", "6", "7", "8"]
   expect tab.texts(css(".progress [aria-current]")) == ["5"]
   expect tab.texts(css(".score")) == ["220 points"]
 }
 
 test "the score doesn't give the result away before the finish" {
-  tab = open_after(sample_rounds())
+  tab = open_page(rounds: sample_rounds())
   pick(tab, [0, 1, 2])
   tab.click("Stop the belts")
   wait(1s)
@@ -24,7 +24,7 @@ test "the score doesn't give the result away before the finish" {
 }
 
 test "a reload during the race doesn't take the answer back" {
-  tab = open_tab("/")
+  tab = open_page()
   pick(tab, [0, 1, 2])
   tab.click("Stop the belts")
   tab.reload()
@@ -32,7 +32,7 @@ test "a reload during the race doesn't take the answer back" {
 }
 
 test "races that are played in two tabs at once all count" {
-  (one, other) = (open_tab("/"), open_tab("/"))
+  (one, other) = (open_page(), open_page())
   pick(one, [0, 1, 2])
   pick(other, [3, 2, 1])
   for step in ["Stop the belts", "Skip", "Next race"] {
@@ -45,7 +45,7 @@ test "races that are played in two tabs at once all count" {
 }
 
 test "the game goes on when nothing can be saved" {
-  tab = open_tab("/")
+  tab = open_page()
   tab.set_storage_full(true)
   for _ in 0..2 {
     answer(tab, [0, 1, 2, 3])
@@ -56,8 +56,6 @@ test "the game goes on when nothing can be saved" {
 }
 
 test "a damaged journal gives a fresh start" {
-  tab = open_tab("/")
-  tab.store(:local, "journal", `{"trip":[{"race":7}]}`)
-  tab.reload()
+  tab = open_page(saved_texts: [("journal", `{"trip":[{"race":7}]}`)])
   expect tab.texts(css(".progress [aria-current]")) == ["1"]
 }

@@ -1,11 +1,10 @@
-import test_tabs { css, open_tab }
-import ./helpers/page { answer, names, result_rows, shown_drift }
+import test_tabs { css }
+import ./helpers/page { answer, names, open_page, result_rows, shown_drift }
 
 with test_tabs
 
 test "the result lists the children by their own speed, and its sums and points add up" {
-  tab = open_tab("/")
-  tab.set_frame_rate(4)
+  tab = open_page()
   for order in [[0, 1, 2, 3], [2, 0, 3, 1], [3, 2, 1, 0], [1, 3, 0, 2]] {
     said = order.map(lane => names(tab)[lane])
     answer(tab, order)

@@ -1,13 +1,10 @@
 // Coming back to the page, or to a race, by the browser's own buttons.
-import json
 import test_tabs { BrowserTab, css, wait }
-import ./helpers/page { answer, clock_at, open_still }
-import ./helpers/samples { flight_of, logbook_of }
+import ./helpers/page { answer, clock_at, link, noon, open_page, touch_screen }
+import ./helpers/samples { flight_of }
 
 with test_tabs
-with Clock = clock_at("2027-01-09T12:00:00Z")
-
-const link = "/?flight=2027-01-09"
+with Clock = clock_at(noon)
 
 fn scroll_to_foot(tab: BrowserTab) {
   tab.scroll_by(css("html"), 0.0, 3000.0)
@@ -26,7 +23,7 @@ fn opens_in_view(tab: BrowserTab, button: Str, height: Int) -> Bool {
 
 test "after a reload at the foot of the page, the next race opens on the picture and its button" {
   (address, height) = (each("/", link), each(667, 553))
-  tab = open_still(address, 375, height, has_touch: true)
+  tab = open_page(address: address, screen: touch_screen(375, height), wants_less_motion: true)
   answer(tab, [0, 1, 2, 3])
   scroll_to_foot(tab)
   tab.reload()
@@ -35,7 +32,7 @@ test "after a reload at the foot of the page, the next race opens on the picture
 
 test "so does a trip that was left scrolled, after the browser's Back and Forward" {
   height = each(667, 553)
-  tab = open_still(link, 375, height, has_touch: true)
+  tab = open_page(address: link, screen: touch_screen(375, height), wants_less_motion: true)
   tab.click("Back to my trip")
   scroll_to_foot(tab)
   tab.back()
@@ -48,8 +45,11 @@ test "every entry in the history opens in view, from either side and on a reload
   set_time_limit(240s)
   (width, height) = each((375, 667), (667, 375))
   (answers, reloads) = each((false, false), (false, true), (true, false))
-  tab = open_still("/", width, height, has_touch: true)
-  tab.store(:local, "flights", json.encode(logbook_of([flight_of("2027-01-08", "★★★★★★★★")])))
+  tab = open_page(
+    flights: [flight_of("2027-01-08", "★★★★★★★★")],
+    screen: touch_screen(width, height),
+    wants_less_motion: true,
+  )
 
   // Some of these entries share a page, and the browser loads one afresh for the others.
   tab.click("Today’s flight")

@@ -1,14 +1,14 @@
-import test_tabs { css, open_tab, wait }
+import test_tabs { css, wait }
 import ./helpers/canvas { picture_in }
 import ./helpers/page {
-  answer, answered_race, names, open_after, open_on, rows_by_lane, shown_drift,
+  answer, answered_race, desktop, names, open_page, rows_by_lane, shown_drift,
 }
 import ./helpers/samples { Player, guesser }
 
 with test_tabs
 
 test "the slider takes the children from the speeds that were seen to their own" {
-  tab = open_tab("/")
+  tab = open_page()
   answer(tab, [0, 1, 2, 3])
   (rows, drift) = (rows_by_lane(tab), shown_drift(tab))
   tab.click("Replay")
@@ -28,8 +28,7 @@ test "the slider takes the children from the speeds that were seen to their own"
 }
 
 test "with all of each belt subtracted, the canvas moves each child at her own speed" {
-  tab = open_tab("/")
-  tab.set_frame_rate(25)
+  tab = open_page(frame_rate: 25)
   answer(tab, [0, 1, 2, 3])
   rows = rows_by_lane(tab)
   tab.click("Replay")
@@ -46,7 +45,7 @@ test "with all of each belt subtracted, the canvas moves each child at her own s
 }
 
 test "a replay offers the player's own share, and leaves the answer and the score alone" {
-  tab = open_after(Player { percent: 40 }.play_many(4, 1))
+  tab = open_page(rounds: Player { percent: 40 }.play_many(4, 1))
   answer(tab, [0, 1, 2, 3])
   result = tab.screen()
   tab.click("Replay")
@@ -58,7 +57,7 @@ test "a replay offers the player's own share, and leaves the answer and the scor
 }
 
 test "a replay offers no share of the player's own while the estimate is unclear" {
-  tab = open_after(guesser.play_many(7, 1))
+  tab = open_page(rounds: guesser.play_many(7, 1))
   answer(tab, [0, 1, 2, 3])
   tab.click("Replay")
   expect tab.texts(css(".meter h2")) == ["No clear pattern yet"]
@@ -67,7 +66,7 @@ test "a replay offers no share of the player's own while the estimate is unclear
 
 test "each replay begins at 0%, with the children where they started" {
   set_time_limit(120s)
-  tab = open_on(:desktop)
+  tab = open_page(screen: desktop)
   answer(tab, [0, 1, 2, 3])
   (race, picture) = (answered_race(tab), picture_in(tab))
   for _ in 0..2 {

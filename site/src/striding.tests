@@ -3,12 +3,14 @@ import math { tau }
 import test_tabs { BrowserTab, wait }
 import ./eye { Share }
 import ./helpers/canvas { Picture, picture_in }
-import ./helpers/page { Screen, answer, answered_race, clock_at, open_on, open_with, pick, play }
+import ./helpers/page {
+  answer, answered_race, clock_at, desktop, noon, open_page, phone, pick, play,
+}
 import ./helpers/samples { day, flight_of, flown, races_on }
 import ./race { Lane, Race, Runner, lanes }
 
 with test_tabs
-with Clock = clock_at("2027-01-09T12:00:00Z")
+with Clock = clock_at(noon)
 
 fn strides_in(ms: Int, speed: Int) -> F64 { F64(ms) / (3360.0 / F64(speed)) }
 
@@ -43,8 +45,8 @@ fn poses_on_floor(picture: Picture, race: Race, run_ms: Int) -> List<(F64, Int)>
 
 test "in the real race, each child bobs twice to each stride of her own" {
   set_time_limit(120s)
-  (screen, is_flight) = each((Screen.desktop, false), (Screen.phone, true))
-  tab = open_on(screen)
+  (screen, is_flight) = each((desktop, false), (phone, true))
+  tab = open_page(screen: screen)
   flight_race = if is_flight { some(fly_to(tab, 0)) } else { none }
   stop_belts(tab)
   (race, picture) = (flight_race else answered_race(tab), picture_in(tab))
@@ -63,7 +65,7 @@ test "in the real race, each child bobs twice to each stride of her own" {
 
 test "whatever her speed, a child's feet are as they were once she has covered a stride's ground" {
   set_time_limit(120s)
-  tab = open_on(:desktop)
+  tab = open_page(screen: desktop)
   race = fly_to(tab, 1)
   stop_belts(tab)
   picture = picture_in(tab)
@@ -86,7 +88,7 @@ test "whatever her speed, a child's feet are as they were once she has covered a
 
 test "a pause in the real race holds each pose, and the strides go on from it" {
   set_time_limit(120s)
-  tab = open_on(:desktop)
+  tab = open_page(screen: desktop)
   race = fly_to(tab, 0)
   stop_belts(tab)
   picture = picture_in(tab)
@@ -104,7 +106,7 @@ test "a pause in the real race holds each pose, and the strides go on from it" {
 
 test "the losers hold the same poses at the finish, whether the race was watched or skipped" {
   set_time_limit(120s)
-  tab = open_on(:desktop)
+  tab = open_page(screen: desktop)
   race = fly_to(tab, 0)
   wait(each(0ms, 750ms))
   stop_belts(tab)
@@ -144,9 +146,9 @@ fn check_bobs(
 
 test "in a replay, each head keeps its own beat, wherever the slider is and however it's moved" {
   set_time_limit(120s)
-  (screen, index) = each((Screen.desktop, 0), (Screen.phone, 1))
+  (screen, index) = each((desktop, 0), (phone, 1))
   shares: List<Share> = each([0], [100], [0, 50, 150, 20, 100])
-  tab = open_on(screen)
+  tab = open_page(screen: screen)
   (race, picture) = (fly_to(tab, index), picture_in(tab))
   answer(tab, [0, 1, 2, 3])
   tab.click("Replay")
@@ -188,9 +190,7 @@ fn check_beats(tab: BrowserTab, race: Race, speed_for_beat: fn(Runner) -> Int) {
 test "heads keep their own beats behind a pass, and one beat in each race that's still to answer" {
   set_time_limit(120s)
   races = races_on(day("2027-01-09"))
-  tab = open_with([flight_of("2027-01-09", "★★★★★★★★")], "/")
-  tab.resize(1280, 800, pixel_ratio: 2.0)
-  wait(250ms)
+  tab = open_page(flights: [flight_of("2027-01-09", "★★★★★★★★")], screen: desktop)
   tab.click("Today’s flight")
   check_beats(tab, races[7], runner => runner.speed)
   for button in ["How to play", "Forget my races", "Forget"] { tab.click(button) }

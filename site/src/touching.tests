@@ -1,15 +1,17 @@
 // Whether a finger gets what it lands on. Places are in pixels from the window's top left corner.
-import json
 import test_tabs { BoundingBox, BrowserTab, css, wait }
 import ./child { Child }
 import ./helpers/canvas { picture_in }
-import ./helpers/page { answer, clock_at, listed_picks, names, open_still, pick, whereabouts }
-import ./helpers/samples { Player, day, journal_of, races_on }
+import ./helpers/page {
+  answer, clock_at, link, listed_picks, mouse_screen, names, noon, open_page, pick, touch_screen,
+  whereabouts,
+}
+import ./helpers/samples { Player, day, races_on }
+import ./round { Round }
 
 with test_tabs
-with Clock = clock_at("2027-01-09T12:00:00Z")
+with Clock = clock_at(noon)
 
-const link = "/?flight=2027-01-09"
 const slider = "Share to subtract"
 
 // These aim at the page as a whole, so that nothing is scrolled into view first.
@@ -35,7 +37,7 @@ fn knob_at(tab: BrowserTab, share: Int) -> F64 {
 test "on a phone, the top, middle and bottom of a replay's slider answer without scrolling" {
   set_time_limit(120s)
   (width, height) = each((375, 667), (360, 640), (390, 664), (375, 553), (320, 553), (844, 390))
-  tab = open_still(link, width, height, has_touch: true)
+  tab = open_page(address: link, screen: touch_screen(width, height), wants_less_motion: true)
   answer(tab, [0, 1, 2, 3])
   for off_middle in [0.0, -7.0, 7.0] {
     tab.click("Replay")
@@ -56,12 +58,7 @@ test "on a phone, the top, middle and bottom of a replay's slider answer without
 fn bottom_of(box: BoundingBox) -> F64 { box.y + box.height }
 
 // A player who has a figure gets a third preset, and one on her eighth race a longer button.
-fn open_on_eighth_race(width: Int, height: Int) -> BrowserTab {
-  tab = open_still("/", width, height, has_touch: true)
-  tab.store(:local, "journal", json.encode(journal_of(Player { percent: 40 }.play_many(7, 1))))
-  tab.reload()
-  tab
-}
+fn seven_rounds() -> List<Round> { Player { percent: 40 }.play_many(7, 1) }
 
 // These are on both sides of each size at which the layout changes, and then phones on their sides,
 // with and without a browser's bars.
@@ -75,12 +72,13 @@ fn replay_windows() -> List<(Int, Int)> {
 
 test "in any window, a replay opens on the picture, the slider and its buttons, clear of each other" {
   set_time_limit(240s)
-  tab = if each(true, false) {
-    open_still(link, 375, 667, has_touch: true)
-  } else {
-    open_on_eighth_race(375, 667)
-  }
-
+  (address, rounds) = each((link, List<Round>()), ("/", seven_rounds()))
+  tab = open_page(
+    address: address,
+    rounds: rounds,
+    screen: touch_screen(375, 667),
+    wants_less_motion: true,
+  )
   answer(tab, [0, 1, 2, 3])
   var faults = List<Text>()
   for (width, height) in replay_windows() {
@@ -114,7 +112,11 @@ fn middle_of(box: BoundingBox) -> F64 { box.x + box.width / 2.0 }
 test "however far a replay has been scrolled, each part of its slider and presets that shows answers" {
   set_time_limit(240s)
   (width, height) = each((375, 667), (320, 400), (667, 240))
-  tab = open_on_eighth_race(width, height)
+  tab = open_page(
+    rounds: seven_rounds(),
+    screen: touch_screen(width, height),
+    wants_less_motion: true,
+  )
   answer(tab, [0, 1, 2, 3])
   tab.press("r")
   for _ in 0..8 {
@@ -139,7 +141,7 @@ test "however far a replay has been scrolled, each part of its slider and preset
 
 test "however far a ranking has been scrolled, the lowest part of it that shows can be dragged" {
   set_time_limit(240s)
-  tab = open_still(link, 375, 667, has_touch: true)
+  tab = open_page(address: link, screen: touch_screen(375, 667), wants_less_motion: true)
   pick(tab, [0, 1, 2])
   var drags = 0
   for _ in 0..12 {
@@ -166,7 +168,7 @@ fn click_at(tab: BrowserTab, x: F64, y: F64) {
 }
 
 test "a click on the top of a child's head, or on her name tag, picks her" {
-  tab = open_still(link, 1366, 768, has_touch: false)
+  tab = open_page(address: link, screen: mouse_screen(1366, 768), wants_less_motion: true)
   heads: List<(Text, F64, F64)> = [
     ("Gita", 499.0, 192.0), ("Ada", 488.0, 297.0), ("Cleo", 677.0, 400.0), ("Bisi", 397.0, 502.0),
   ]
@@ -181,7 +183,7 @@ test "a click on the top of a child's head, or on her name tag, picks her" {
 }
 
 test "a tap on a child's hair keeps the pick of the child above her" {
-  tab = open_still(link, 375, 667, has_touch: true)
+  tab = open_page(address: link, screen: touch_screen(375, 667), wants_less_motion: true)
   for name in ["Cleo", "Ada"] { tab.tap(name) }
   tap_at(tab, 151.0, 388.0)
   expect listed_picks(tab) == ["Cleo", "Ada", "Bisi", "Gita"]
@@ -205,8 +207,12 @@ test "a tap on the highest spot of any child picks her, wherever she is in her b
   set_time_limit(240s)
   date = dates_with_everyone[each(0..dates_with_everyone.size)]
   (width, height) = each((375, 667), (1366, 768))
-  tab = open_still("/?flight={date}", width, height, has_touch: true)
-  tab.set_frame_rate(25)
+  tab = open_page(
+    address: "/?flight={date}",
+    screen: touch_screen(width, height),
+    wants_less_motion: true,
+    frame_rate: 25,
+  )
   tab.press("p")
   (race, picture) = (races_on(day(date))[0], picture_in(tab))
   var highest = 0
@@ -228,7 +234,7 @@ test "a tap on the highest spot of any child picks her, wherever she is in her b
 test "in a picture of any size, a tap on the edge of a child's belt or name tag is for her" {
   set_time_limit(240s)
   (width, height) = each((320, 320), (375, 667), (600, 320), (667, 375), (1366, 768))
-  tab = open_still(link, width, height, has_touch: true)
+  tab = open_page(address: link, screen: touch_screen(width, height), wants_less_motion: true)
   tab.press("p")
   picture = picture_in(tab)
   for lane, name in names(tab) {

@@ -1,7 +1,7 @@
-// Steps and readings that the page tests share.
+// How the page tests open the page, play on it and read its panels.
 import clock { FakeClock }
 import json
-import test_tabs { BrowserTab, css, open_blank_tab, open_tab, wait }
+import test_tabs { BrowserTab, css, open_blank_tab, wait }
 import time
 import ../journal { Journal }
 import ../logbook { Flight }
@@ -9,40 +9,61 @@ import ../race { Race }
 import ../round { Round }
 import ./samples { journal_of, logbook_of }
 
-// Opens the page as someone who has already played these rounds.
-pub fn open_after(rounds: [Round]) -> BrowserTab {
-  tab = open_tab("/")
-  tab.store(:local, "journal", json.encode(journal_of(rounds)))
-  tab.reload()
-  tab.set_frame_rate(4)
-  tab
-}
+// The flight of the day that `noon` is in.
+pub const link = "/?flight=2027-01-09"
+pub const noon = "2027-01-09T12:00:00Z"
 
 pub fn clock_at(moment: Str) -> FakeClock {
   FakeClock { ms: time.parse(moment)?.ms() else panic("{moment} isn't a time") }
 }
 
-// Opens this address as someone who has already flown these flights.
-pub fn open_with(flights: [Flight], address: Str, browser: Str = "tab") -> BrowserTab {
-  tab = open_blank_tab(browser: browser)
-  if not flights.is_empty() {
-    tab.store(:local, "flights", json.encode(logbook_of(flights)))
-  }
+pub data Screen { width: Int, height: Int, pixel_ratio: F64 = 1.0, has_touch: Bool = false }
 
+pub fn mouse_screen(width: Int, height: Int) -> Screen { Screen { width, height } }
+
+pub fn touch_screen(width: Int, height: Int) -> Screen { Screen { width, height, has_touch: true } }
+
+// The picture is narrower on a phone. On both of these, one of its units is two pixels.
+pub const desktop = Screen { width: 1280, height: 800, pixel_ratio: 2.0 }
+pub const phone = Screen { width: 390, height: 800, pixel_ratio: 3.0 }
+
+// Every page test begins here, and goes on from the page's first frame.
+//
+// The player has already answered `rounds` on trips, and flown `flights`. `saved_texts` are keys
+// and what's under them, for what the page itself wouldn't save. Tabs of one `browser` share all
+// that. With `wants_less_motion`, nobody moves until a race is resumed.
+pub fn open_page(
+  address: Str = "/",
+  rounds: [Round] = [],
+  flights: [Flight] = [],
+  saved_texts: [(Text, Text)] = [],
+  screen: Screen = mouse_screen(1280, 800),
+  wants_less_motion: Bool = false,
+  frame_rate: Int = 4,
+  browser: Str = "tab",
+  time_zone: Str = "UTC",
+) -> BrowserTab {
+  tab = open_blank_tab(browser: browser)
+  if not rounds.is_empty() { store_rounds(tab, rounds) }
+  if not flights.is_empty() { store_flights(tab, flights) }
+  for (key, text) in saved_texts { tab.store(:local, key, text) }
+  if screen.has_touch { tab.add_touch_screen() }
+  tab.resize(screen.width, screen.height, pixel_ratio: screen.pixel_ratio)
+  tab.set_reduced_motion(wants_less_motion)
+  tab.set_time_zone(time_zone)
+  tab.set_frame_rate(frame_rate)
   tab.visit(address)
-  tab.set_frame_rate(4)
+  wait(1s / frame_rate)
   tab
 }
 
-// Opens this address with less motion asked for, so that nobody moves until a race is resumed.
-pub fn open_still(address: Str, width: Int, height: Int, has_touch: Bool) -> BrowserTab {
-  tab = open_blank_tab()
-  if has_touch { tab.add_touch_screen() }
-  tab.set_reduced_motion(true)
-  tab.resize(width, height)
-  tab.visit(address)
-  tab.set_frame_rate(4)
-  tab
+// These two save as another tab would, in place of what was there.
+pub fn store_rounds(tab: BrowserTab, rounds: [Round]) {
+  tab.store(:local, "journal", json.encode(journal_of(rounds)))
+}
+
+pub fn store_flights(tab: BrowserTab, flights: [Flight], is_heard: Bool = true) {
+  tab.store(:local, "flights", json.encode(logbook_of(flights)), is_heard: is_heard)
 }
 
 // Gives these rounds' answers by the keys, and goes on after each.
@@ -56,21 +77,6 @@ pub fn play(tab: BrowserTab, rounds: [Round]) {
 // Which race of which flight is on screen, and the score so far.
 pub fn whereabouts(tab: BrowserTab) -> Text {
   tab.texts(css("#top .flight, .progress [aria-current], .score")).join(", ")
-}
-
-// The picture is narrower on a phone, and is painted by the same code.
-pub table Screen | width: Int | pixel_ratio: F64 {
-  desktop        | 1280       | 2.0
-  phone          | 390        | 3.0
-}
-
-// Opens the page with a frame every 250 ms.
-pub fn open_on(screen: Screen) -> BrowserTab {
-  tab = open_tab("/")
-  tab.resize(screen.width, 800, pixel_ratio: screen.pixel_ratio)
-  tab.set_frame_rate(4)
-  wait(250ms)
-  tab
 }
 
 // The race that the last answer was scored against.

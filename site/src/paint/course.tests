@@ -1,12 +1,12 @@
 import test_tabs { wait }
 import ../helpers/canvas { picture_in }
-import ../helpers/page { Screen, answered_race, open_on, pick }
+import ../helpers/page { answered_race, desktop, open_page, phone, pick }
 
 with test_tabs
 
 test "on solid floor, each child runs at her own speed from the start to the checkered line" {
   set_time_limit(120s)
-  tab = open_on(each(Screen.desktop, Screen.phone))
+  tab = open_page(screen: each(desktop, phone))
   pick(tab, [0, 1, 2])
   tab.click("Stop the belts")
   (race, picture) = (answered_race(tab), picture_in(tab))

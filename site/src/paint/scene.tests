@@ -1,6 +1,6 @@
 import test_tabs { BrowserTab, css, wait }
 import ../helpers/canvas { eye_offset, picture_in }
-import ../helpers/page { Screen, answer, answered_race, open_on }
+import ../helpers/page { answer, answered_race, desktop, open_page, phone }
 import ../race { Lane, Race, lanes }
 
 with test_tabs
@@ -37,7 +37,7 @@ fn film_next_race(tab: BrowserTab) -> (Race, List<Sighting>) {
 
 test "from her starting place, each child crosses the picture by her own speed plus her belt's" {
   set_time_limit(120s)
-  tab = open_on(each(Screen.desktop, Screen.phone))
+  tab = open_page(screen: each(desktop, phone))
   answer(tab, [0, 1, 2, 3])
   (race, sightings) = film_next_race(tab)
   picture = picture_in(tab)
@@ -62,7 +62,7 @@ test "from her starting place, each child crosses the picture by her own speed p
 
 test "at every point of a stride, legs are hidden and heads bob alike at any speed" {
   set_time_limit(240s)
-  tab = open_on(each(Screen.desktop, Screen.phone))
+  tab = open_page(screen: each(desktop, phone))
   answer(tab, [0, 1, 2, 3])
   (one_race, one) = film_next_race(tab)
   (other_race, other) = film_next_race(tab)
@@ -83,7 +83,7 @@ test "at every point of a stride, legs are hidden and heads bob alike at any spe
 // A phone's picture is narrow enough to show a child at both of its sides at once.
 test "a child who is partly off the picture shows her face there, and not her legs" {
   set_time_limit(240s)
-  tab = open_on(:phone)
+  tab = open_page(screen: phone)
   answer(tab, [0, 1, 2, 3])
   (race, picture) = (answered_race(tab), picture_in(tab))
   lap_width = picture.width * 17.0 / 16.0
@@ -114,7 +114,7 @@ test "a child who is partly off the picture shows her face there, and not her le
 }
 
 test "each lane's button lies over its child and her belt, and its name tag covers only the panel" {
-  tab = open_on(each(Screen.desktop, Screen.phone))
+  tab = open_page(screen: each(desktop, phone))
   canvas = tab.bounding_box(css("#hall"))
   unit = canvas.height / 640.0
   tags = tab.bounding_boxes(css(".lane .tag"))

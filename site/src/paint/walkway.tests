@@ -1,6 +1,6 @@
 import test_tabs { wait }
 import ../helpers/canvas { Mark, Picture, picture_in }
-import ../helpers/page { Screen, answer, answered_race, open_on }
+import ../helpers/page { answer, answered_race, desktop, open_page, phone }
 import ../race { lanes }
 
 with test_tabs
@@ -50,7 +50,7 @@ fn Trail.moves_at(self, velocity: F64, picture: Picture) -> Bool {
 
 test "arrows and handrails move with their belts, and the floor slides back as the player drifts" {
   set_time_limit(120s)
-  tab = open_on(each(Screen.desktop, Screen.phone))
+  tab = open_page(screen: each(desktop, phone))
   picture = picture_in(tab)
   others = [
     Trail { mark: :own_arrow, lane: 4 },
@@ -81,8 +81,8 @@ test "arrows and handrails move with their belts, and the floor slides back as t
 
 test "in a replay, each lane's belt and floor are seen from a camera that partly follows that belt" {
   set_time_limit(120s)
-  (screen, share) = each((Screen.desktop, 50), (Screen.phone, 100))
-  tab = open_on(screen)
+  (screen, share) = each((desktop, 50), (phone, 100))
+  tab = open_page(screen: screen)
   picture = picture_in(tab)
   answer(tab, [0, 1, 2, 3])
   race = answered_race(tab)
