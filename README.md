@@ -122,7 +122,7 @@ These hold because the page checks each candidate and drops any that fails. What
 - Replay opens with nothing cut off or overlapping in 38 windows, down to 320 by 553 and 568 by 280. A finger works the top, middle and bottom of its slider on six phones. However far the page has been scrolled, it also works whatever shows of the slider, the presets and a row of the ranking.
 - A tap on the highest spot of each of the eight children picks her, through a whole bob, on a phone and a desktop. So does one on the edge of her belt or her name tag, in five windows.
 - With forced colors, dark and light, screenshots of every stage have nothing but the tags over the lanes. The tags' dots keep their colors, and each bar, notch and line, the charts and the mark on the current race stand out by 3 to 1. That's Chromium's emulation, and not a real Windows theme.
-- A trip, a flight and a pass open in view after a reload, Back or Forward from the foot of the page. That works around the way that Stet's router restores a scroll, so returning.tests would be the first to show a change in it.
+- A trip, a flight and a pass open in view after a reload, Back or Forward from the foot of the page. That works around the way that Stet's router restores a scroll, so layout.tests would be the first to show a change in it.
 - The figures in the panels, the keys, dragging, saving, two tabs at once, and the fit in windows from 320 pixels each way.
 
 **Limits**

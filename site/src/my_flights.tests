@@ -1,5 +1,5 @@
 import test_tabs { BrowserTab, css }
-import ./helpers/page { clock_at, noon, open_page, pick, play, whereabouts }
+import ./helpers/page { clock_at, is_in_view, noon, open_page, pick, play, whereabouts }
 import ./helpers/samples { Player, day, flight_of, flown }
 
 with test_tabs
@@ -57,10 +57,7 @@ test "the 61st flight pushes out the earliest, and the log fits a phone" {
     dates = tab.texts(css("dialog td:first-child"))
     expect dates.size == 60 and dates[0].starts_with("2027-01-09") and dates[59] == "2026-11-11"
     expect not tab.overflows_horizontally(css("html, dialog, dialog div"))
-    (box, close) = (tab.bounding_box(css("dialog")), tab.bounding_box("Close"))
-    expect box.x >= 0.0
-      and box.x + box.width <= F64(width)
-      and close.y + close.height <= F64(height)
+    for target in [css("dialog"), "Close"] { expect is_in_view(tab, target, width, height) }
   }
 }
 

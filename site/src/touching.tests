@@ -7,7 +7,6 @@ import ./helpers/page {
   whereabouts,
 }
 import ./helpers/samples { Player, day, races_on }
-import ./round { Round }
 
 with test_tabs
 with Clock = clock_at(noon)
@@ -57,48 +56,6 @@ test "on a phone, the top, middle and bottom of a replay's slider answer without
 
 fn bottom_of(box: BoundingBox) -> F64 { box.y + box.height }
 
-// A player who has a figure gets a third preset, and one on her eighth race a longer button.
-fn seven_rounds() -> List<Round> { Player { percent: 40 }.play_many(7, 1) }
-
-// These are on both sides of each size at which the layout changes, and then phones on their sides,
-// with and without a browser's bars.
-fn replay_windows() -> List<(Int, Int)> {
-  upright =
-    [320, 390, 599, 600, 899, 900].flat_map(width => [553, 667, 844].map(height => (width, height)))
-  sideways =
-    [568, 600, 667, 844, 932].flat_map(width => [280, 320, 390, 500].map(height => (width, height)))
-  upright + sideways
-}
-
-test "in any window, a replay opens on the picture, the slider and its buttons, clear of each other" {
-  set_time_limit(240s)
-  (address, rounds) = each((link, List<Round>()), ("/", seven_rounds()))
-  tab = open_page(
-    address: address,
-    rounds: rounds,
-    screen: touch_screen(375, 667),
-    wants_less_motion: true,
-  )
-  answer(tab, [0, 1, 2, 3])
-  var faults = List<Text>()
-  for (width, height) in replay_windows() {
-    tab.resize(width, height)
-    tab.press("r")
-    boxes = tab.bounding_boxes(css("#hall, .dial, .presets, .actions, .more.shown"))
-    for index, box in boxes {
-      is_cut = box.y < 0.0 or bottom_of(box) > F64(height) or box.x + box.width > F64(width)
-      if is_cut or boxes[..index].any(other => other.overlaps(box)) {
-        faults.push("{width}x{height}")
-        break
-      }
-    }
-
-    tab.press("r")
-  }
-
-  expect faults.join(", ") == ""
-}
-
 // The highest and the lowest of a control's rows that show, if there's enough of it to aim at.
 fn edges_that_show(tab: BrowserTab, control: Str) -> List<F64> {
   box = tab.bounding_box(control)
@@ -112,8 +69,10 @@ fn middle_of(box: BoundingBox) -> F64 { box.x + box.width / 2.0 }
 test "however far a replay has been scrolled, each part of its slider and presets that shows answers" {
   set_time_limit(240s)
   (width, height) = each((375, 667), (320, 400), (667, 240))
+
+  // A player who has a figure gets a third preset, and one on her eighth race a longer button.
   tab = open_page(
-    rounds: seven_rounds(),
+    rounds: Player { percent: 40 }.play_many(7, 1),
     screen: touch_screen(width, height),
     wants_less_motion: true,
   )

@@ -1,7 +1,7 @@
 // How the page tests open the page, play on it and read its panels.
 import clock { FakeClock }
 import json
-import test_tabs { BrowserTab, css, open_blank_tab, wait }
+import test_tabs { BoundingBox, BrowserTab, css, open_blank_tab, wait }
 import time
 import ../journal { Journal }
 import ../logbook { Flight }
@@ -77,6 +77,17 @@ pub fn play(tab: BrowserTab, rounds: [Round]) {
 // Which race of which flight is on screen, and the score so far.
 pub fn whereabouts(tab: BrowserTab) -> Text {
   tab.texts(css("#top .flight, .progress [aria-current], .score")).join(", ")
+}
+
+pub fn is_within(inner: BoundingBox, outer: BoundingBox) -> Bool {
+  outer.x <= inner.x <= outer.x + outer.width - inner.width
+    and outer.y <= inner.y <= outer.y + outer.height - inner.height
+}
+
+// Whether all of each match is in the window. A tab can't be asked for its size, so that's given.
+pub fn is_in_view(tab: BrowserTab, target: Str, width: Int, height: Int) -> Bool {
+  window = BoundingBox { x: 0.0, y: 0.0, width: F64(width), height: F64(height) }
+  tab.bounding_boxes(target).all(box => is_within(box, window))
 }
 
 // The race that the last answer was scored against.
