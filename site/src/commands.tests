@@ -36,9 +36,9 @@ test "a held key picks once" {
 test "a pause holds the picture still, and stopping the belts ends it" {
   tab = open_page(frame_rate: 60)
   tab.click("Pause")
-  before = picture_in(tab).find_child(0)
+  before = picture_in(tab).look_at(0)
   wait(1s)
-  expect picture_in(tab).find_child(0) == before and tab.is_visible("Paused")
+  expect picture_in(tab).look_at(0) == before and tab.is_visible("Paused")
   pick(tab, [0, 1, 2])
   tab.click("Stop the belts")
   wait(1500ms)

@@ -12,9 +12,9 @@ test "someone who has asked for less motion finds the second race paused too" {
   tab.click("Next race")
   expect tab.texts(css(".call")) == ["Paused"]
   picture = picture_in(tab)
-  before = List.filled_by(4, lane => picture.find_child(lane))
+  before = picture.look_at_all()
   wait(1s)
-  expect List.filled_by(4, lane => picture.find_child(lane)) == before
+  expect picture.look_at_all() == before
 }
 
 // Whether the picture moves in the next second.

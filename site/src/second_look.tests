@@ -73,7 +73,7 @@ test "each replay begins at 0%, with the children where they started" {
     tab.click("Replay")
     expect tab.value("Share to subtract") == "0"
     for lane, runner in race.runners {
-      expect picture.find_middle(lane, runner.heading).is_near(9.6 * F64(runner.start), 1.0)
+      expect picture.find_middle(lane, runner.heading).is_near(picture.middle_after(runner, 0), 1.0)
     }
 
     tab.click("All of it")

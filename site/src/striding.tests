@@ -131,10 +131,7 @@ fn check_bobs(
 ) -> Int {
   var in_view = 0
   for lane, runner in race.runners {
-    // A lap is a sixteenth longer than the picture is wide.
-    middle = (
-      picture.width * F64(runner.start) / 100.0 + picture.distance(1.0, crossed(runner))
-    ).floor_mod(picture.width * 17.0 / 16.0)
+    middle = picture.middle_after(runner, crossed(runner))
     if not (30.0 < middle < picture.width - 30.0) { continue }
     lift = picture.find_lift(lane, middle, runner.heading)
     expect lift.is_near(lift_after(lane, strides(runner)), 0.5)

@@ -178,8 +178,7 @@ test "a tap on the highest spot of any child picks her, wherever she is in her b
   for ms in 80..=320 by 80 {
     wait(80ms)
     for lane, runner in race.runners {
-      start = picture.width * F64(runner.start) / 100.0
-      middle = start + picture.distance(F64(race.seen_velocity(lane)), ms)
+      middle = picture.middle_after(runner, race.seen_velocity(lane) * ms)
       (x, down) = picture.find_crown(lane, runner.child, middle.to_int_clamped())
       expect picked_by_tap(tab, picture.in_window(lane, x, down)) == [runner.child.title]
       highest = min(highest, down)

@@ -2,11 +2,7 @@
 // which it's 640 high, and 960 wide or 540 on a phone.
 import test_tabs { BoundingBox, BrowserTab, TestColor, css }
 import ../child { Child }
-import ../race { Heading }
-
-// While the player decides, a whole stride takes 560 ms, so a child is in the same pose before and
-// after. In that time, a speed of 1 covers this many of the picture's units.
-pub const units_per_stride = 560.0 * 960.0 / 44_000.0
+import ../race { Heading, Runner }
 
 pub data Picture { tab: BrowserTab, box: BoundingBox, width: F64 }
 
@@ -19,6 +15,14 @@ pub fn picture_in(tab: BrowserTab) -> Picture {
 // How far something goes in the picture, at this velocity.
 pub fn Picture.distance(self, velocity: F64, ms: Int) -> F64 {
   velocity * F64(ms) * @width / 44_000.0
+}
+
+// A child who leaves one side comes back at the other, a lap behind.
+pub fn Picture.lap(self) -> F64 { @width * 17.0 / 16.0 }
+
+// Where a child's middle should be, once she has gone this many ticks across the view.
+pub fn Picture.middle_after(self, runner: Runner, ticks: Int) -> F64 {
+  (@width * F64(runner.start) / 100.0 + @distance(1.0, ticks)).floor_mod(@lap())
 }
 
 // `down` is measured from the top of the lane.
@@ -49,26 +53,7 @@ pub fn Picture.is_steel(self, lane: Int, x: Int) -> Bool {
   })
 }
 
-// Finds the child in a lane by her shirt, and gives its left edge. Her arm may cover most of it.
-pub fn Picture.find_child(self, lane: Int) -> (Child, Int) {
-  for x in 0..960 by 3 {
-    color = @color(lane, x, 44)
-    child = Child.all.first_where(child => child.shirt == color) else continue
-    return (child, @first_of(color, lane, x - 30, 44))
-  }
-
-  panic("nobody is in lane {lane}")
-}
-
-// The left edge of one of a belt's arrows, on the side of the picture that the child isn't on.
-pub fn Picture.find_arrow(self, lane: Int, child_x: Int) -> Int {
-  some_arrow = @first_of("#ffcf3f", lane, if child_x < 480 { 700 } else { 100 }, 27)
-
-  // That may have been the middle of an arrow, so this goes on to the next.
-  @first_of("#ffcf3f", lane, some_arrow + 30, 27)
-}
-
-// The colors from one arrow to the next on the top belt, which change as it moves.
+// The colors from one arrow to the next, or beyond, on the top belt, which change as it moves.
 pub fn Picture.arrow_colors(self) -> List<Text> {
   List.filled_by(12, step => @color(0, 100 + 5 * step, 27))
 }
@@ -79,29 +64,11 @@ pub fn Picture.arrow_sign(self, lane: Int, x: Int) -> Int {
     else panic("no arrow")
 }
 
-// The arrows of the player's own belt are at every 60 units, and have their tips 5 to one side.
+// The arrows of the player's own belt stay put in the view, and have their tips 5 to one side.
 pub fn Picture.own_arrow_sign(self) -> Int {
-  [1, -1].first_where(sign => @color(4, 120 + 5 * sign, 50) == "#ffcf3f") else panic("no arrow")
-}
-
-// How far a child's eyes are to the right of her shirt's edge, and below the top of her lane.
-pub fn Picture.find_eyes(self, lane: Int) -> (Int, Int) {
-  left = @find_child(lane).1
-  for down in 4..20 {
-    for x in left - 30..left + 40 {
-      if @color(lane, x, down) == "#221a26" { return (x - left, down) }
-    }
-  }
-
-  panic("the child in lane {lane} has no eyes")
-}
-
-fn Picture.first_of(self, color: Str, lane: Int, from: Int, down: Int) -> Int {
-  for x in from..from + 70 {
-    if @color(lane, x, down) == color { return x }
-  }
-
-  panic("lane {lane} has no {color} near {from}")
+  x = @distance(2.0, Mark.own_arrow.gap)
+  [1, -1].first_where(sign => @color_at(4, x + F64(5 * sign), 50.0) == "#ffcf3f")
+    else panic("no arrow")
 }
 
 // The things that are repeated across the picture, with the ticks from one to the next. The
@@ -118,7 +85,7 @@ pub table Mark  | color: Str | down: F64 | gap: Int {
   finish_square | "#ffffff"  | 10.0      | 2_750
 }
 
-// The left edge of the first whole mark after `from`. On both of the tests' screens a unit is two
+// The left edge of the first whole mark after `from`. On `desktop` and `phone` a unit is two
 // pixels, and this reads the middle of each.
 pub fn Picture.find_mark(self, mark: Mark, lane: Int, from: F64) -> F64 {
   var x = from.floor() + 0.25, was_on_mark = true
@@ -160,10 +127,22 @@ pub fn Picture.find_eye(self, lane: Int, shirt: Int) -> (F64, F64) {
   panic("the child in lane {lane} has no eyes")
 }
 
+// Who is in a lane, and where her shirt and her eye were found.
+pub data Look { child: Child, shirt: Int, eye_x: F64, eye_down: F64 }
+
+// She has to be well in view.
+pub fn Picture.look_at(self, lane: Int) -> Look {
+  shirt = @find_shirt(lane) else panic("nobody is in lane {lane}")
+  child = Child.all.first_where(child => child.shirt == @color(lane, shirt, 44)) else never
+  (eye_x, eye_down) = @find_eye(lane, shirt)
+  Look { child, shirt, eye_x, eye_down }
+}
+
+pub fn Picture.look_at_all(self) -> List<Look> { List.filled_by(4, lane => @look_at(lane)) }
+
 // Where a running child is. Her eyes are ahead of her middle, since she leans forward.
 pub fn Picture.find_middle(self, lane: Int, heading: Heading) -> F64 {
-  shirt = @find_shirt(lane) else panic("nobody is in lane {lane}")
-  @find_eye(lane, shirt).0 - eye_offset(heading)
+  @look_at(lane).eye_x - eye_offset(heading)
 }
 
 // How far her bob has lifted the running child whose middle is here, from 0 to 4.

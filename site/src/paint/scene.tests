@@ -45,15 +45,15 @@ test "from her starting place, each child crosses the picture by her own speed p
   for lane, runner in race.runners {
     own = if runner.heading == :forward { runner.speed } else { -runner.speed }
     for ms in 0..frame_count * frame_ms by frame_ms {
-      // A lap is a sixteenth longer than the picture is wide.
-      start = picture.width * F64(runner.start) / 100.0
-      unwrapped = start + picture.distance(F64(own + runner.belt - race.drift), ms)
-      x = unwrapped.floor_mod(picture.width * 17.0 / 16.0)
+      crossed = (own + runner.belt - race.drift) * ms
+      x = picture.middle_after(runner, crossed)
       if not (60.0 < x < picture.width - 70.0) { continue }
       seen =
         sightings.first_where(it => it.lane == lane and it.ms == ms) else panic("she's missing")
       expect seen.eye_x.is_near(x + eye_offset(runner.heading), 1.0)
-      if x != unwrapped { has_come_back = true }
+
+      // She's behind where she started only if she has been round.
+      if F64(crossed) * (x - picture.middle_after(runner, 0)) < 0.0 { has_come_back = true }
     }
   }
 
@@ -86,15 +86,14 @@ test "a child who is partly off the picture shows her face there, and not her le
   tab = open_page(screen: phone)
   answer(tab, [0, 1, 2, 3])
   (race, picture) = (answered_race(tab), picture_in(tab))
-  lap_width = picture.width * 17.0 / 16.0
+  lap_width = picture.lap()
   var early_sides = Set<Int>()
 
   // In a replay the race is known, so this can look only when a child is at a side.
   tab.click("Replay")
   for ms in 0..90_000 by 250 {
     for lane, runner in race.runners {
-      start = picture.width * F64(runner.start) / 100.0
-      middle = start + picture.distance(F64(race.seen_velocity(lane)), ms)
+      middle = picture.middle_after(runner, race.seen_velocity(lane) * ms)
       for side in [0, 539] {
         offset = (F64(side) - middle + lap_width / 2.0).floor_mod(lap_width) - lap_width / 2.0
         ahead = F64(runner.heading.sign) * offset
