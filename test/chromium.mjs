@@ -73,12 +73,20 @@ export async function withTab(moment, use) {
       }
     };
 
+    const press = async (...keys) => {
+      for (const key of keys) {
+        await send("Input.dispatchKeyEvent", { type: "keyDown", key, text: key === "Enter" ? "\r" : key });
+        await send("Input.dispatchKeyEvent", { type: "keyUp", key });
+        await run(() => new Promise((done) => requestAnimationFrame(() => setTimeout(done))));
+      }
+    };
+
     const visit = (address) =>
       send("Page.navigate", { url: `http://127.0.0.1:${server.address().port}${address}` });
 
     await send("Page.enable");
     await send("Page.addScriptToEvaluateOnNewDocument", { source: `Date.now = () => ${Date.parse(moment)}` });
-    await use({ send, run, waitFor, visit });
+    await use({ send, run, waitFor, press, visit });
   } finally {
     sendToBrowser("Browser.close");
     await exited;

@@ -4,14 +4,6 @@ import { withTab } from "./chromium.mjs";
 
 const [width, height] = [1000, 760];
 
-async function press(tab, ...keys) {
-  for (const key of keys) {
-    await tab.send("Input.dispatchKeyEvent", { type: "keyDown", key, text: key === "Enter" ? "\r" : key });
-    await tab.send("Input.dispatchKeyEvent", { type: "keyUp", key });
-    await tab.run(() => new Promise((done) => requestAnimationFrame(() => setTimeout(done))));
-  }
-}
-
 // Keeps the window's pixels in the page, as `shots[name]`.
 async function shoot(tab, name) {
   // A dialog that's still fading in would look faint.
@@ -126,7 +118,7 @@ async function faultsOnScreen(tab) {
 }
 
 async function answer(tab, races) {
-  for (let race = 0; race < races; race++) await press(tab, "4", "3", "2", "Enter", "s", "Enter");
+  for (let race = 0; race < races; race++) await tab.press("4", "3", "2", "Enter", "s", "Enter");
 }
 
 for (const theme of ["dark", "light"]) {
@@ -151,17 +143,17 @@ for (const theme of ["dark", "light"]) {
     await tab.visit("/?flight=2027-01-09");
     await tab.waitFor(".flight");
     await check("with nobody picked", ".lane");
-    await press(tab, "1");
+    await tab.press("1");
     await check("with Gita picked", '[aria-label="Gita"] .place');
 
     // Each moving stage is paused, so that two shots of it can be compared.
-    await press(tab, "2", "3", "Enter", "p");
+    await tab.press("2", "3", "Enter", "p");
     await check("in the real race", ".locked");
-    await press(tab, "s", "p");
+    await tab.press("s", "p");
     await check("at the finish", ".story");
-    await press(tab, "r", "p");
+    await tab.press("r", "p");
     await check("in a replay", ".dial");
-    await press(tab, "r", "Enter");
+    await tab.press("r", "Enter");
     await answer(tab, 7);
     await check("on the pass", ".pass");
     await tab.visit("/?flight=2027-01-08");

@@ -1,7 +1,7 @@
 import test_tabs { css }
 import ./estimate { estimate }
 import ./helpers/page { answer, open_page, pick, store_rounds }
-import ./helpers/samples { Player, guesser, sample_rounds }
+import ./helpers/samples { Player, flight_of, guesser, sample_rounds }
 
 with test_tabs
 
@@ -98,6 +98,17 @@ test "however the pass is reached, no key hands it in until the player has moved
 
   tab.press("enter")
   expect tab.texts(css(".progress [aria-current]")) == ["1"]
+}
+
+test "the pass takes the focus on the way from a trip's to a flight's, and back" {
+  tab = open_page(rounds: sample_rounds() + sample_rounds(), flights: [
+    flight_of("2027-03-01", "★★★★★★★★"),
+  ])
+
+  for button in ["Today’s flight", "Back to my trip"] {
+    tab.click(button)
+    expect tab.is_focused(css(".pass"))
+  }
 }
 
 test "the list shows the estimate moving as the player improves" {

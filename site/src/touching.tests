@@ -3,8 +3,8 @@ import test_tabs { BoundingBox, BrowserTab, css, wait }
 import ./child { Child }
 import ./helpers/canvas { picture_in }
 import ./helpers/page {
-  answer, clock_at, link, listed_picks, mouse_screen, names, noon, open_page, pick, touch_screen,
-  whereabouts,
+  answer, click_at, clock_at, link, listed_picks, mouse_screen, names, noon, open_page, pick,
+  touch_screen, whereabouts,
 }
 import ./helpers/samples { Player, day, races_on }
 
@@ -118,12 +118,6 @@ test "however far a ranking has been scrolled, the lowest part of it that shows 
   }
 
   expect drags >= 4
-}
-
-fn click_at(tab: BrowserTab, x: F64, y: F64) {
-  tab.point_at(css("html"), x, y)
-  tab.pointer_down()
-  tab.pointer_up()
 }
 
 test "a click on the top of a child's head, or on her name tag, picks her" {

@@ -106,6 +106,13 @@ pub fn pick(tab: BrowserTab, lanes: [Int]) {
   for lane in lanes { tab.click(css(".lane:nth-child({lane + 1})")) }
 }
 
+// Clicks at a spot in a window that hasn't been scrolled.
+pub fn click_at(tab: BrowserTab, x: F64, y: F64) {
+  tab.point_at(css("html"), x, y)
+  tab.pointer_down()
+  tab.pointer_up()
+}
+
 pub fn listed_picks(tab: BrowserTab) -> List<Text> { tab.texts(css(".picks .portrait")) }
 
 // Ranks the lanes in this order, and goes straight to the result.
