@@ -2,36 +2,38 @@
 // the winner, so none of them is a hint.
 import random { Rng }
 import ./child { Child }
-import ./race { Belt, Heading, Lane, Race, Runner, Speed, lane_count, lanes }
+import ./race { Belt, Heading, Race, Runner, Speed, lane_count, lanes }
 
 const speeds: List<Speed> = [3, 4, 5, 6, 7, 8, 9]
 const belts: List<Belt> = [-5, -4, -3, -2, -1, 1, 2, 3, 4, 5]
 const drifts: List<Belt> = [-3, -2, -1, 1, 2, 3]
 
-pub fn deal(edit rng: Rng) -> Race {
+// No child crosses the view faster than this.
+pub const top_seen_speed = 13
+
+// A child's place among the four, by how much her belt helps her.
+pub type HelpPlace = most_hindered | next_most_hindered | next_most_helped | most_helped
+
+// With `finishing`, the children at those places finish in that order.
+pub fn deal(edit rng: Rng, finishing: [HelpPlace]? = none) -> Race {
   loop {
     drift = drifts[rng.below(drifts.size)]
-    race = Race.of(deal_runners(edit rng), drift) else continue
+    var runners = deal_runners(edit rng)
+    if finishing is some(order) {
+      // If two were helped alike, their lanes would have to settle their places.
+      if Set.of(runners.map(runner => runner.help())).size < lane_count { continue }
+      share_out_speeds(edit runners, order)
+    }
+
+    race = Race.of(runners, drift) else continue
     if is_watchable(race) { return race }
   }
 }
 
-// A child's place by how much her belt helps her, from the most hindered to the most helped.
-pub type HelpPlace = Lane
-
-// Deals a race in which the children at these places finish in this order. No two are helped alike,
-// since their lanes would then have to settle their places.
-pub fn deal_finishing(order: [HelpPlace], edit rng: Rng) -> Race {
-  loop {
-    drift = drifts[rng.below(drifts.size)]
-    var runners = deal_runners(edit rng)
-    if Set.of(runners.map(runner => runner.help())).size < lane_count { continue }
-    by_help = lanes.sorted_by(lane => runners[lane].help())
-    fastest_first = runners.map(runner => runner.speed).sorted().reversed()
-    for finish, place in order { runners[by_help[place]].speed = fastest_first[finish] }
-    race = Race.of(runners, drift) else continue
-    if is_watchable(race) { return race }
-  }
+fn share_out_speeds(edit runners: List<Runner>, order: [HelpPlace]) {
+  by_help = lanes.sorted_by(lane => runners[lane].help())
+  fastest_first = runners.map(runner => runner.speed).sorted().reversed()
+  for finish, place in order { runners[by_help[Int(place)]].speed = fastest_first[finish] }
 }
 
 fn deal_runners(edit rng: Rng) -> List<Runner> {
@@ -48,7 +50,10 @@ fn deal_runners(edit rng: Rng) -> List<Runner> {
 }
 
 // Children run both ways, and nobody crosses the view too fast to follow.
+//
+// Flights are chosen by this too, so a change here or to `top_seen_speed` changes races that people
+// have flown. To change only a trip's, add to `deal`.
 pub fn is_watchable(race: Race) -> Bool {
   Heading.all.all(heading => race.runners.any(runner => runner.heading == heading))
-    and lanes.all(lane => race.seen_velocity(lane).abs() <= 13)
+    and lanes.all(lane => race.seen_velocity(lane).abs() <= top_seen_speed)
 }

@@ -27,9 +27,9 @@ test "a child's lane, looks, direction and starting place say nothing of her spe
 }
 
 test "a race that's dealt for an order finishes in it, by how much each belt helps" (seed: u32) {
-  var rng = random.new(seed), order: List<HelpPlace> = [0, 1, 2, 3]
+  var rng = random.new(seed), order: List<HelpPlace> = HelpPlace.all
   rng.shuffle(edit order)
-  race = deal_finishing(order, edit rng)
+  race = deal(edit rng, finishing: order)
   helps = race.finishing_order().map(lane => {
     runner = race.runners[lane]
     runner.floor_velocity() * runner.heading.sign - runner.speed

@@ -1,6 +1,9 @@
 // The races of each date's flight. Friends compare their scores, so a date's races must never
 // change: schedule.tests pins them. Of `random`, this uses only the calls that Stet keeps the same
-// from one release to the next, and it has its own dealer, so that a trip's is free to change.
+// from one release to the next, and it has its own dealer, so that a trip's `deal` is free to
+// change.
+// What it shares with trips isn't: `is_watchable`, `Setting.trap`, the model of an eye and the
+// points.
 import random { Rng }
 import time { Date }
 import ./child { Child }
@@ -17,6 +20,9 @@ pub type RaceIndex = Int where 0 <= it < flight_length
 
 type BeltSpeed = Int where 1 <= it <= 5
 
+// A belt's place among the four, by its speed over the floor.
+type BeltPlace = slowest | next_slowest | next_fastest | fastest
+
 const trap_shares: List<Share> = [0, 15, 30, 45, 60, 70, 130, 150]
 const cast: List<Child> = [:ada, :bisi, :cleo, :dita, :emi, :fern, :gita, :hope]
 const speeds: List<Speed> = [3, 4, 5, 6, 7, 8, 9]
@@ -29,27 +35,26 @@ const good_share = 75
 // Earlier flights leave the speed of the winner's belt to the search, which favors the slowest.
 const first_with_belt_places = Date.parse("2027-01-16") else never
 
-// How a race's winner stands to the belts. `belt_place` is her belt's place among the four by speed
-// over the floor, where 0 is the slowest. If she `leads_pair`, it's faster than that of the other
-// child who faces her arrows as she does, both over the floor and across the view.
-data Role { is_with_arrows: Bool, belt_place: Lane? = none, leads_pair: Bool = false }
+// How a race's winner stands to the belts. If she `leads_pair`, her belt is faster than that of the
+// other child who faces her arrows as she does, both over the floor and across the view.
+data Role { is_with_arrows: Bool, belt_place: BeltPlace? = none, leads_pair: Bool = false }
 
 // The two lists have each side at each place once, and a flight has six traps below 100% and two
 // above, so all eight roles are equally likely. An eye that subtracts too little misses a winner
 // who faces her arrows only if her partner's belt is faster. So the winners who lead that pair all
 // have to come from the traps above 100%.
 const roles_below_100: List<Role> = [
-  Role { is_with_arrows: false, belt_place: 0 },
-  Role { is_with_arrows: false, belt_place: 1 },
-  Role { is_with_arrows: false, belt_place: 2 },
-  Role { is_with_arrows: false, belt_place: 3 },
-  Role { is_with_arrows: true, belt_place: 0 },
-  Role { is_with_arrows: true, belt_place: 1 },
+  Role { is_with_arrows: false, belt_place: :slowest },
+  Role { is_with_arrows: false, belt_place: :next_slowest },
+  Role { is_with_arrows: false, belt_place: :next_fastest },
+  Role { is_with_arrows: false, belt_place: :fastest },
+  Role { is_with_arrows: true, belt_place: :slowest },
+  Role { is_with_arrows: true, belt_place: :next_slowest },
 ]
 
 const roles_above_100: List<Role> = [
-  Role { is_with_arrows: true, belt_place: 2, leads_pair: true },
-  Role { is_with_arrows: true, belt_place: 3, leads_pair: true },
+  Role { is_with_arrows: true, belt_place: :next_fastest, leads_pair: true },
+  Role { is_with_arrows: true, belt_place: :fastest, leads_pair: true },
 ]
 
 // What a player can tell of a child at a glance, without judging a speed.
@@ -125,7 +130,7 @@ fn draw_heading(edit rng: Rng) -> Heading {
 fn deal_speeds(
   outlines: [Outline],
   winner: Lane,
-  belt_place: Lane?,
+  belt_place: BeltPlace?,
   drifting: Heading,
   edit rng: Rng,
 ) -> Race? {
@@ -150,12 +155,12 @@ fn deal_speeds(
   Race.of(runners, drifting.sign * (1 + rng.below(3)))
 }
 
-fn deal_belt_speeds(winner: Lane, belt_place: Lane?, edit rng: Rng) -> List<BeltSpeed> {
+fn deal_belt_speeds(winner: Lane, belt_place: BeltPlace?, edit rng: Rng) -> List<BeltSpeed> {
   var belt_speeds = List<BeltSpeed>()
   for _ in lanes { belt_speeds.push(1 + rng.below(5)) }
   place = belt_place else return belt_speeds
   belt_speeds.sort()
-  winning = belt_speeds.remove(place)
+  winning = belt_speeds.remove(Int(place))
   rng.shuffle(edit belt_speeds)
   belt_speeds.insert(winner, winning)
   belt_speeds

@@ -1,11 +1,12 @@
 // The panel for a replay, in which the player takes the belts' motion away by hand.
+import ./deal { top_seen_speed }
 import ./eye { Eye, Share }
 import ./game
 import ./portrait { Portrait }
 import ./race { Lane, Race, lanes }
 
 // A bar is full at this speed, in hundredths. Nobody crosses the view faster.
-const full_bar = 1300
+const full_bar = 100 * top_seen_speed
 
 fn percent_of_bar(hundredths: Int) -> Int { (100 * hundredths / full_bar).clamp(0, 100) }
 

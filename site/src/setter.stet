@@ -1,9 +1,9 @@
 // Chooses the next race from what's known about the player.
 import random { Rng }
-import ./deal { HelpPlace, deal, deal_finishing }
+import ./deal { HelpPlace, deal }
 import ./estimate { Estimate, shares }
 import ./eye { Anchor, Eye, Share }
-import ./race { Lane, Race, lane_count, lanes }
+import ./race { Lane, Race }
 
 // If every race were a trap, the player could win by distrusting whoever looks fastest. Three
 // winners in four allow a trap, so this makes 65% of all races.
@@ -40,21 +40,21 @@ pub fn set_race(found: Estimate, edit rng: Rng) -> Setting {
   if found.round_count == 0 { return Setting { race: opening_race(edit rng) } }
 
   // The order is drawn first, or a search would favor a winner whose belt hinders her.
-  var order: List<HelpPlace> = lanes
+  var order: List<HelpPlace> = HelpPlace.all
   rng.shuffle(edit order)
   share = weak_share(found)
   if found.is_known() and can_be_missed(order[0], share) and rng.chance(trap_chance) {
     if search_for_trap(order, share, found, edit rng) is some(trap) { return trap }
   }
 
-  races = deal_many(measuring_candidates, order, edit rng)
-  Setting { race: most_telling(races, found) else panic("none was dealt") }
+  ordinary = deal_many(measuring_candidates, order, edit rng).map(race => Setting { race })
+  most_telling(ordinary, found) else panic("none was dealt")
 }
 
 // An eye that subtracts too little can't miss the most helped winner, nor one that subtracts too
 // much the most hindered.
 fn can_be_missed(winner: HelpPlace, share: Share) -> Bool {
-  winner != if share < 100 { lane_count - 1 } else { 0 }
+  winner != if share < 100 { HelpPlace.most_helped } else { :most_hindered }
 }
 
 // Some orders have no trap for a share. Then the losers' places are drawn again, but never the
@@ -68,8 +68,9 @@ fn search_for_trap(
   claim if result is some(trap) { trap.trap_for == share }
 
   for _ in 0..trap_tries {
-    traps = deal_many(trap_candidates, order, edit rng).filter(race => is_trap(race, share))
-    if most_telling(traps, found) is some(race) { return Setting { race, trap_for: share } }
+    traps =
+      deal_many(trap_candidates, order, edit rng).filter_map(race => Setting.trap(race, share))
+    if most_telling(traps, found) is some(trap) { return trap }
     rng.shuffle(edit order[1..])
   }
 
@@ -85,14 +86,15 @@ fn weak_share(found: Estimate) -> Share {
   if found.share <= 100 { min(found.share, 80) } else { max(found.share, 120) }
 }
 
+// Flights are chosen by this too, so a change here, to `way_out` or to the model in eye.stet
+// changes races that people have flown. To change only a trip's traps, add to `search_for_trap`.
 fn is_trap(race: Race, share: Share) -> Bool {
   better = if share < 100 { min(share + way_out, 100) } else { max(share - way_out, 100) }
   fools(race, share) and spares(race, better)
 }
 
 fn fools(race: Race, share: Share) -> Bool {
-  Eye { share, anchor: :view }.is_fooled_by(race)
-    and Eye { share, anchor: :floor }.is_fooled_by(race)
+  Anchor.all.all(anchor => Eye { share, anchor }.is_fooled_by(race))
 }
 
 fn spares(race: Race, share: Share) -> Bool {
@@ -111,14 +113,14 @@ fn opening_race(edit rng: Rng) -> Race {
 
 fn deal_many(count: Size, order: [HelpPlace], edit rng: Rng) -> List<Race> {
   var races = List<Race>()
-  for _ in 0..count { races.push(deal_finishing(order, edit rng)) }
+  for _ in 0..count { races.push(deal(edit rng, finishing: order)) }
   races
 }
 
-fn most_telling(races: [Race], found: Estimate) -> Race? {
-  claim if result is some(race) { races.has(race) }
+fn most_telling(settings: [Setting], found: Estimate) -> Setting? {
+  claim if result is some(setting) { settings.has(setting) }
 
-  races.max_by(race => information(race, found))
+  settings.max_by(setting => information(setting.race, found))
 }
 
 // How much the player's answer is likely to reveal. That's greatest when the shares that are still

@@ -36,7 +36,7 @@ pub fn story(race: Race, ranking: Ranking) -> Text {
 }
 
 fn help_from_belt(runner: Runner) -> Text {
-  help = runner.belt * runner.heading.sign
+  help = runner.help()
   if help > 0 { "helped by a belt of {help}" } else { "against a belt of {-help}" }
 }
 
