@@ -13,21 +13,11 @@ pub data Eye { share: Share, anchor: Anchor }
 
 // How fast a child seems to run in the direction that she's facing, in hundredths.
 pub fn Eye.impression(self, race: Race, lane: Lane) -> Int {
+  // Each point of the share takes a hundredth of her belt's motion off what's seen of hers.
   spec runner = race.runners[lane]
-  claim if @share == 100 { result == 100 * runner.speed }
-  claim if @share == 0 and @anchor == :view {
-    result == 100 * runner.heading.sign * race.seen_velocity(lane)
-  }
-
-  claim if @share == 0 and @anchor == :floor {
-    result == 100 * runner.heading.sign * runner.floor_velocity()
-  }
-
-  // Each point of the share takes off a hundredth of the belt's motion.
+  spec seen = if @anchor == :view { race.seen_velocity(lane) } else { runner.floor_velocity() }
   spec viewer = if @anchor == :view { race.drift } else { 0 }
-  claim result
-    == runner.heading.sign
-      * (100 * (runner.floor_velocity() - viewer) - @share * (runner.belt - viewer))
+  claim result == runner.heading.sign * (100 * seen - @share * (runner.belt - viewer))
 
   belt = race.runners[lane].belt - (if @anchor == :view { race.drift } else { 0 })
   100 * race.runners[lane].speed + (100 - @share) * race.runners[lane].heading.sign * belt

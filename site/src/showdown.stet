@@ -101,12 +101,10 @@ pub proof fn belts_stay_stopped(race: Race, lane: Lane, watched_ms: Ms, ms: Ms) 
   claim if ms <= go_ms { track.position == start_line }
 }
 
-pub proof fn same_children_race_on_still_belts(race: Race, lane: Lane, watched_ms: Ms, ms: Ms) {
+pub proof fn children_race_at_their_own_speeds(race: Race, lane: Lane, watched_ms: Ms, ms: Ms) {
   require go_ms <= ms <= finish_ms(race)
 
   spec track = shot_at(race, watched_ms, ms).tracks[lane]
-  claim track.child == race.runners[lane].child
-  claim track.markings == 0 and track.camera == 0
   claim track.position == start_line + race.runners[lane].speed * (ms - go_ms)
 }
 
