@@ -1,7 +1,7 @@
 .terminal {
   /* The picture is as large as it can be without pushing its foot off the screen. */
   --hall-height: calc(100svh - 6rem);
-  max-width: max(60rem, (100dvh - 6rem) * 1.5 + 27rem);
+  max-width: max(60rem, (100dvh - 6rem) * var(--widest-aspect) + 27rem);
   margin-inline: auto;
   padding: 0 1.25rem 1.25rem;
   background: none;

@@ -11,6 +11,7 @@ import ./meter { Meter }
 import ./more_below { MoreBelow }
 import ./my_flights { MyFlights }
 import ./open_at_top { OpenAtTop }
+import ./paint/measures
 import ./picking { Picking, Racing }
 import ./progress { Progress }
 import ./result { Result }
@@ -28,7 +29,11 @@ claim never uses Storage.set except [game.forget, game.change_journal, game.log_
 claim never uses game.log_answer except [game.stop_belts]
 
 view Page() {
-  <div class="terminal" on.keydown={commands.hear_key(event)}>
+  <div
+    class="terminal"
+    style.--widest-aspect="{measures.full_width / measures.height}"
+    on.keydown={commands.hear_key(event)}
+  >
     <header id="top">
       <hgroup>
         <h1>"Who Is " <em>"Really"</em> " Running"</h1>

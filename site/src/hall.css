@@ -16,14 +16,14 @@ canvas {
   height: auto;
 }
 
-/* The four lanes run from 140 to 564 of the picture's 640 units. A child's head rises up to 18 above
-   hers, so each button begins 20 above its lane, at the foot of the name tag that's there. */
+/* hall.stet sets the measurements, in the picture's units, from paint/measures.stet. The last button
+   is the tallest, since no child's head rises into it. */
 .lanes {
-  --unit: calc(100cqw / var(--aspect) / 640);
+  --unit: calc(100cqw / var(--aspect) / var(--picture-height));
   position: absolute;
-  inset: calc(120 * var(--unit)) 0 calc(76 * var(--unit));
+  inset: calc(var(--above-buttons) * var(--unit)) 0 calc(var(--below-buttons) * var(--unit));
   display: grid;
-  grid-template-rows: repeat(3, calc(106 * var(--unit))) minmax(0, 1fr);
+  grid-template-rows: repeat(3, calc(var(--button-height) * var(--unit))) minmax(0, 1fr);
   isolation: isolate;
 }
 
@@ -45,12 +45,12 @@ canvas {
 /* A name tag sits on the side panel, so that it never covers a child or a belt. */
 .tag {
   position: absolute;
-  top: calc(78 * var(--unit));
+  top: calc(var(--above-tag) * var(--unit));
   left: 0.5rem;
 
   /* Where it overhangs the next lane's button, a tap is still for the child whom it names. */
   z-index: 1;
-  height: max(28 * var(--unit), 1em);
+  height: max(var(--tag-height) * var(--unit), 1em);
   display: flex;
   align-items: center;
   gap: 0.45em;

@@ -3,7 +3,11 @@ import browser
 import icons { Icon }
 import ./boarding { BoardingPass }
 import ./game
-import ./paint/brush { Brush, height }
+import ./paint/brush { Brush }
+import ./paint/measures {
+  full_width, head_room, height, lane_height, lane_top, own_walkway_top, phone_width, tag_height,
+  tag_top,
+}
 import ./paint/scene { paint_scene }
 import ./race { Lane, lanes }
 import ./showdown { Call }
@@ -16,7 +20,7 @@ var fit = measure()
 
 fn measure() -> Fit {
   (across, down) = Window.size()
-  width = if across < min(600, down) { 540.0 } else { 960.0 }
+  width = if across < min(600, down) { phone_width } else { full_width }
   Fit { width, density: (F64(across) * window.device_pixel_ratio / width).clamp(1.0, 2.0) }
 }
 
@@ -76,9 +80,7 @@ pub view Hall() {
         }
       </div>
     } else {
-      <div class="lanes">
-        for lane in lanes { <LaneButton lane={lane}/> }
-      </div>
+      <Lanes/>
     }
     <div class="call" role="status">
       if game.playback == :paused {
@@ -90,6 +92,21 @@ pub view Hall() {
         <span key={call.name} class={call.name}>{words_for(call)}</span>
       }
     </div>
+  </div>
+}
+
+// hall.css has no measurements of the picture but these.
+view Lanes() {
+  <div
+    class="lanes"
+    style.--picture-height="{height}"
+    style.--above-buttons="{lane_top(0) - head_room}"
+    style.--below-buttons="{height - own_walkway_top}"
+    style.--button-height="{lane_height}"
+    style.--above-tag="{head_room + tag_top}"
+    style.--tag-height="{tag_height}"
+  >
+    for lane in lanes { <LaneButton lane={lane}/> }
   </div>
 }
 

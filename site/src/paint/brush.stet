@@ -1,10 +1,8 @@
-// The few shapes that the picture is made of. The picture is always `height` units high, and is
-// narrower on a phone.
+// The few shapes that the picture is made of. It always has the same height, and is narrower on a
+// phone.
 import browser
 import math { tau }
 import ../motion { view_span }
-
-pub const height = 640.0
 
 pub data Brush { pen: CanvasRenderingContext2D, width: F64 }
 

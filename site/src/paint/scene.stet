@@ -1,19 +1,14 @@
 // Paints a whole shot, from the back to the front.
 import ../motion { Shot, Track, lap }
-import ../race { lane_count }
-import ./brush { Brush, height }
+import ./brush { Brush }
 import ./course { paint_confetti, paint_lines, paint_medal }
 import ./figure { paint_figure }
-import ./terminal { paint_terminal, wall_height }
-import ./walkway { lane_height, paint_belt, paint_own_walkway, paint_panel }
-
-// How far below the top of her lane a child stands.
-const ground = 85.0
+import ./measures { ground, height, lane_top, own_walkway_top }
+import ./terminal { paint_terminal }
+import ./walkway { paint_belt, paint_own_walkway, paint_panel }
 
 // No part of a child is farther than this from her middle.
 const child_reach = 40.0
-
-fn lane_top(lane: Int) -> F64 { wall_height + F64(lane) * lane_height }
 
 pub fn paint_scene(brush: Brush, shot: Shot) {
   // A child's speed could be worked out from her track, so no painter may choose a pose for her.
@@ -23,7 +18,7 @@ pub fn paint_scene(brush: Brush, shot: Shot) {
 
   paint_terminal(brush, shot.camera)
   for lane, track in shot.tracks { paint_lane(brush, track, lane_top(lane)) }
-  paint_own_walkway(brush, shot, lane_top(lane_count))
+  paint_own_walkway(brush, shot, own_walkway_top)
   if shot.cheered_ms > 0 and shot.tracks.find_where(track => track.place == 0) is some(lane) {
     x = brush.units(shot.tracks[lane].child_in_view())
     paint_confetti(brush, x, lane_top(lane), shot.cheered_ms)

@@ -1,7 +1,9 @@
 // The far wall of the terminal, and the airfield at dusk beyond its windows.
 import ./brush { Brush }
+import ./measures { wall_height }
 
-pub const wall_height = 140.0
+// The ticks from one window's frame to the next.
+const window_gap = 5_500
 
 const horizon = 104.0
 const signs: List<Text> = ["← Gates 1–20", "Baggage →", "← Café", "Gates 21–40 →"]
@@ -9,7 +11,11 @@ const tail_colors: List<Text> = ["#f2695c", "#58b8d8", "#f5c04e"]
 
 pub fn paint_terminal(brush: Brush, camera: Int) {
   paint_airfield(brush, camera)
-  brush.along_floor(camera, 5_500, (x, _) => brush.box("#1b2038", x - 2.5, 0.0, 5.0, wall_height))
+  brush.along_floor(
+    camera,
+    window_gap,
+    (x, _) => brush.box("#1b2038", x - 2.5, 0.0, 5.0, wall_height),
+  )
   brush.band("#151a2e", 0.0, 12.0)
   brush.shaded_band(["#2a3050", "#20263f"], 122.0, wall_height - 122.0)
   brush.along_floor(camera, 22_000, (x, number) => {

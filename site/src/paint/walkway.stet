@@ -2,15 +2,11 @@
 // handrails move with the belt.
 import ../motion { Shot, Track, marking_gap, view_span }
 import ../race { Heading }
-import ./brush { Brush, height }
+import ./brush { Brush }
+import ./measures { belt_top, floor_top, height, lane_height, panel_top, rail_top }
 
-pub const lane_height = 106.0
-
-// These are measured from the top of a lane.
-const belt_top = 6.0
-const rail_top = 48.0
-const panel_top = 56.0
-const floor_top = 90.0
+// The ticks from one of a panel's seams to the next.
+const seam_gap = 5_500
 
 // What's behind a lane's child: the far rail and the belt.
 pub fn paint_belt(brush: Brush, track: Track, top: F64) {
@@ -24,7 +20,7 @@ pub fn paint_panel(brush: Brush, track: Track, top: F64) {
   paint_floor(brush, track.camera, top + floor_top)
   if track.is_stopped() { return brush.band("#98a3c4", top + floor_top - 3.0, 4.0) }
   brush.shaded_band(["#c5cde3", "#98a3c4"], top + panel_top, floor_top - panel_top)
-  brush.along_floor(track.camera, 5_500, (x, _) => {
+  brush.along_floor(track.camera, seam_gap, (x, _) => {
     brush.box("#6f7a9e", x - 1.0, top + panel_top, 2.0, floor_top - panel_top)
   })
 
@@ -38,7 +34,7 @@ pub fn paint_own_walkway(brush: Brush, shot: Shot, top: F64) {
   brush.shaded_band(["#7d88ab", "#59638a"], top + 8.0, 16.0)
   brush.along_floor(
     shot.camera,
-    5_500,
+    seam_gap,
     (x, _) => brush.box("#39415f", x - 1.0, top + 8.0, 2.0, 16.0),
   )
   paint_treads(brush, 0, shot.belt_heading, top + 24.0, height - top - 24.0)
