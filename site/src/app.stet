@@ -7,6 +7,7 @@ import ./commands
 import ./game
 import ./hall { Hall }
 import ./help { Help }
+import ./layout { Layout }
 import ./meter { Meter }
 import ./more_below { MoreBelow }
 import ./my_flights { MyFlights }
@@ -49,7 +50,7 @@ view Page() {
       />
       <Toolbar/>
     </header>
-    <main class.replaying={game.stage == :replaying}>
+    <Layout is_replay={game.stage == :replaying}>
       <Hall/>
       <div class="side">
         match game.stage {
@@ -70,7 +71,7 @@ view Page() {
         <Meter found={game.found}/>
         <MoreBelow/>
       </div>
-    </main>
+    </Layout>
     <OpenAtTop/>
     if commands.shows_help { <Help on.close={commands.show_help(false)}/> }
     if commands.shows_log { <MyFlights on.close={commands.show_log(false)}/> }

@@ -1,3 +1,5 @@
+/* How this panel is arranged in each window is in layout.css. */
+
 .dial strong {
   color: var(--sign);
 }
@@ -61,31 +63,6 @@ li {
 .leading .seeming {
   color: var(--sign);
   font-weight: 700;
-}
-
-/* The slider and its presets come first, where they show without scrolling. */
-@media (max-width: 899px), (max-height: 500px) {
-  .panel {
-    padding-top: 0.75rem;
-  }
-
-  .dial,
-  .presets {
-    order: -1;
-  }
-
-  /* If these words wrapped as the figure grew, the slider would move from under the finger. */
-  .dial {
-    gap: 0.25rem;
-    font-size: 0.875rem;
-  }
-}
-
-@media (max-height: 319px) {
-  .panel {
-    --fade-height: 0.5rem;
-    padding-top: 0.375rem;
-  }
 }
 
 @media (forced-colors: active) {

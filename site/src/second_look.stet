@@ -13,7 +13,7 @@ fn percent_of_bar(hundredths: Int) -> Int { (100 * hundredths / full_bar).clamp(
 pub view SecondLook(race: Race) {
   live lens = Eye { share: game.replay_share, anchor: :view }
 
-  <section class="panel" aria-label="Replay">
+  <section class="panel second-look" aria-label="Replay">
     <h2>"Take the belts away"</h2>
     <label class="dial">
       <span>"Subtract " <strong>"{game.replay_share}%"</strong> " of each belt’s motion"</span>
