@@ -2,7 +2,7 @@
 import widgets/dialog
 import widgets/toasts
 import widgets/tooltips
-import ./boarding { Landed, TripLog }
+import ./boarding { Arrival }
 import ./commands
 import ./game
 import ./hall { Hall }
@@ -38,16 +38,11 @@ view Page() {
     <header id="top">
       <hgroup>
         <h1>"Who Is " <em>"Really"</em> " Running"</h1>
-        if game.flight is some(flight) {
-          <p class="flight">"Flight of " <time>"{flight.date}"</time></p>
+        if game.journey.date is some(date) {
+          <p class="flight">"Flight of " <time>"{date}"</time></p>
         }
       </hgroup>
-      <Progress
-        class="trip"
-        rounds={game.rounds}
-        label={if game.flight is none { "This trip’s races" } else { "This flight’s races" }}
-        is_in_race={game.stage is :watching | :racing}
-      />
+      <Progress class="trip" journey={game.journey} is_in_race={game.stage is :watching | :racing}/>
       <Toolbar/>
     </header>
     <Layout is_replay={game.stage == :replaying}>
@@ -62,11 +57,7 @@ view Page() {
             trap_for={game.setting.trap_for}
           />
           :replaying => <SecondLook race={game.race}/>
-          :boarding => if game.flight is some(flight) {
-            <Landed flight={flight}/>
-          } else {
-            <TripLog journal={game.progress}/>
-          }
+          :boarding => <Arrival pass={game.pass}/>
         }
         <Meter found={game.found}/>
         <MoreBelow/>

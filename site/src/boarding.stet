@@ -3,22 +3,17 @@
 import browser
 import fields
 import icons { Icon }
-import time { Date }
 import extra/data_table
 import widgets/toasts
 import ./child { Child }
 import ./commands
 import ./eye { Share }
 import ./game
-import ./journal { Journal, trip_length }
-import ./logbook { Flight }
+import ./journey { Pass }
 import ./portrait { Portrait }
 import ./progress { marks_of }
-import ./ranking { full_points }
 import ./round { Round, total_points, winners_spotted }
 import ./wording { share_in_words }
-
-const most_points = trip_length * full_points
 
 table cabin(points: Int) -> Str {
   0..=399   => "Standby"
@@ -27,19 +22,12 @@ table cabin(points: Int) -> Str {
   else      => "First class"
 }
 
-fn summary(rounds: [Round], figure: Share?) -> Text {
-  eye = if figure is some(share) { " I subtract about {share}% of a belt." } else { "" }
-  "{marks_of(rounds)} {total_points(rounds)}/{most_points}.{eye}"
-}
-
-fn trip_summary(journal: Journal) -> Text {
-  "Who Is Really Running {summary(journal.trip, journal.last_reading())}"
-}
-
-fn flight_summary(flight: Flight) -> Text {
-  score = summary(flight.rounds, flight.eye().figure())
-  link = "{window.origin}{window.location.pathname}?flight={flight.date}"
-  "Who Is Really Running, flight of {flight.date}: {score} {link}"
+fn summary(pass: Pass) -> Text {
+  eye = if pass.figure is some(share) { " I subtract about {share}% of a belt." } else { "" }
+  score = "{marks_of(pass.rounds)} {total_points(pass.rounds)}/{pass.kind.most_points()}.{eye}"
+  date = pass.date else return "Who Is Really Running {score}"
+  link = "{window.origin}{window.location.pathname}?flight={date}"
+  "Who Is Really Running, flight of {date}: {score} {link}"
 }
 
 action copy_summary(text: Text) {
@@ -53,17 +41,17 @@ action copy_summary(text: Text) {
 }
 
 // The pass takes the focus. If New trip did, a second Enter would throw the pass away unread.
-pub view BoardingPass(rounds: List<Round>, figure: Share?, best: Int? = none, date: Date? = none) {
-  live points = total_points(rounds)
+pub view BoardingPass(pass: Pass) {
+  live points = total_points(pass.rounds)
 
   <article class="pass" aria-label="Boarding pass" tabindex="-1" autofocus>
     <p class="airline">
       <Icon name={icons.plane_takeoff}/>
       "Boarding pass"
-      if date is some(day) { <span class="date">"{day}"</span> }
+      if pass.date is some(date) { <span class="date">"{date}"</span> }
     </p>
     <h2>{cabin(@points)}</h2>
-    if best is some(to_beat) {
+    if pass.best is some(to_beat) {
       if @points > to_beat {
         <p class="best stamp">"New best"</p>
       } else {
@@ -71,12 +59,14 @@ pub view BoardingPass(rounds: List<Round>, figure: Share?, best: Int? = none, da
       }
     }
     <dl>
-      <div><dt>"Points"</dt><dd>"{@points}" <small>" of {most_points}"</small></dd></div>
+      <div>
+        <dt>"Points"</dt><dd>"{@points}" <small>" of {pass.kind.most_points()}"</small></dd>
+      </div>
       <div>
         <dt>"Winners"</dt>
-        <dd>"{winners_spotted(rounds)}" <small>" of {trip_length}"</small></dd>
+        <dd>"{winners_spotted(pass.rounds)}" <small>" of {pass.kind.length}"</small></dd>
       </div>
-      <div><dt>"You subtract"</dt><dd>{share_in_words(figure)}</dd></div>
+      <div><dt>"You subtract"</dt><dd>{share_in_words(pass.figure)}</dd></div>
     </dl>
     <div class="stub"></div>
   </article>
@@ -99,8 +89,8 @@ fn legs(rounds: [Round], readings: [Share?]?) -> List<Leg> {
   })
 }
 
-view Legs(label: Str, rounds: List<Round>, readings: List<Share?>? = none) {
-  live rows = legs(rounds, readings)
+view Legs(pass: Pass, readings: List<Share?>? = none) {
+  live rows = legs(pass.rounds, readings)
   live columns = [
     data_table.column("number", "Race", sortable: false),
     data_table.column("winner", "Winner", sortable: false),
@@ -116,7 +106,7 @@ view Legs(label: Str, rounds: List<Round>, readings: List<Share?>? = none) {
   ]
   live table = data_table.table(@rows, row => "{row.number}", @columns)
 
-  <data_table.Table table={@table} label={label} cards={false} class="compact">
+  <data_table.Table table={@table} label={pass.kind.races_label} cards={false} class="compact">
     view cell(row, field) {
       match field {
         "winner" => <Portrait child={row.winner}/>
@@ -129,27 +119,33 @@ view Legs(label: Str, rounds: List<Round>, readings: List<Share?>? = none) {
   </data_table.Table>
 }
 
-pub view TripLog(journal: Journal) {
+// The panel beside a pass.
+pub view Arrival(pass: Pass) {
+  match pass.kind {
+    :trip => <TripLog pass={pass}/>
+    :flight => <Landed pass={pass}/>
+  }
+}
+
+view TripLog(pass: Pass) {
   <section class="panel" aria-label="Your trip">
     <h2>"You’ve reached the gate"</h2>
-    <Legs label="This trip’s races" rounds={journal.trip} readings={journal.readings()}/>
+    <Legs pass={pass} readings={game.journey.journal.readings()}/>
     <div class="actions">
-      <button on.click={copy_summary(trip_summary(journal))}>"Copy my result"</button>
+      <button on.click={copy_summary(summary(pass))}>"Copy my result"</button>
       <button class="primary" on.click={game.new_trip()}>"New trip"</button>
     </div>
   </section>
 }
 
-pub view Landed(flight: Flight) {
+view Landed(pass: Pass) {
   <section class="panel" aria-label="Your flight">
     <h2>"You’ve landed"</h2>
     <p class="quiet">"Friends who open your result’s link get the same eight races."</p>
-    <Legs label="This flight’s races" rounds={flight.rounds}/>
+    <Legs pass={pass}/>
     <div class="actions">
       <button on.click={commands.show_log(true)}>"My flights"</button>
-      <button class="primary" on.click={copy_summary(flight_summary(flight))}>
-        "Copy my result"
-      </button>
+      <button class="primary" on.click={copy_summary(summary(pass))}>"Copy my result"</button>
     </div>
   </section>
 }

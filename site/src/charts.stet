@@ -1,5 +1,6 @@
 // The charts of a player's points and eye, by date.
 import time { Date }
+import ./journey { Kind }
 import ./logbook { Flight }
 
 // A chart is 320 units wide, and its marks lie within these edges.
@@ -20,10 +21,16 @@ fn Axes.y(self, value: Int) -> F64 { bottom - (bottom - top) * F64(value) / F64(
 // The log has the latest date first. One flight is too few to chart.
 pub view Charts(log: List<Flight>) {
   [latest, .., earliest] = log else return
-  points = Axes { first: earliest.date, last: latest.date, most: 800 }
+  points = Axes { first: earliest.date, last: latest.date, most: Kind.flight.most_points() }
   eye = Axes { ..points, most: 150 }
 
-  <Chart id="points-chart" caption="Points" axes={points} ticks={[0, 400, 800]} unit="">
+  <Chart
+    id="points-chart"
+    caption="Points"
+    axes={points}
+    ticks={[0, points.most / 2, points.most]}
+    unit=""
+  >
     <polyline
       points={log.map(flight => "{points.x(flight.date)},{points.y(flight.points())}").join(" ")}
     />

@@ -9,13 +9,14 @@ import ./departures { Refusal, check_in }
 import ./estimate
 import ./eye { Share }
 import ./journal { Journal }
-import ./logbook { Flight, Logbook, Receipt }
+import ./journey { Journey }
+import ./logbook { Logbook, Receipt }
 import ./motion { Ms, longest_frame_ms }
 import ./race { Lane }
 import ./ranking { Ranking }
 import ./replay { Replay }
 import ./round { Round }
-import ./schedule { RaceIndex, flight_length, scheduled_race }
+import ./schedule { RaceIndex }
 import ./setter { Setting, set_race }
 import ./showdown
 
@@ -30,27 +31,20 @@ live saved_flights = storage.slot("flights", Logbook())
 // An answer is saved as soon as it's given, so a reload can't take it back. The page shows this
 // copy, which catches up only when the race is over, so that the score doesn't give the result
 // away.
-pub var progress = @saved.value
+pub var journey = Journey.trip(@saved.value)
 
-// The journal as this tab's answer left it. By the finish, another tab may have begun a new trip.
-var progress_at_finish = Journal()
+// The journey as this tab's answer left it. By the finish, another tab may have begun a new trip.
+var journey_at_finish = @journey
 
-// The flight that's on screen, or none on the trip. It catches up at the finish, as `progress`
-// does.
-pub var flight: Flight? = none
-var flight_at_finish: Flight? = none
-
-// The answered races of whichever is on screen.
-pub live rounds = if @flight is some(flight) { flight.rounds } else { @progress.trip }
-live has_pass = @flight?.is_finished() else @progress.is_trip_over()
+pub live pass = @journey.pass()
 
 // A flight stays out of the log until its last race is over.
 pub live log = @saved_flights.value.finished()
-  .filter(landed => @stage != :racing or landed.date != @flight?.date)
+  .filter(landed => @stage != :racing or landed.date != @journey.date)
 
-pub live found = estimate.estimate(@progress.rounds())
+pub live found = estimate.estimate(@journey.journal.rounds())
 
-pub var stage: Stage = if @progress.is_trip_over() { :boarding } else { :watching }
+pub var stage: Stage = if @journey.is_over() { :boarding } else { :watching }
 pub var setting = new_setting()
 pub var ranking = Ranking()
 pub var playback = playback_on_entering(@stage)
@@ -72,11 +66,7 @@ pub live shot = match @stage {
 pub live call = if @stage == :racing { some(showdown.call_at(@showdown_ms)) } else { none }
 
 fn new_setting() -> Setting {
-  // A finished flight has its last race behind its pass.
-  if @flight is some(flight) {
-    return scheduled_race(flight.date, min(flight.rounds.size, flight_length - 1))
-  }
-
+  if @journey.fixed_race() is some(setting) { return setting }
   var rng = random.new(Random.bytes(8).load_le64(0))
   set_race(@found, edit rng)
 }
@@ -92,9 +82,9 @@ pub fn reorder(picks: [Lane]) {
 pub fn stop_belts() {
   if @stage != :watching or not @ranking.is_complete() { return }
   round = Round { race: @race, ranking: @ranking }
-  if @flight is some(flight) {
-    match log_answer(flight.date, flight.rounds.size, round) {
-      :counted(flown) => @flight_at_finish = flown
+  if @journey.date is some(date) {
+    flown = match log_answer(date, @journey.rounds.size, round) {
+      :counted(flight) => flight
       :too_late => return move_on(
         "That race was already answered in another tab, so this answer isn’t counted."
       )
@@ -103,12 +93,12 @@ pub fn stop_belts() {
     }
 
     change_journal(it => it.record_flown(round))
+    @journey_at_finish = Journey.flight(flown, @saved.value)
   } else {
     change_journal(it => it.record(round))
-    @flight_at_finish = none
+    @journey_at_finish = Journey.trip(@saved.value)
   }
 
-  @progress_at_finish = @saved.value
   @showdown_ms = 0
   enter(:racing)
 }
@@ -131,8 +121,7 @@ fn warn(notice: Str) { toasts.show(notice, kind: :warning, duration: 10s) }
 pub fn finish() {
   if @stage != :racing { return }
   @showdown_ms = showdown.finish_ms(@race)
-  @progress = @progress_at_finish
-  @flight = @flight_at_finish
+  @journey = @journey_at_finish
   enter(:finished)
 }
 
@@ -145,32 +134,37 @@ pub fn toggle_replay() {
 
 pub fn set_replay_share(share: Share) { @replay_share = share }
 
-pub live onward_label = if @has_pass { "Get your boarding pass" } else { "Next race" }
+pub live onward_label = if @journey.is_over() { "Get your boarding pass" } else { "Next race" }
 
 pub fn go_on() {
   if @stage is not :finished | :replaying { return }
-  if @has_pass { enter(:boarding) } else { next_race() }
+  if @journey.is_over() { enter(:boarding) } else { next_race() }
 }
 
 pub fn new_trip() {
   if @stage != :boarding { return }
-  shown = @progress.trip
+  shown = @journey.journal.trip
   change_journal(it => it.hand_in_pass(shown))
   next_race()
 }
 
-fn next_race() { resume(@flight?.date) }
+fn next_race() { resume(@journey.date) }
 
 // Goes to the first unanswered race of this date's flight, or of the trip if there's no date. If
 // that has been finished, even in another tab, its pass comes first.
 fn resume(date: Date?) {
-  @progress = @saved.value
-  @flight = if date is some(day) { @saved_flights.value.flight_on(day) } else { none }
-  if date is not none and @flight is none { warn(Refusal.left.message) }
+  flight = if date is some(day) { @saved_flights.value.flight_on(day) } else { none }
+  @journey = if flight is some(flown) {
+    Journey.flight(flown, @saved.value)
+  } else {
+    Journey.trip(@saved.value)
+  }
+
+  if @journey.date != date { warn(Refusal.left.message) }
   @setting = new_setting()
   @ranking = Ranking()
   @watched_ms = 0
-  enter(if @has_pass { :boarding } else { :watching })
+  enter(if @journey.is_over() { :boarding } else { :watching })
 }
 
 fn today() -> Date {
@@ -179,11 +173,11 @@ fn today() -> Date {
 
 pub fn fly_today() {
   date = today()
-  if @flight?.date == date { return }
+  if @journey.date == date { return }
 
   // The address may be this one already, if its link was opened too soon.
   resume(date)
-  if @flight is not none { router.push("?flight={date}") }
+  if @journey.date == date { router.push("?flight={date}") }
 }
 
 pub fn leave_flight() { router.push("/") }
@@ -193,7 +187,7 @@ task follow_address {
   restart on router.query("flight")
 
   date = linked_date()
-  if date != @flight?.date { resume(date) }
+  if date != @journey.date { resume(date) }
 }
 
 fn linked_date() -> Date? {

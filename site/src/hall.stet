@@ -69,15 +69,8 @@ pub view Hall() {
     ></canvas>
     if game.stage == :boarding {
       <div class="gate">
-        if game.flight is some(flight) {
-          <BoardingPass rounds={flight.rounds} figure={flight.eye().figure()} date={flight.date}/>
-        } else {
-          <BoardingPass
-            rounds={game.progress.trip}
-            figure={game.progress.last_reading()}
-            best={game.progress.best}
-          />
-        }
+        // The key gives the pass the focus again, on the way from a trip's to a flight's or back.
+        <BoardingPass key={game.pass.kind.name} pass={game.pass}/>
       </div>
     } else {
       <Lanes/>

@@ -1,5 +1,5 @@
 // The strip that shows how far along a trip or a flight the player is.
-import ./journal { trip_length }
+import ./journey { Journey }
 import ./ranking { full_points }
 import ./round { Round, total_points }
 
@@ -16,10 +16,12 @@ pub fn outcome_of(round: Round) -> Outcome {
 
 pub fn marks_of(rounds: [Round]) -> Text { rounds.map(round => outcome_of(round).mark).join("") }
 
-pub view Progress(rounds: List<Round>, label: Str, is_in_race: Bool, ...div) {
+pub view Progress(journey: Journey, is_in_race: Bool, ...div) {
+  rounds = journey.rounds
+
   <div class="progress" ...>
-    <ol aria-label={label}>
-      for index in 0..trip_length {
+    <ol aria-label={journey.kind.races_label}>
+      for index in 0..journey.kind.length {
         if rounds.get(index) is some(round) {
           outcome = outcome_of(round)
           <li class={outcome.name} aria-label="Race {index + 1}: {outcome.label}">

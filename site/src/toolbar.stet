@@ -5,7 +5,7 @@ import ./game
 
 pub view Toolbar() {
   <div class="toolbar">
-    if game.flight is none {
+    if game.journey.kind == :trip {
       <button class="small way" on.click={game.fly_today()}>"Today’s flight"</button>
     } else {
       <button class="small way" on.click={game.leave_flight()}>"Back to my trip"</button>
