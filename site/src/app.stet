@@ -16,6 +16,7 @@ import ./paint/measures
 import ./picking { Picking, Racing }
 import ./progress { Progress }
 import ./result { Result }
+import ./saving
 import ./second_look { SecondLook }
 import ./toolbar { Toolbar }
 
@@ -26,8 +27,11 @@ claim before game.forget() { dialog.confirm returned true }
 claim never uses Storage.set except [game.forget, game.stop_belts, game.new_trip]
 
 // Short of forgetting, saved flights change only by taking an answer, as the belts are stopped.
-claim never uses Storage.set except [game.forget, game.change_journal, game.log_answer]
-claim never uses game.log_answer except [game.stop_belts]
+claim never uses Storage.set except [game.forget, saving.change_journal, saving.log_answer]
+claim never uses saving.log_answer except [game.stop_belts]
+
+// The meter gets a flight's answer only if it counted.
+claim before saving.tell_meter(flown) { saving.log_answer(round: flown) returned :counted(_) }
 
 view Page() {
   <div

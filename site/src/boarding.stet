@@ -1,10 +1,10 @@
 // The end of a trip or a flight: a boarding pass with the player's score, and the list of its
 // races.
-import browser
 import fields
 import icons { Icon }
 import extra/data_table
 import widgets/toasts
+import ./address
 import ./child { Child }
 import ./commands
 import ./eye { Share }
@@ -26,8 +26,7 @@ fn summary(pass: Pass) -> Text {
   eye = if pass.figure is some(share) { " I subtract about {share}% of a belt." } else { "" }
   score = "{marks_of(pass.rounds)} {total_points(pass.rounds)}/{pass.kind.most_points()}.{eye}"
   date = pass.date else return "Who Is Really Running {score}"
-  link = "{window.origin}{window.location.pathname}?flight={date}"
-  "Who Is Really Running, flight of {date}: {score} {link}"
+  "Who Is Really Running, flight of {date}: {score} {address.link_to(date)}"
 }
 
 action copy_summary(text: Text) {

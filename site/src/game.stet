@@ -1,22 +1,16 @@
 // The state of play, and everything that changes it.
-import locale
 import random
-import router
-import storage
 import time { Date }
 import widgets/toasts
-import ./departures { Refusal, check_in }
+import ./departures { Refusal }
 import ./estimate
 import ./eye { Share }
-import ./journal { Journal }
-import ./journey { Journey }
-import ./logbook { Logbook, Receipt }
 import ./motion { Ms, longest_frame_ms }
 import ./race { Lane }
 import ./ranking { Ranking }
 import ./replay { Replay }
 import ./round { Round }
-import ./schedule { RaceIndex }
+import ./saving
 import ./setter { Setting, set_race }
 import ./showdown
 
@@ -25,13 +19,10 @@ pub type Stage = watching | racing | finished | replaying | boarding
 // `still` is a pause that has no notice, so that nothing covers a boarding pass.
 pub type Playback = playing | paused | still
 
-live saved = storage.slot("journal", Journal())
-live saved_flights = storage.slot("flights", Logbook())
-
 // An answer is saved as soon as it's given, so a reload can't take it back. The page shows this
 // copy, which catches up only when the race is over, so that the score doesn't give the result
 // away.
-pub var journey = Journey.trip(@saved.value)
+pub var journey = saving.trip()
 
 // The journey as this tab's answer left it. By the finish, another tab may have begun a new trip.
 var journey_at_finish = @journey
@@ -39,8 +30,8 @@ var journey_at_finish = @journey
 pub live pass = @journey.pass()
 
 // A flight stays out of the log until its last race is over.
-pub live log = @saved_flights.value.finished()
-  .filter(landed => @stage != :racing or landed.date != @journey.date)
+pub live log =
+  saving.finished_flights.filter(landed => @stage != :racing or landed.date != @journey.date)
 
 pub live found = estimate.estimate(@journey.journal.rounds())
 
@@ -82,41 +73,16 @@ pub fn reorder(picks: [Lane]) {
 pub fn stop_belts() {
   if @stage != :watching or not @ranking.is_complete() { return }
   round = Round { race: @race, ranking: @ranking }
-  if @journey.date is some(date) {
-    flown = match log_answer(date, @journey.rounds.size, round) {
-      :counted(flight) => flight
-      :too_late => return move_on(
-        "That race was already answered in another tab, so this answer isn’t counted."
-      )
-      :too_early =>
-        return move_on("Your races were forgotten in another tab, so this answer isn’t counted.")
-    }
-
-    change_journal(it => it.record_flown(round))
-    @journey_at_finish = Journey.flight(flown, @saved.value)
-  } else {
-    change_journal(it => it.record(round))
-    @journey_at_finish = Journey.trip(@saved.value)
+  @journey_at_finish = saving.record(@journey, round) catch uncounted {
+    warn(uncounted.message)
+    return next_race()
   }
 
   @showdown_ms = 0
   enter(:racing)
 }
 
-// Apart from `forget`, only these two may save anything, by the claims in app.stet. So keep each to
-// its own slot, and a trip can't touch a flight.
-fn change_journal(make_change: pure fn(edit Journal)) { @saved.change(it => make_change(edit it)) }
-
-fn log_answer(date: Date, index: RaceIndex, round: Round) -> Receipt {
-  @saved_flights.change(it => it.record(date, index, round))
-}
-
-fn move_on(why: Str) {
-  warn(why)
-  next_race()
-}
-
-fn warn(notice: Str) { toasts.show(notice, kind: :warning, duration: 10s) }
+pub fn warn(notice: Str) { toasts.show(notice, kind: :warning, duration: 10s) }
 
 pub fn finish() {
   if @stage != :racing { return }
@@ -143,8 +109,7 @@ pub fn go_on() {
 
 pub fn new_trip() {
   if @stage != :boarding { return }
-  shown = @journey.journal.trip
-  change_journal(it => it.hand_in_pass(shown))
+  saving.hand_in_pass(@journey.journal.trip)
   next_race()
 }
 
@@ -152,14 +117,9 @@ fn next_race() { resume(@journey.date) }
 
 // Goes to the first unanswered race of this date's flight, or of the trip if there's no date. If
 // that has been finished, even in another tab, its pass comes first.
-fn resume(date: Date?) {
-  flight = if date is some(day) { @saved_flights.value.flight_on(day) } else { none }
-  @journey = if flight is some(flown) {
-    Journey.flight(flown, @saved.value)
-  } else {
-    Journey.trip(@saved.value)
-  }
-
+pub fn resume(date: Date?) {
+  flight = if date is some(day) { saving.flight_on(day) } else { none }
+  @journey = flight else saving.trip()
   if @journey.date != date { warn(Refusal.left.message) }
   @setting = new_setting()
   @ranking = Ranking()
@@ -167,39 +127,8 @@ fn resume(date: Date?) {
   enter(if @journey.is_over() { :boarding } else { :watching })
 }
 
-fn today() -> Date {
-  locale.local_date(Clock.now()) else panic("a device knows its own zone")
-}
-
-pub fn fly_today() {
-  date = today()
-  if @journey.date == date { return }
-
-  // The address may be this one already, if its link was opened too soon.
-  resume(date)
-  if @journey.date == date { router.push("?flight={date}") }
-}
-
-pub fn leave_flight() { router.push("/") }
-
-// A link is checked only on arrival, so a flight carries on past midnight.
-task follow_address {
-  restart on router.query("flight")
-
-  date = linked_date()
-  if date != @journey.date { resume(date) }
-}
-
-fn linked_date() -> Date? {
-  check_in(try router.query("flight"), today()) catch refusal {
-    warn(refusal.message)
-    return none
-  }
-}
-
 pub fn forget() {
-  @saved.set(Journal())
-  @saved_flights.set(Logbook())
+  saving.erase()
   next_race()
 }
 

@@ -2,6 +2,7 @@
 import fields
 import extra/data_table { Query }
 import widgets/dialog
+import ./address
 import ./charts { Charts }
 import ./game
 import ./logbook { Flight, best_of, log_length }
@@ -27,7 +28,7 @@ pub view MyFlights(on.close) {
       <button
         class="primary"
         on.click={
-          game.fly_today()
+          address.fly_today()
           on.close()
         }
       >

@@ -1,14 +1,15 @@
 // The small buttons in the page's header.
 import icons { Icon }
+import ./address
 import ./commands
 import ./game
 
 pub view Toolbar() {
   <div class="toolbar">
     if game.journey.kind == :trip {
-      <button class="small way" on.click={game.fly_today()}>"Today’s flight"</button>
+      <button class="small way" on.click={address.fly_today()}>"Today’s flight"</button>
     } else {
-      <button class="small way" on.click={game.leave_flight()}>"Back to my trip"</button>
+      <button class="small way" on.click={address.leave_flight()}>"Back to my trip"</button>
     }
     <Tool label="My flights" on.press={commands.show_log(true)}>
       <Icon name={icons.tickets_plane}/>
