@@ -55,11 +55,7 @@ view Page() {
         match game.stage {
           :watching => <Picking/>
           :racing => <Racing/>
-          :finished => <Result
-            race={game.race}
-            ranking={game.ranking}
-            trap_for={game.setting.trap_for}
-          />
+          :finished => <Result race={game.race} ranking={game.ranking} trap_for={game.trap_for}/>
           :replaying => <SecondLook race={game.race}/>
           :boarding => <Arrival pass={game.pass}/>
         }

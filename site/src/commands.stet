@@ -34,7 +34,7 @@ pub fn hear_key(key: KeyEvent) {
     :clear => game.reorder([])
     :skip => game.finish()
     :replay => game.toggle_replay()
-    :pause => game.toggle_pause()
+    :pause => game.clock.toggle_pause()
     :help => show_help(true)
   }
 }

@@ -1,110 +1,102 @@
-// The state of play, and everything that changes it.
+// The game's state, and what the player can do to it. The rules are in play.stet, journey.stet and
+// timeline.stet, and this joins them to the clock and to what's saved.
 import random
 import time { Date }
 import widgets/toasts
 import ./departures { Refusal }
-import ./estimate
+import ./estimate { estimate }
 import ./eye { Share }
-import ./motion { Ms, longest_frame_ms }
+import ./motion { Ms }
+import ./play { Play }
 import ./race { Lane }
-import ./ranking { Ranking }
-import ./replay { Replay }
-import ./round { Round }
 import ./saving
 import ./setter { Setting, set_race }
-import ./showdown
-
-pub type Stage = watching | racing | finished | replaying | boarding
-
-// `still` is a pause that has no notice, so that nothing covers a boarding pass.
-pub type Playback = playing | paused | still
+import ./ticker { ticker }
+import ./timeline { Timeline }
 
 // An answer is saved as soon as it's given, so a reload can't take it back. The page shows this
-// copy, which catches up only when the race is over, so that the score doesn't give the result
-// away.
+// copy, which catches up only at the finish, so that the score doesn't give the result away.
 pub var journey = saving.trip()
-
-// The journey as this tab's answer left it. By the finish, another tab may have begun a new trip.
-var journey_at_finish = @journey
-
+pub live found = estimate(@journey.journal.rounds())
 pub live pass = @journey.pass()
+pub live onward_label = if @journey.is_over() { "Get your boarding pass" } else { "Next race" }
+
+var play = Play(next_setting(), @journey)
+pub live stage = @play.stage
+pub live race = @play.setting.race
+pub live trap_for = @play.setting.trap_for
+pub live ranking = @play.ranking
 
 // A flight stays out of the log until its last race is over.
 pub live log =
-  saving.finished_flights.filter(landed => @stage != :racing or landed.date != @journey.date)
+  saving.finished_flights.filter(flight => @stage != :racing or flight.date != @journey.date)
 
-pub live found = estimate.estimate(@journey.journal.rounds())
-
-pub var stage: Stage = if @journey.is_over() { :boarding } else { :watching }
-pub var setting = new_setting()
-pub var ranking = Ranking()
-pub var playback = playback_on_entering(@stage)
-var watched_ms: Ms = 0
-var showdown_ms: Ms = 0
-var rerun = Replay()
+var timeline = Timeline()
 pub var replay_share: Share = 0
+pub live shot = @timeline.shot(@stage, @race)
+pub live call = if @stage == :racing { some(@timeline.call()) } else { none }
+pub live clock = ticker(@stage, on.frame: advance(value))
 
-pub live race = @setting.race
-pub live is_paused = @playback != :playing
-
-pub live shot = match @stage {
-  :watching => motion.watching(@race, @watched_ms)
-  :racing | :finished => showdown.shot_at(@race, @watched_ms, @showdown_ms)
-  :replaying => @rerun.shot(@race)
-  :boarding => motion.revealed(@race, @watched_ms)
-}
-
-pub live call = if @stage == :racing { some(showdown.call_at(@showdown_ms)) } else { none }
-
-fn new_setting() -> Setting {
+fn next_setting() -> Setting {
   if @journey.fixed_race() is some(setting) { return setting }
   var rng = random.new(Random.bytes(8).load_le64(0))
   set_race(@found, edit rng)
 }
 
-pub fn pick(lane: Lane) {
-  if @stage == :watching { @ranking.toggle(lane) }
+// Goes to the first unanswered race of this date's flight, or of the trip if there's no date. If
+// that has been finished, even in another tab, its pass comes first.
+pub fn resume(date: Date?) {
+  flight = if date is some(day) { saving.flight_on(day) } else { none }
+  @journey = flight else saving.trip()
+  if @journey.date != date { warn(Refusal.left.message) }
+  @play = Play(next_setting(), @journey)
+  @timeline = Timeline()
+  @clock.enter(@stage)
 }
 
-pub fn reorder(picks: [Lane]) {
-  if @stage == :watching and Ranking.of(picks) is some(reordered) { @ranking = reordered }
-}
+fn next_race() { resume(@journey.date) }
+
+pub fn pick(lane: Lane) { @play.pick(lane) }
+
+pub fn reorder(picks: [Lane]) { @play.reorder(picks) }
 
 pub fn stop_belts() {
-  if @stage != :watching or not @ranking.is_complete() { return }
-  round = Round { race: @race, ranking: @ranking }
-  @journey_at_finish = saving.record(@journey, round) catch uncounted {
+  round = @play.answer() else return
+  earned = saving.record(@journey, round) catch uncounted {
     warn(uncounted.message)
     return next_race()
   }
 
-  @showdown_ms = 0
-  enter(:racing)
+  @play.stop_belts(earned)
+  @clock.enter(@stage)
 }
 
-pub fn warn(notice: Str) { toasts.show(notice, kind: :warning, duration: 10s) }
+fn advance(ms: Ms) {
+  @timeline.advance(ms, @stage, @race, @replay_share)
+  if @stage == :racing and @timeline.has_finished(@race) { finish() }
+}
 
 pub fn finish() {
-  if @stage != :racing { return }
-  @showdown_ms = showdown.finish_ms(@race)
-  @journey = @journey_at_finish
-  enter(:finished)
+  @journey = @play.finish() else return
+  @timeline.go_to_finish(@race)
+  @clock.enter(@stage)
 }
 
 pub fn toggle_replay() {
-  if @stage is not :finished | :replaying { return }
-  @rerun = Replay()
+  if not @play.has_result() { return }
+  @play.toggle_replay()
+  @timeline.rewind_replay()
   @replay_share = 0
-  enter(if @stage == :finished { :replaying } else { :finished })
+  @clock.enter(@stage)
 }
 
 pub fn set_replay_share(share: Share) { @replay_share = share }
 
-pub live onward_label = if @journey.is_over() { "Get your boarding pass" } else { "Next race" }
-
 pub fn go_on() {
-  if @stage is not :finished | :replaying { return }
-  if @journey.is_over() { enter(:boarding) } else { next_race() }
+  if not @play.has_result() { return }
+  if not @journey.is_over() { return next_race() }
+  @play.board()
+  @clock.enter(@stage)
 }
 
 pub fn new_trip() {
@@ -113,63 +105,9 @@ pub fn new_trip() {
   next_race()
 }
 
-fn next_race() { resume(@journey.date) }
-
-// Goes to the first unanswered race of this date's flight, or of the trip if there's no date. If
-// that has been finished, even in another tab, its pass comes first.
-pub fn resume(date: Date?) {
-  flight = if date is some(day) { saving.flight_on(day) } else { none }
-  @journey = flight else saving.trip()
-  if @journey.date != date { warn(Refusal.left.message) }
-  @setting = new_setting()
-  @ranking = Ranking()
-  @watched_ms = 0
-  enter(if @journey.is_over() { :boarding } else { :watching })
-}
-
 pub fn forget() {
   saving.erase()
   next_race()
 }
 
-pub fn toggle_pause() {
-  @playback = if @is_paused { :playing } else { :paused }
-}
-
-fn enter(next: Stage) {
-  @stage = next
-  @playback = playback_on_entering(next)
-}
-
-// The device is asked each time, since its setting can change while the page is open.
-fn playback_on_entering(next: Stage) -> Playback {
-  if not Window.matches_media("(prefers-reduced-motion: reduce)") { return :playing }
-  match next {
-    :watching => :paused
-    :boarding => :still
-    :racing | :finished | :replaying => :playing
-  }
-}
-
-fn advance(ms: Ms) {
-  match @stage {
-    :watching | :boarding => @watched_ms += ms
-    :racing => {
-      @showdown_ms += ms
-      if @showdown_ms >= showdown.finish_ms(@race) { finish() }
-    }
-    :finished => @showdown_ms = min(@showdown_ms + ms, showdown.last_ms(@race))
-    :replaying => @rerun.advance(ms, @replay_share)
-  }
-}
-
-task keep_time {
-  run while not @is_paused
-
-  var last_frame = (await Window.next_frame()).round()
-  loop {
-    now = (await Window.next_frame()).round()
-    advance((now - last_frame).to_int_clamped(0, longest_frame_ms))
-    last_frame = now
-  }
-}
+pub fn warn(notice: Str) { toasts.show(notice, kind: :warning, duration: 10s) }

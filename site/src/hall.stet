@@ -76,8 +76,8 @@ pub view Hall() {
       <Lanes/>
     }
     <div class="call" role="status">
-      if game.playback == :paused {
-        <button class="primary" on.click={game.toggle_pause()}>
+      if game.clock.playback == :paused {
+        <button class="primary" on.click={game.clock.toggle_pause()}>
           <Icon name={icons.play}/>
           "Paused"
         </button>

@@ -14,8 +14,11 @@ pub view Toolbar() {
     <Tool label="My flights" on.press={commands.show_log(true)}>
       <Icon name={icons.tickets_plane}/>
     </Tool>
-    <Tool label={if game.is_paused { "Resume" } else { "Pause" }} on.press={game.toggle_pause()}>
-      if game.is_paused { <Icon name={icons.play}/> } else { <Icon name={icons.pause}/> }
+    <Tool
+      label={if game.clock.is_paused { "Resume" } else { "Pause" }}
+      on.press={game.clock.toggle_pause()}
+    >
+      if game.clock.is_paused { <Icon name={icons.play}/> } else { <Icon name={icons.pause}/> }
     </Tool>
     <Tool label="How to play" on.press={commands.show_help(true)}>
       <Icon name={icons.circle_question_mark}/>
