@@ -21,13 +21,17 @@ pub fn deal(edit rng: Rng, finishing: [HelpPlace]? = none) -> Race {
     var runners = deal_runners(edit rng)
     if finishing is some(order) {
       // If two were helped alike, their lanes would have to settle their places.
-      if Set.of(runners.map(runner => runner.help())).size < lane_count { continue }
+      if are_any_helped_alike(runners) { continue }
       share_out_speeds(edit runners, order)
     }
 
     race = Race.of(runners, drift) else continue
     if is_watchable(race) { return race }
   }
+}
+
+fn are_any_helped_alike(runners: [Runner]) -> Bool {
+  lanes.any(lane => runners[..lane].any(other => other.help() == runners[lane].help()))
 }
 
 fn share_out_speeds(edit runners: List<Runner>, order: [HelpPlace]) {

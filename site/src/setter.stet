@@ -94,11 +94,13 @@ fn is_trap(race: Race, share: Share) -> Bool {
 }
 
 fn fools(race: Race, share: Share) -> Bool {
-  Anchor.all.all(anchor => Eye { share, anchor }.is_fooled_by(race))
+  Eye { share, anchor: :view }.is_fooled_by(race)
+    and Eye { share, anchor: :floor }.is_fooled_by(race)
 }
 
 fn spares(race: Race, share: Share) -> Bool {
-  Anchor.all.all(anchor => not Eye { share, anchor }.is_fooled_by(race))
+  not Eye { share, anchor: :view }.is_fooled_by(race)
+    and not Eye { share, anchor: :floor }.is_fooled_by(race)
 }
 
 // The first race shows what the game is about. The child who crosses the view fastest isn't the
