@@ -7,6 +7,7 @@ import ./commands
 import ./game
 import ./hall { Hall }
 import ./help { Help }
+import ./journal
 import ./layout { Layout }
 import ./meter { Meter }
 import ./more_below { MoreBelow }
@@ -32,6 +33,7 @@ claim never uses saving.log_answer except [game.stop_belts]
 
 // The meter gets a flight's answer only if it counted.
 claim before saving.tell_meter(flown) { saving.log_answer(round: flown) returned :counted(_) }
+claim never uses journal.Journal.record_flown except [saving.tell_meter]
 
 view Page() {
   <div

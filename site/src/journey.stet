@@ -1,7 +1,6 @@
 // A trip or a flight, as far as the player has got with it. The two differ only as this file says,
 // in how an answer is saved, and in a few words and buttons.
 import time { Date }
-import ./estimate { estimate }
 import ./eye { Share }
 import ./journal { Journal, trip_length }
 import ./logbook { Flight }
@@ -61,9 +60,10 @@ pub data Pass { kind: Kind, date: Date?, rounds: List<Round>, figure: Share?, be
 pub fn Journey.pass(self) -> Pass {
   claim result.kind == @kind and result.date == @date and result.rounds == @rounds
 
-  (figure, best): (Share?, Int?) = match @kind {
-    :trip => (@journal.last_reading(), @journal.best)
-    :flight => (estimate(@rounds).figure(), none)
+  (figure, best): (Share?, Int?) = if @date is some(date) {
+    (Flight { date, rounds: @rounds }.eye().figure(), none)
+  } else {
+    (@journal.last_reading(), @journal.best)
   }
 
   Pass { kind: @kind, date: @date, rounds: @rounds, figure, best }

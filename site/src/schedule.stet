@@ -1,9 +1,7 @@
 // The races of each date's flight. Friends compare their scores, so a date's races must never
 // change: schedule.tests pins them. Of `random`, this uses only the calls that Stet keeps the same
-// from one release to the next, and it has its own dealer, so that a trip's `deal` is free to
-// change.
-// What it shares with trips isn't: `is_watchable`, `Setting.trap`, the model of an eye and the
-// points.
+// from one release to the next. It has its own dealer, so a trip's `deal` is free to change. What
+// it shares with trips isn't: `is_watchable`, `Setting.trap`, the model of an eye and the points.
 import random { Rng }
 import time { Date }
 import ./child { Child }

@@ -86,7 +86,7 @@ test "a perfect player still meets traps, and falls into none" {
 
 // Traps for someone who subtracts too little tend to have a winner who runs against her belt, and
 // the same way as the player. The setter has to turn on a player who relies on that.
-test "a player who favors whoever runs against her belt and with the drift names at most 1 winner in 4" {
+test "favoring whoever runs against her belt and with the drift names at most 1 winner in 4" {
   set_time_limit(120s)
   var rng = random.new(1), wins = 0
   for _ in 0..20 {
